@@ -1,0 +1,11 @@
+// What the marketplace's operator decides.
+import json { Json }
+
+pub type DealCount = Int where 0 <= it <= 100
+pub type Percent = Int where 0 <= it <= 99
+
+// A name that can stand in a path as it is, and has only one spelling.
+pub type CategoryName = Text
+  where 1 <= it.size <= 64 and it.bytes.all(c => c is 'a'..='z' | '0'..='9' | '-')
+
+pub data Category is Json { deals_per_hour: DealCount, min_discount_percent: Percent = 0 }

@@ -1,0 +1,14 @@
+// Helpers for the tests that run the real server on a simulated network, disk and clock. It starts
+// on 2027-03-01, just after 12:00 in Turkey.
+import server/scenarios { TestClient, anonymous, as_user }
+import ./main
+
+pub fn with_server(scene: fn()) {
+  settings = ["OPERATOR_NAME=operator", "OPERATOR_PASSWORD=operator password"]
+  scenarios.run(main.main, settings: settings, scene)
+}
+
+pub fn log_in(name: Str) -> TestClient {
+  as_user(name)
+    .with_login(anonymous().post("/login", "name={name}&password={name}+password", :form))
+}
