@@ -1,12 +1,39 @@
-// The routes by which the operator sets the marketplace's policy.
-import server/http { Request, Response, Staff }
+// The routes by which the operator sets the marketplace's policy, and sellers read it.
+import json { Json }
+import server/http { Request, Response, SignedIn, Staff }
 import server/verbs { Verbs }
-import ./policy { Category, CategoryName }
+import ./policy { Category, CategoryName, Policy }
 import ./state { database }
 
 pub fn add_routes(edit router: http.Router<Text>) {
+  router.read("GET /policy", show_policy)
+
+  // allow(mass-assignment): the operator sets every field of the policy.
+  router.write("PUT /policy", put_policy)
+
   // allow(mass-assignment): the operator sets every field of a category.
   router.write("PUT /categories/:name", put_category)
+}
+
+data PolicyView is Json {
+  look_back_days: Int,
+  deals_per_hour: Int,
+  categories: Map<Text, Category>,
+}
+
+fn show_policy(_: SignedIn<Text>, request: Request) -> PolicyView {
+  database.read(request, state => PolicyView {
+    look_back_days: state.policy.look_back_days,
+    deals_per_hour: state.policy.deals_per_hour,
+    categories: state.categories.all().to_map(),
+  })
+}
+
+fn put_policy(caller: Staff<Text>, request: Request, policy: Policy) -> Response {
+  database.write(request, caller, (state, _) => {
+    state.policy = policy
+    http.json_of(200, policy)
+  })
 }
 
 fn put_category(

@@ -11,3 +11,17 @@ test "an operator sets a category's limits" with scenarios {
     expect anonymous().put("/categories/toys", `{"deals_per_hour":9}`).status() == 401
   })
 }
+
+test "an operator changes the look-back period and the deals per hour" with scenarios {
+  with_server(() => {
+    operator = log_in("operator")
+    expect operator.get("/policy").body
+      == `{"look_back_days":30,"deals_per_hour":4,"categories":{}}`
+    expect operator.put("/policy", `{"look_back_days":0,"deals_per_hour":2}`).status() == 400
+    expect operator.put("/policy", `{"look_back_days":10,"deals_per_hour":2}`).status() == 200
+    _ = operator.put("/categories/toys", `{"deals_per_hour":1,"min_discount_percent":15}`)
+    shown = operator.get("/policy")
+    expect shown.int_at("look_back_days") == 10 and shown.int_at("deals_per_hour") == 2
+    expect shown.int_at("categories.toys.min_discount_percent") == 15
+  })
+}

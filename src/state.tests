@@ -11,8 +11,10 @@ fn is_allowed(user_id: Str, make_edit: fn(edit State)) -> Bool {
   tx.broken_rule is none
 }
 
-test "only an operator changes a category" {
+test "only an operator changes the policy" {
   toys = Category { deals_per_hour: 1 }
   expect is_allowed("operator", state => state.categories.put("toys", toys))
   expect not is_allowed("ayse", state => state.categories.put("toys", toys))
+  expect is_allowed("operator", state => state.policy.look_back_days = 1)
+  expect not is_allowed("ayse", state => state.policy.look_back_days = 1)
 }
