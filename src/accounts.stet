@@ -1,5 +1,8 @@
-// Logging in and out.
-import server/http { Anyone, NoLimit, Request, Response, SignedIn }
+// Accounts. Nobody joins by themselves, since a seller can take the marketplace's few slots and
+// publish deals in its name.
+import json { Json }
+import server/account
+import server/http { Anyone, NoLimit, Request, Response, SignedIn, Staff }
 import server/members
 import server/verbs { Verbs }
 import ./state { database }
@@ -8,7 +11,22 @@ pub fn add_routes(edit router: http.Router<Text>) {
   router.write("POST /logout", log_out)
 
   // These hash a password, so they get a longer time limit.
-  router.with(members.slow, group => { group.write("POST /login", log_in) })
+  router.with(members.slow, group => {
+    group.write("POST /sellers", add_seller)
+    group.write("POST /login", log_in)
+    group.write("PUT /password", change_password)
+  })
+}
+
+data NewSeller is Json { name: Text, password: Text }
+data SellerView is Json { id: Text, name: Text }
+
+fn add_seller(caller: Staff<Text>, request: Request, new: NewSeller) -> Response {
+  password = members.hash_password(new.password, database)
+  database.write(request, caller, (_, tx) => {
+    seller = members.add_account(edit tx, new.name, password, database)
+    http.json_of(201, SellerView { id: seller.id, name: seller.name })
+  })
 }
 
 // server/members limits this itself.
@@ -18,4 +36,17 @@ fn log_in(_: Anyone<NoLimit>, request: Request) -> Response {
 
 fn log_out(caller: SignedIn<Text>, request: Request) -> Response {
   members.log_out(request, caller, database)
+}
+
+data PasswordChange is Json { password: account.Password, new_password: account.Password }
+
+fn change_password(caller: SignedIn<Text>, request: Request, change: PasswordChange) -> Response {
+  members.new_password(
+    request,
+    caller,
+    change.password,
+    change.new_password,
+    database,
+    (_, member) => { member.to_response() },
+  )
 }
