@@ -1,0 +1,31 @@
+// The hours that sales are booked in. Turkey is three hours ahead of UTC all year, so its hours
+// begin when UTC's do, and each of its days has 24.
+import time
+
+const utc_offset_minutes = 180
+
+// Counts hours from the start of 1970, and covers every time that RFC 3339 can write.
+pub type Hour = Int where -20_000_000 <= it <= 80_000_000
+
+pub fn start_of(hour: Hour) -> Moment { Moment.from_seconds(hour * 3600) }
+
+pub fn end_of(hour: Hour) -> Moment { Moment.from_seconds((hour + 1) * 3600) }
+
+pub fn hour_of(moment: Moment) -> Hour {
+  claim start_of(result) <= moment < end_of(result)
+
+  Hour.of(moment.micros().floor_div(3_600_000_000)) else panic("the clock is out of range")
+}
+
+// Returns none unless `timestamp` is on the hour.
+pub fn hour_starting(timestamp: time.Timestamp) -> Hour? {
+  hour = hour_of(timestamp.moment())
+  if time.Timestamp.of(start_of(hour)) == timestamp { hour } else { none }
+}
+
+// The hour that begins at midnight in Turkey.
+pub fn first_hour_of(date: time.Date) -> Hour { date.day_number() * 24 - utc_offset_minutes / 60 }
+
+pub fn local_text(moment: Moment) -> Text {
+  time.Timestamp.of(moment).format_with_offset(utc_offset_minutes)
+}

@@ -1,0 +1,20 @@
+fn hour_written(text: Str) -> Hour? { hour_starting(time.Timestamp.parse(text)) }
+
+test "an hour is the same in any offset, and is shown in Turkey's" {
+  hour = hour_written("2027-03-01T22:00:00Z") else panic("it's on the hour")
+  expect hour_written("2027-03-02T01:00:00+03:00") == hour
+  expect hour_written("2027-03-02T03:30:00+05:30") == hour
+  expect local_text(start_of(hour)) == "2027-03-02T01:00:00+03:00"
+  expect local_text(end_of(hour)) == "2027-03-02T02:00:00+03:00"
+}
+
+expect hour_written("2027-03-01T22:30:00Z") is none
+expect hour_written("2027-03-01T22:00:00.000000001Z") is none
+expect hour_written("0000-01-01T00:00:00Z") is not none
+expect hour_written("9999-12-31T23:00:00Z") is not none
+
+test "a day begins at midnight in Turkey, in winter and in summer" {
+  text = each("2027-01-01", "2027-07-01")
+  date = time.Date.read(text) else panic("it's a date")
+  expect local_text(start_of(first_hour_of(date))) == "{text}T00:00:00+03:00"
+}
