@@ -1,0 +1,77 @@
+// A product's regular price through time, both what it has been and what's planned.
+import server/store
+
+// An amount of money, up to ten billion lira.
+pub type Kurus = Int where 1 <= it <= 1_000_000_000_000
+
+// The price holds from this moment until the next change.
+pub data Change { from: Moment, price: Kurus }
+
+pub type Schedule { pub readonly changes: List<Change> }
+  claim every i in 1..@changes.size { @changes[i - 1].from < @changes[i].from }
+
+pub Schedule is store.Row, Equal
+
+pub fn Schedule.new(from: Moment, price: Kurus) -> Schedule {
+  Schedule { changes: [Change { from, price }] }
+}
+
+// What a schedule means, which all the claims about prices rest on. A product has no price before
+// it's listed.
+pub spec fn Schedule.price_at(self, moment: Moment) -> Kurus? {
+  @changes.last_where(change => change.from <= moment)?.price
+}
+
+pub fn Schedule.current(self, now: Moment) -> Kurus? {
+  claim result == @price_at(now)
+
+  @changes[..@count_through(now)].last()?.price
+}
+
+// The lowest price from `from` up to, but not including, `until`. That counts the price that was
+// already in force when the period began.
+pub fn Schedule.lowest(self, from: Moment, until: Moment) -> Kurus? {
+  require from < until
+  claim every moment: Moment {
+    if from <= moment < until and @price_at(moment) is some(price) {
+      result is some(lowest) and lowest <= price
+    }
+  }
+
+  claim if result is not none {
+    any moment: Moment { from <= moment < until and @price_at(moment) == result }
+  }
+
+  in_force = @changes[max(@count_through(from) - 1, 0)..@count_before(until)]
+  in_force.min_by(change => change.price)?.price
+}
+
+// Replaces any change at the same moment.
+pub fn Schedule.with_change(self, change: Change) -> Schedule {
+  claim result.price_at(change.from) == change.price
+  claim every moment: Moment {
+    if moment < change.from { result.price_at(moment) == @price_at(moment) }
+  }
+
+  Schedule {
+    changes: @changes[..@count_before(change.from)]
+      + [change]
+      + @changes[@count_through(change.from)..],
+  }
+}
+
+pub fn Schedule.without_change(self, from: Moment) -> Schedule {
+  claim every moment: Moment {
+    if moment < from { result.price_at(moment) == @price_at(moment) }
+  }
+
+  Schedule { changes: @changes[..@count_before(from)] + @changes[@count_through(from)..] }
+}
+
+fn Schedule.count_before(self, moment: Moment) -> Int {
+  @changes.partition_point(change => change.from < moment)
+}
+
+fn Schedule.count_through(self, moment: Moment) -> Int {
+  @changes.partition_point(change => change.from <= moment)
+}
