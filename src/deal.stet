@@ -100,6 +100,13 @@ pub fn qualifies(prices: Schedule, sales: [Sale], sale: Sale) -> Bool {
   ceiling(prices, sales, sale) is some(highest) and sale.price <= highest
 }
 
+// Whether this sale would set a price that `later` has to undercut, and doesn't.
+pub fn Sale.disqualifies(self, later: Sale) -> Bool {
+  claim result == (later.looks_back_at(start_of(@hour)) and not later.undercuts(@price))
+
+  later.looks_back_on(self) and later.price > later.terms.highest_under(@price)
+}
+
 fn Sale.looks_back_on(self, other: Sale) -> Bool {
   @hour - 24 * @terms.look_back_days <= other.hour < @hour
 }

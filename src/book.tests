@@ -1,0 +1,59 @@
+import ./deal { Quantity, Terms }
+
+const opening = start_of(0)
+
+// A sale whose look-back period is one day.
+fn sale_at(hour: Hour, price: Kurus, quantity: Quantity = 1) -> Sale {
+  Sale { hour, price, quantity, terms: Terms { look_back_days: 1, min_discount_percent: 0 } }
+}
+
+// A product at 1,000 kuruş with 10 in stock, 6 of them promised to a sale at 800 in hour 100.
+fn with_one_sale() -> Book {
+  var book = Book(1000, 10, opening)
+  book.add_sale(sale_at(100, 800, 6), opening)
+  book
+}
+
+fn reason_against(sale: Sale) -> refusal.Reason? { with_one_sale().refusal(sale, opening)?.reason }
+
+test "a sale has to undercut an earlier one" {
+  expect reason_against(sale_at(124, 800)) == :price_too_high
+  expect reason_against(sale_at(124, 799)) is none
+  expect reason_against(sale_at(125, 999)) is none
+}
+
+test "a sale is refused if it would disqualify a later one" {
+  var book = with_one_sale()
+  expect book.add_sale(sale_at(76, 800), opening) fails Refusal {
+    reason: :disqualifies_sale,
+    sale: 100,
+  }
+
+  expect book == with_one_sale()
+  expect reason_against(sale_at(76, 801)) is none
+  expect reason_against(sale_at(75, 1)) is none
+}
+
+test "promised stock can't be promised again or removed" {
+  expect reason_against(sale_at(500, 900, 5)) == :not_enough_stock
+  expect reason_against(sale_at(500, 900, 4)) is none
+
+  var book = with_one_sale()
+  expect book.adjust_stock(-5) fails Refusal { reason: :not_enough_stock, .. }
+  expect book.adjust_stock(1_000_000_000) fails Refusal { reason: :too_much_stock, .. }
+  book.adjust_stock(-4)
+  expect book.stock == 6
+}
+
+test "a sale is booked for a free hour in the coming year" {
+  expect reason_against(sale_at(0, 900)) == :too_late
+  expect reason_against(sale_at(100, 700)) == :already_booked
+  expect reason_against(sale_at(366 * 24, 900)) is none
+  expect reason_against(sale_at(366 * 24 + 1, 900)) == :too_far_ahead
+}
+
+test "a product has at most 500 sales" {
+  var book = Book(1000, 1000, opening)
+  for hour in 1..=500 { book.add_sale(sale_at(hour, 1000 - hour), opening) }
+  expect book.refusal(sale_at(900, 1), opening)?.reason == :too_many_sales
+}

@@ -1,0 +1,16 @@
+// Why a seller can't have what they asked for.
+import ./calendar { Hour }
+
+pub table Reason | message: Str {
+  too_late          | "That time has already come."
+  too_far_ahead     | "Plans can be made up to 366 days ahead."
+  already_booked    | "This product already has a sale in that hour."
+  not_enough_stock  | "There isn't enough stock that hasn't been promised."
+  too_much_stock    | "A product can have at most 1,000,000,000 units in stock."
+  too_many_sales    | "This product has too many recent and planned sales."
+  price_too_high    | "The price doesn't undercut the product's lowest recent price and its regular price."
+  disqualifies_sale | "That would disqualify a confirmed sale."
+}
+
+// `sale` is the confirmed sale that's in the way, if there is one.
+pub data Refusal { reason: Reason, sale: Hour? = none }
