@@ -8,14 +8,21 @@ import server/auth
 import server/config
 import server/http
 import server/members
+import server/private_rows
 import server/saved_state
+import ./access
 import ./accounts
 import ./policy_routes
+import ./product_routes
 import ./state { database, operator_role }
+
+// A product's prices and plans can only be read for its seller.
+claim never uses private_rows.read_as except [access.viewer_for, access.writer_for]
 
 fn add_routes(edit router: http.Router<Text>) {
   accounts.add_routes(edit router)
   policy_routes.add_routes(edit router)
+  product_routes.add_routes(edit router)
   router.health("/healthz", () => true)
 }
 

@@ -1,7 +1,7 @@
 // Why a seller can't have what they asked for.
 import ./calendar { Hour }
 
-pub table Reason | message: Str {
+pub table Reason    | message: Str {
   too_late          | "That time has already come."
   too_far_ahead     | "Plans can be made up to 366 days ahead."
   already_booked    | "This product already has a sale in that hour."

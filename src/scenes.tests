@@ -1,7 +1,7 @@
 // Helpers for the tests that run the real server on a simulated network, disk and clock. It starts
 // on 2027-03-01, just after 12:00 in Turkey.
 import json
-import server/scenarios { TestClient, anonymous, as_user }
+import server/scenarios { Reply, TestClient, anonymous, as_user }
 import ./main
 
 pub fn with_server(scene: fn()) {
@@ -18,4 +18,22 @@ pub fn add_seller(operator: TestClient, name: Str) -> TestClient {
   login = json.object().put("name", name).put("password", "{name} password").finish()
   expect operator.post("/sellers", login).status() == 201
   log_in(name)
+}
+
+// Lists a product at 100 lira, with 10 in stock.
+pub fn add_product(seller: TestClient, sku: Str, category: Str = "toys") -> Reply {
+  product = json.object().put("sku", sku).put("name", "Uçurtma").put("category", category)
+  seller.post("/products", product.put("price", 10_000).put("stock", 10).finish())
+}
+
+// Runs `scene` with the operator and a seller who has one product, "kite". It's in "toys", which
+// has two deals an hour.
+pub fn with_market(scene: fn(TestClient, TestClient)) {
+  with_server(() => {
+    operator = log_in("operator")
+    expect operator.put("/categories/toys", `{"deals_per_hour":2}`).status() == 200
+    ayse = add_seller(operator, "ayse")
+    expect add_product(ayse, "kite").status() == 201
+    scene(operator, ayse)
+  })
 }

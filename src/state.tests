@@ -1,9 +1,18 @@
 // These break each rule in `State.rules` on purpose. The routes never do, so nothing else would
 // notice if a rule were weakened.
 
-// Returns whether the rules let `user_id` make this edit.
+fn kite() -> Product {
+  Product { name: "Kite", category: "toys", book: Book(1000, 10, Moment.epoch()) }
+}
+
+fn add_kite(edit state: State, seller: Str, sku: Str) {
+  state.products.put((seller, sku), Private(seller, kite()))
+}
+
+// Returns whether the rules let `user_id` make this edit, when Ayşe has one product.
 fn is_allowed(user_id: Str, make_edit: fn(edit State)) -> Bool {
-  before = State {}
+  var before = State {}
+  add_kite(edit before, "ayse", "0")
   role = if user_id == "operator" { operator_role } else { 0 }
   var after = copy before, tx = saved_state.fake_tx(user_id, Moment.epoch(), role)
   make_edit(edit after)
@@ -17,4 +26,19 @@ test "only an operator changes the policy" {
   expect not is_allowed("ayse", state => state.categories.put("toys", toys))
   expect is_allowed("operator", state => state.policy.look_back_days = 1)
   expect not is_allowed("ayse", state => state.policy.look_back_days = 1)
+}
+
+test "a seller changes only their own products" {
+  expect is_allowed("burak", state => add_kite(edit state, "burak", "1"))
+  expect not is_allowed("burak", state => add_kite(edit state, "ayse", "1"))
+  expect not is_allowed("burak", state => state.products.remove(("ayse", "0")))
+  expect not is_allowed(
+    "burak",
+    state => state.products.put(("burak", "1"), Private("ayse", kite())),
+  )
+}
+
+test "a seller has at most 10,000 products" {
+  expect is_allowed("ayse", state => for i in 1..10_000 { add_kite(edit state, "ayse", "{i}") })
+  expect not is_allowed("ayse", state => for i in 1..10_001 { add_kite(edit state, "ayse", "{i}") })
 }

@@ -1,0 +1,72 @@
+// The routes by which a seller lists products.
+import error
+import json { Json }
+import server/http { Request, Response, SignedIn }
+import server/verbs { Verbs }
+import ./access
+import ./book { Book, Stock }
+import ./policy { CategoryName }
+import ./prices { Kurus }
+import ./state { database, Product, ProductName, Sku }
+import ./views { ProductView, product_view }
+
+pub fn add_routes(edit router: http.Router<Text>) {
+  router.write("POST /products", create)
+  router.read("GET /products", list)
+  router.read("GET /products/:sku", show)
+}
+
+data NewProduct is Json {
+  sku: Sku,
+  name: ProductName,
+  category: CategoryName,
+  price: Kurus,
+  stock: Stock,
+}
+
+fn create(caller: SignedIn<Text>, request: Request, new: NewProduct) -> Response {
+  database.write(request, caller, (state, tx) => {
+    viewer = access.writer_for(tx)
+    _ = error.check_field("category", state.categories.get(new.category), "isn't a category")
+
+    // Listing it again would wipe out the prices that its deals are judged by.
+    if state.products.has((viewer.seller(), new.sku)) {
+      fail error.conflict("You already have a product with that SKU.", code: "sku_taken")
+    }
+
+    product = Product {
+      name: new.name,
+      category: new.category,
+      book: Book(new.price, new.stock, tx.now),
+    }
+
+    access.save_product(edit state, viewer, new.sku, product)
+    http.json_of(201, product_view(new.sku, product, tx.now))
+  })
+}
+
+data ProductLine is Json { sku: Text, name: Text, category: Text }
+
+fn list(
+  caller: SignedIn<Text>,
+  request: Request,
+  wanted: views.PageWanted,
+) -> views.Page<ProductLine> {
+  database.read(request, state => {
+    viewer = access.viewer_for(caller)
+    rows = state.products.all().under(viewer.seller())
+    page = rows.page(wanted.from, wanted.limit, ((_, sku), stored) => {
+      product = try access.read_product(viewer, stored)
+      ProductLine { sku, name: product.name, category: product.category }
+    })
+
+    views.Page { items: page.items, next: page.next }
+  })
+}
+
+fn show(caller: SignedIn<Text>, request: Request, sku: Sku) -> ProductView {
+  now = Clock.now()
+  database.read(request, state => {
+    product_view(sku, access.product(state, access.viewer_for(caller), sku), now)
+  })
+}
