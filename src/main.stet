@@ -14,15 +14,21 @@ import ./access
 import ./accounts
 import ./policy_routes
 import ./product_routes
+import ./sale_routes
 import ./state { database, operator_role }
 
 // A product's prices and plans can only be read for its seller.
-claim never uses private_rows.read_as except [access.viewer_for, access.writer_for]
+claim never uses private_rows.read_as except [
+  access.viewer_for,
+  access.writer_for,
+  state.State.rules,
+]
 
 fn add_routes(edit router: http.Router<Text>) {
   accounts.add_routes(edit router)
   policy_routes.add_routes(edit router)
   product_routes.add_routes(edit router)
+  sale_routes.add_routes(edit router)
   router.health("/healthz", () => true)
 }
 

@@ -10,6 +10,8 @@ pub table Reason    | message: Str {
   too_many_sales    | "This product has too many recent and planned sales."
   price_too_high    | "The price doesn't undercut the product's lowest recent price and its regular price."
   disqualifies_sale | "That would disqualify a confirmed sale."
+  hour_full         | "That hour has all of its deals."
+  category_full     | "That hour has all of its deals in this product's category."
 }
 
 // `sale` is the confirmed sale that's in the way, if there is one.

@@ -37,3 +37,11 @@ pub fn with_market(scene: fn(TestClient, TestClient)) {
     scene(operator, ayse)
   })
 }
+
+// A time in Turkey in 2027, from its month, day and hour, as in "03-10T14".
+pub fn at(hour: Str) -> Text { "2027-{hour}:00:00+03:00" }
+
+pub fn ask(seller: TestClient, sku: Str, hour: Str, price: Int, quantity: Int = 1) -> Reply {
+  wanted = json.object().put("starts", at(hour)).put("price", price).put("quantity", quantity)
+  seller.post("/products/{sku}/sales", wanted.finish())
+}

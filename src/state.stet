@@ -3,6 +3,7 @@ import server/private_rows { Private }
 import server/saved_state { Tx }
 import server/store
 import ./book { Book }
+import ./calendar { Hour }
 import ./policy { Category, Policy, first_policy }
 
 // The role of those who run the marketplace. Every other member is a seller.
@@ -15,6 +16,19 @@ pub type ProductName = Text where 1 <= it.char_count() <= 200
 
 pub data Product { name: ProductName, category: Text, book: Book }
 
+// The date book. It's an index of the products' own sales, so the two can't disagree.
+pub data Slots { hour: store.Index<Hour>, category_hour: store.Index<(Text, Hour)> }
+
+Slots is store.Indexes<(Text, Text), Private<Product>> {
+  fn add_keys(edit self, _key: (Text, Text), stored: Private<Product>) {
+    product = stored.read_for_index(@hour)
+    for sale in product.book.sales {
+      @hour.add(sale.hour)
+      @category_hour.add((product.category, sale.hour))
+    }
+  }
+}
+
 const max_products = 10_000
 
 pub type State {
@@ -22,12 +36,29 @@ pub type State {
   pub categories: store.Table<Text, Category> = store.Table(),
 
   // The key is the seller's id and the SKU.
-  pub products: store.Table<(Text, Text), Private<Product>> = store.Table(),
+  pub products: store.Table<(Text, Text), Private<Product>, store.InMemory, Slots> = store.Table(),
 }
 
 pub State is store.Tables
 
 pub const database = saved_state.Database<State>.new()
+
+pub fn State.category(self, name: Str) -> Category {
+  @categories.get(name) else panic("a product's category is never removed")
+}
+
+pub fn State.deals_in(self, hour: Hour) -> Int { @products.count_by(it => it.hour, hour) }
+
+pub fn State.category_deals_in(self, category: Str, hour: Hour) -> Int {
+  @products.count_by(it => it.category_hour, (category, hour))
+}
+
+// An hour may be over a limit that was lowered after it was booked, but then it can't gain a deal.
+fn State.is_overbooked(self, before: State, category: Str, hour: Hour) -> Bool {
+  @deals_in(hour) > max(@policy.deals_per_hour, before.deals_in(hour))
+    or @category_deals_in(category, hour)
+      > max(@category(category).deals_per_hour, before.category_deals_in(category, hour))
+}
 
 pub State is saved_state.Stored {
   keeps_members = true
@@ -43,6 +74,14 @@ pub State is saved_state.Stored {
       and products.all_new_values(before.products, row => row.owner, owner => owner == tx.user_id)
     kept_only_own = tx.keeps_rule("a seller changes only their own products", only_own)
     proved require kept_only_own
+
+    has_room = products.all_changes(before.products, (_, _, changed) => {
+      stored = changed else return true
+      product = stored.read(private_rows.read_as(stored.owner)) else panic("it's read as its owner")
+      not product.book.sales.any(sale => after.is_overbooked(before, product.category, sale.hour))
+    })
+
+    tx.guard_rule("nobody is booked into a full hour", has_room)
 
     tx.guard_rule(
       "a seller has at most 10,000 products",

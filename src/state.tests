@@ -1,5 +1,6 @@
 // These break each rule in `State.rules` on purpose. The routes never do, so nothing else would
 // notice if a rule were weakened.
+import ./deal
 
 fn kite() -> Product {
   Product { name: "Kite", category: "toys", book: Book(1000, 10, Moment.epoch()) }
@@ -12,6 +13,8 @@ fn add_kite(edit state: State, seller: Str, sku: Str) {
 // Returns whether the rules let `user_id` make this edit, when Ayşe has one product.
 fn is_allowed(user_id: Str, make_edit: fn(edit State)) -> Bool {
   var before = State {}
+  before.categories.put("toys", Category { deals_per_hour: 2 })
+  before.categories.put("books", Category { deals_per_hour: 9 })
   add_kite(edit before, "ayse", "0")
   role = if user_id == "operator" { operator_role } else { 0 }
   var after = copy before, tx = saved_state.fake_tx(user_id, Moment.epoch(), role)
@@ -41,4 +44,20 @@ test "a seller changes only their own products" {
 test "a seller has at most 10,000 products" {
   expect is_allowed("ayse", state => for i in 1..10_000 { add_kite(edit state, "ayse", "{i}") })
   expect not is_allowed("ayse", state => for i in 1..10_001 { add_kite(edit state, "ayse", "{i}") })
+}
+
+// Adds a product in each of the categories, all on sale in the same hour.
+fn add_deals(edit state: State, categories: [Str]) {
+  terms = deal.Terms { look_back_days: 1, min_discount_percent: 0 }
+  for i, category in categories {
+    var product = Product { ..kite(), category }
+    product.book.add_sale(deal.Sale { hour: 5, price: 900, quantity: 1, terms }, Moment.epoch())
+    state.products.put(("ayse", "{i}"), Private("ayse", product))
+  }
+}
+
+test "nobody is booked into a full hour" {
+  expect is_allowed("ayse", state => add_deals(edit state, ["toys", "toys", "books", "books"]))
+  expect not is_allowed("ayse", state => add_deals(edit state, ["toys"; 3]))
+  expect not is_allowed("ayse", state => add_deals(edit state, ["books"; 5]))
 }

@@ -1,7 +1,11 @@
 // What clients are sent. Money is in kuruş, and times are Turkey's.
 import json { Json }
 import server/http
-import ./calendar { local_text }
+import ./book { Book }
+import ./calendar { end_of, local_text, start_of }
+import ./deal { Sale, is_lowest_recent }
+import ./prices { Kurus }
+import ./refusal { Refusal }
 import ./state { Product }
 
 pub type PageSize = Int where 1 <= it <= 200
@@ -20,6 +24,7 @@ pub data ProductView is Json {
   stock: Int,
   promised: Int,
   prices: List<PriceView>,
+  sales: List<SaleView>,
 }
 
 pub fn product_view(sku: Str, product: Product, now: Moment) -> ProductView {
@@ -35,5 +40,54 @@ pub fn product_view(sku: Str, product: Product, now: Moment) -> ProductView {
       from: local_text(change.from),
       price: change.price,
     }),
+    sales: book.sales.sorted_by(sale => sale.hour).map(sale => sale_view(book, sale)),
   }
+}
+
+pub data SaleView is Json {
+  starts: Text,
+  ends: Text,
+  price: Int,
+  quantity: Int,
+  lowest_price: Kurus,
+  discount: Int,
+  discount_percent: Int,
+}
+
+// The discount is worked out each time, since it moves with the prices and sales that come before.
+pub fn sale_view(book: Book, sale: Sale) -> SaleView {
+  proved require book.sales.has(sale)
+  claim result.price == sale.price and result.discount == result.lowest_price - result.price
+  claim is_lowest_recent(book.prices, book.sales, sale, result.lowest_price)
+
+  // Shoppers are never shown a discount of nothing, or a percentage that's more than they get.
+  claim result.discount > 0
+  claim result.discount_percent * result.lowest_price
+    <= result.discount * 100
+    < (result.discount_percent + 1) * result.lowest_price
+
+  lowest =
+    deal.lowest_recent(book.prices, book.sales, sale) else panic("a confirmed sale qualifies")
+  discount = lowest - sale.price
+  SaleView {
+    starts: local_text(start_of(sale.hour)),
+    ends: local_text(end_of(sale.hour)),
+    price: sale.price,
+    quantity: sale.quantity,
+    lowest_price: lowest,
+    discount,
+    discount_percent: discount * 100 / lowest,
+  }
+}
+
+data RefusalView is Json { error: Text, message: Text, conflicting_sale: Text? }
+
+pub fn refused(refusal: Refusal) -> http.Response {
+  view = RefusalView {
+    error: refusal.reason.name,
+    message: refusal.reason.message,
+    conflicting_sale: refusal.sale.map(hour => local_text(start_of(hour))),
+  }
+
+  http.json(409, json.encode(view))
 }

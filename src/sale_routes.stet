@@ -1,0 +1,41 @@
+// The routes by which a seller books sales.
+import error
+import json { Json }
+import time
+import server/http { Request, Response, SignedIn }
+import server/verbs { Verbs }
+import ./access
+import ./booking
+import ./calendar
+import ./deal { Quantity, Sale }
+import ./prices { Kurus }
+import ./state { database, Sku }
+import ./views
+
+pub fn add_routes(edit router: http.Router<Text>) {
+  router.write("POST /products/:sku/sales", request_sale)
+}
+
+data SaleRequest is Json { starts: time.Timestamp, price: Kurus, quantity: Quantity }
+
+fn request_sale(
+  caller: SignedIn<Text>,
+  request: Request,
+  sku: Sku,
+  wanted: SaleRequest,
+) -> Response {
+  hour = error.check_field("starts", calendar.hour_starting(wanted.starts), "must be on the hour")
+  database.write(request, caller, (state, tx) => {
+    viewer = access.writer_for(tx)
+    var product = access.product(state, viewer, sku)
+    terms = booking.terms_for(state, product)
+    sale = Sale { hour, price: wanted.price, quantity: wanted.quantity, terms }
+    if booking.refusal(state, product, sale, tx.now) is some(refusal) {
+      return views.refused(refusal)
+    }
+
+    product.book.add_sale(sale, tx.now) catch _ { panic("nothing stood in the sale's way") }
+    access.save_product(edit state, viewer, sku, product)
+    http.json_of(201, views.sale_view(product.book, sale))
+  })
+}

@@ -1,0 +1,74 @@
+import tasks
+import server/scenarios
+import ./scenes { add_product, add_seller, ask, at, with_market }
+
+test "a booking's discount comes from the lowest recent price, even another sale's" with scenarios {
+  with_market((_, ayse) => {
+    later = ask(ayse, "kite", "03-20T14", 7_000, 3)
+    expect later.status() == 201
+    expect later.text_at("starts") == at("03-20T14") and later.text_at("ends") == at("03-20T15")
+    expect later.int_at("discount") == 3_000 and later.int_at("discount_percent") == 30
+
+    expect ask(ayse, "kite", "03-10T14", 9_000, 2).int_at("discount") == 1_000
+    kite = ayse.get("/products/kite")
+    expect kite.int_at("promised") == 5 and kite.int_at("sales.1.lowest_price") == 9_000
+    expect kite.int_at("sales.1.discount") == 2_000
+      and kite.int_at("sales.1.discount_percent") == 22
+  })
+}
+
+test "a refusal says why, and names the sale that's in the way" with scenarios {
+  with_market((_, ayse) => {
+    _ = ask(ayse, "kite", "03-20T14", 7_000)
+    refused = ask(ayse, "kite", "03-10T14", 7_000)
+    expect refused.status() == 409 and refused.text_at("error") == "disqualifies_sale"
+    expect refused.text_at("conflicting_sale") == at("03-20T14")
+    expect ask(ayse, "kite", "03-01T12", 9_000).text_at("error") == "too_late"
+
+    half_past = `{"starts":"2027-03-05T10:30:00+03:00","price":9000,"quantity":1}`
+    expect ayse.post("/products/kite/sales", half_past).text_at("field") == "starts"
+  })
+}
+
+test "a new policy applies only to new sales" with scenarios {
+  with_market((operator, ayse) => {
+    _ = operator.put("/policy", `{"look_back_days":1,"deals_per_hour":4}`)
+    for hour in ["03-10T14", "03-12T14"] { expect ask(ayse, "kite", hour, 9_999).status() == 201 }
+    _ = operator.put("/policy", `{"look_back_days":30,"deals_per_hour":4}`)
+    _ = operator.put("/categories/toys", `{"deals_per_hour":2,"min_discount_percent":10}`)
+    expect ask(ayse, "kite", "03-14T14", 9_000).text_at("error") == "price_too_high"
+
+    _ = operator.put("/categories/toys", `{"deals_per_hour":0}`)
+    expect ask(ayse, "kite", "03-14T14", 1).text_at("error") == "category_full"
+    expect ayse.get("/products/kite").int_at("sales.1.lowest_price") == 10_000
+  })
+}
+
+test "sellers who race for an hour get no more than its slots" with scenarios {
+  with_market((operator, ayse) => {
+    _ = operator.put("/policy", `{"look_back_days":30,"deals_per_hour":3}`)
+    _ = operator.put("/categories/books", `{"deals_per_hour":9}`)
+    sellers = [ayse, add_seller(operator, "burak")]
+    for i in 0..4 { _ = add_product(sellers[i % 2], "toy{i}") }
+    for i in 0..2 { _ = add_product(sellers[i], "book", "books") }
+
+    toys = simulate(
+      only: [],
+      () => tasks.map_index(4, i => ask(sellers[i % 2], "toy{i}", "03-10T14", 9_000)),
+    )
+    expect toys.count(reply => reply.status() == 201) == 2
+    expect toys.count(reply => reply.contains("category_full")) == 2
+    expect ask(sellers[0], "book", "03-10T14", 9_000).status() == 201
+    expect ask(sellers[1], "book", "03-10T14", 99_000).text_at("error") == "hour_full"
+  })
+}
+
+test "requests that race for the same stock don't both get it" with scenarios {
+  with_market((_, ayse) => {
+    hours = ["03-10T14", "05-10T14", "07-10T14"]
+    replies =
+      simulate(only: [], () => tasks.map_index(3, i => ask(ayse, "kite", hours[i], 9_000, 6)))
+    expect replies.count(reply => reply.status() == 201) == 1
+    expect ayse.get("/products/kite").int_at("promised") == 6
+  })
+}
