@@ -1,7 +1,9 @@
 // Whether the marketplace can feature a sale: its product has to allow it, and its hour has to have
-// room.
-import ./calendar { Hour }
+// room. If it can't, this finds what the seller could have instead.
+import ./book
+import ./calendar { Hour, hour_of }
 import ./deal { Sale, Terms }
+import ./prices { Kurus }
 import ./refusal { Reason, Refusal }
 import ./state { Product, State }
 
@@ -31,6 +33,39 @@ pub fn refusal(state: State, product: Product, sale: Sale, now: Moment) -> Refus
   if own is some(found) and found.reason is not :price_too_high | :disqualifies_sale { return own }
   if lack_of_room(state, product.category, sale.hour) is some(reason) { return Refusal { reason } }
   own
+}
+
+// The highest price at which the same hour and quantity would be booked.
+pub fn highest_price(state: State, product: Product, sale: Sale, now: Moment) -> Kurus? {
+  claim if result is some(price) { can_book(state, product, Sale { ..sale, price }, now) }
+  claim every price: Kurus {
+    if can_book(state, product, Sale { ..sale, price }, now) {
+      result is some(highest) and price <= highest
+    }
+  }
+
+  // A lower price would only be harder on the later sales, so just the ceiling is worth trying.
+  price = try deal.ceiling(product.book.prices, product.book.sales, sale)
+  if refusal(state, product, Sale { ..sale, price }, now) is none { price } else { none }
+}
+
+// The first hour, from the one asked for, in which the same price and quantity would be booked.
+pub fn first_hour(state: State, product: Product, sale: Sale, now: Moment) -> Hour? {
+  claim if result is some(hour) {
+    hour >= sale.hour and can_book(state, product, Sale { ..sale, hour }, now)
+  }
+
+  claim every hour: Hour {
+    if hour >= sale.hour and can_book(state, product, Sale { ..sale, hour }, now) {
+      result is some(first) and first <= hour
+    }
+  }
+
+  for hour in max(sale.hour, hour_of(now))..=hour_of(now + book.horizon) {
+    if refusal(state, product, Sale { ..sale, hour }, now) is none { return hour }
+  }
+
+  none
 }
 
 fn lack_of_room(state: State, category: Str, hour: Hour) -> Reason? {

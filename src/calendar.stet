@@ -29,3 +29,5 @@ pub fn first_hour_of(date: time.Date) -> Hour { date.day_number() * 24 - utc_off
 pub fn local_text(moment: Moment) -> Text {
   time.Timestamp.of(moment).format_with_offset(utc_offset_minutes)
 }
+
+pub fn hour_text(hour: Hour) -> Text { local_text(start_of(hour)) }

@@ -31,7 +31,11 @@ fn request_sale(
     terms = booking.terms_for(state, product)
     sale = Sale { hour, price: wanted.price, quantity: wanted.quantity, terms }
     if booking.refusal(state, product, sale, tx.now) is some(refusal) {
-      return views.refused(refusal)
+      return views.refused(
+        refusal,
+        highest_price: booking.highest_price(state, product, sale, tx.now),
+        first_hour: booking.first_hour(state, product, sale, tx.now),
+      )
     }
 
     product.book.add_sale(sale, tx.now) catch _ { panic("nothing stood in the sale's way") }

@@ -72,3 +72,61 @@ test "requests that race for the same stock don't both get it" with scenarios {
     expect ayse.get("/products/kite").int_at("promised") == 6
   })
 }
+
+test "a price that's too high gets the highest price and the first date, and both work"
+    with scenarios {
+  with_market((_, ayse) => {
+    _ = ask(ayse, "kite", "03-10T14", 8_000)
+    refused = ask(ayse, "kite", "03-20T14", 9_000)
+    expect refused.text_at("error") == "price_too_high"
+    expect refused.int_at("highest_price") == 7_999
+    expect refused.text_at("first_date") == at("04-09T15")
+    expect ask(ayse, "kite", "04-09T14", 9_000).status() == 409
+
+    (hour, price) = each(("04-09T15", 9_000), ("03-20T14", 7_999))
+    expect ask(ayse, "kite", hour, price).status() == 201
+  })
+}
+
+test "the first date gets past later sales and full hours" with scenarios {
+  with_market((_, ayse) => {
+    _ = ask(ayse, "kite", "03-20T14", 8_000)
+    for sku in ["ball", "yoyo"] {
+      _ = add_product(ayse, sku)
+      _ = ask(ayse, sku, "03-20T15", 9_000)
+    }
+
+    refused = ask(ayse, "kite", "03-10T14", 7_000)
+    expect refused.int_at("highest_price") == 9_999
+      and refused.text_at("first_date") == at("03-20T16")
+
+    full = ask(ayse, "kite", "03-20T15", 7_000)
+    expect not full.contains("highest_price") and full.text_at("first_date") == at("03-20T16")
+  })
+}
+
+test "no price is offered if each one that qualifies would disqualify a later sale" with scenarios {
+  with_market((_, ayse) => {
+    _ = ask(ayse, "kite", "03-20T14", 9_999)
+    expect not ask(ayse, "kite", "03-10T14", 10_000).contains("highest_price")
+  })
+}
+
+test "nothing is offered if no price or date would do" with scenarios {
+  with_market((_, ayse) => {
+    for refused in [
+      ask(ayse, "kite", "03-10T14", 9_000, 11),
+      ayse.post("/products/kite/sales", `{"starts":"9999-12-31T23:00:00Z","price":1,"quantity":1}`),
+    ] {
+      expect refused.status() == 409
+      expect not refused.contains("highest_price") and not refused.contains("first_date")
+    }
+  })
+}
+
+test "an hour that has passed gets the next one" with scenarios {
+  with_market((_, ayse) => {
+    long_ago = `{"starts":"0000-01-01T00:00:00Z","price":9000,"quantity":1}`
+    expect ayse.post("/products/kite/sales", long_ago).text_at("first_date") == at("03-01T13")
+  })
+}

@@ -2,7 +2,7 @@
 import json { Json }
 import server/http
 import ./book { Book }
-import ./calendar { end_of, local_text, start_of }
+import ./calendar { Hour, end_of, hour_text, local_text }
 import ./deal { Sale, is_lowest_recent }
 import ./prices { Kurus }
 import ./refusal { Refusal }
@@ -70,7 +70,7 @@ pub fn sale_view(book: Book, sale: Sale) -> SaleView {
     deal.lowest_recent(book.prices, book.sales, sale) else panic("a confirmed sale qualifies")
   discount = lowest - sale.price
   SaleView {
-    starts: local_text(start_of(sale.hour)),
+    starts: hour_text(sale.hour),
     ends: local_text(end_of(sale.hour)),
     price: sale.price,
     quantity: sale.quantity,
@@ -80,13 +80,25 @@ pub fn sale_view(book: Book, sale: Sale) -> SaleView {
   }
 }
 
-data RefusalView is Json { error: Text, message: Text, conflicting_sale: Text? }
+data RefusalView is Json {
+  error: Text,
+  message: Text,
+  conflicting_sale: Text?,
+  highest_price: Int?,
+  first_date: Text?,
+}
 
-pub fn refused(refusal: Refusal) -> http.Response {
+pub fn refused(
+  refusal: Refusal,
+  highest_price: Kurus? = none,
+  first_hour: Hour? = none,
+) -> http.Response {
   view = RefusalView {
     error: refusal.reason.name,
     message: refusal.reason.message,
-    conflicting_sale: refusal.sale.map(hour => local_text(start_of(hour))),
+    conflicting_sale: refusal.sale.map(hour_text),
+    highest_price,
+    first_date: first_hour.map(hour_text),
   }
 
   http.json(409, json.encode(view))
