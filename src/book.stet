@@ -3,7 +3,7 @@
 import server/store
 import ./calendar { Hour, start_of }
 import ./deal { Sale, is_offered, is_real_deal }
-import ./prices { Kurus, Schedule }
+import ./prices { Change, Kurus, Schedule }
 import ./refusal { Refusal }
 
 pub type Stock = Int where 0 <= it <= 1_000_000_000
@@ -11,6 +11,7 @@ pub type Stock = Int where 0 <= it <= 1_000_000_000
 // These quotas bound the size of a product's row, and the search for a date that works.
 pub const horizon = 24h * 366
 pub const max_sales = 500
+pub const max_price_changes = 5_000
 
 pub type Book {
   pub readonly stock: Stock,
@@ -46,6 +47,18 @@ pub fn Book.adjust_stock(edit self, change: i32) {
   @stock = Stock.of(stock) else fail Refusal { reason: :too_much_stock }
 }
 
+// What shoppers have already been offered can't be rewritten to make a discount look larger.
+pub spec fn Book.has_same_past(self, before: Book, now: Moment) -> Bool {
+  every moment: Moment {
+    every price: Kurus {
+      if moment < now {
+        is_offered(@prices, @sales, moment, price)
+          == is_offered(before.prices, before.sales, moment, price)
+      }
+    }
+  }
+}
+
 // The product can have `sale` if, with it added, the whole history is still in order.
 pub spec fn Book.can_add(self, sale: Sale, now: Moment) -> Bool {
   now < start_of(sale.hour) <= now + horizon
@@ -74,7 +87,50 @@ pub fn Book.add_sale(edit self, sale: Sale, now: Moment) {
   claim succeeds == (old self).can_add(sale, now)
   claim @sales == if succeeds { old @sales + [sale] } else { old @sales }
   claim @prices == old @prices and @stock == old @stock
+  claim @has_same_past(old self, now)
 
   if @refusal(sale, now) is some(refusal) { fail refusal }
   @sales.push(sale)
+}
+
+pub spec fn Book.keeps_sales_with(self, prices: Schedule) -> Bool {
+  every sale in @sales { is_real_deal(prices, @sales, sale) }
+}
+
+// Sets the regular price, from now or from a later moment.
+pub fn Book.change_price(edit self, change: Change, now: Moment) {
+  spec changed = (old @prices).with_change(change)
+  claim succeeds
+    == (now <= change.from <= now + horizon
+      and changed.changes.size <= max_price_changes
+      and (old self).keeps_sales_with(changed))
+  claim @prices == if succeeds { changed } else { old @prices }
+  claim @sales == old @sales and @stock == old @stock
+  claim @has_same_past(old self, now)
+
+  if change.from < now { fail Refusal { reason: :too_late } }
+  if change.from > now + horizon { fail Refusal { reason: :too_far_ahead } }
+  prices = @prices.with_change(change)
+  if prices.changes.size > max_price_changes { fail Refusal { reason: :too_many_prices } }
+  @adopt(prices)
+}
+
+// Calls off a planned change. That's a change too, since a sale may rely on a planned rise.
+pub fn Book.withdraw_price(edit self, from: Moment, now: Moment) {
+  spec changed = (old @prices).without_change(from)
+  claim succeeds == (now < from and (old self).keeps_sales_with(changed))
+  claim @prices == if succeeds { changed } else { old @prices }
+  claim @sales == old @sales and @stock == old @stock
+  claim @has_same_past(old self, now)
+
+  if from <= now { fail Refusal { reason: :too_late } }
+  @adopt(@prices.without_change(from))
+}
+
+fn Book.adopt(edit self, take prices: Schedule) {
+  if @sales.first_where(sale => not deal.qualifies(prices, @sales, sale)) is some(spoiled) {
+    fail Refusal { reason: :disqualifies_sale, sale: spoiled.hour }
+  }
+
+  @prices = prices
 }

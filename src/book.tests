@@ -57,3 +57,52 @@ test "a product has at most 500 sales" {
   for hour in 1..=500 { book.add_sale(sale_at(hour, 1000 - hour), opening) }
   expect book.refusal(sale_at(900, 1), opening)?.reason == :too_many_sales
 }
+
+test "a price change is refused if it would disqualify a sale" {
+  var book = with_one_sale()
+  from = each(opening, start_of(76), start_of(100), start_of(101) - 1ms)
+  expect book.change_price(Change { from, price: 800 }, opening) fails Refusal {
+    reason: :disqualifies_sale,
+    sale: 100,
+  }
+
+  book.change_price(Change { from, price: 801 }, opening)
+}
+
+test "a low price is allowed if it's over before the look-back period, or begins after the sale" {
+  var book = with_one_sale()
+  book.change_price(Change { from: start_of(76), price: 1000 }, opening)
+  book.change_price(Change { from: start_of(50), price: 1 }, opening)
+  book.change_price(Change { from: start_of(101), price: 1 }, opening)
+
+  // Without the rise, the low price would go on into the period.
+  expect book.withdraw_price(start_of(76), opening) fails Refusal {
+    reason: :disqualifies_sale,
+    sale: 100,
+  }
+
+  book.withdraw_price(start_of(50), opening)
+  book.withdraw_price(start_of(76), opening)
+}
+
+test "past prices can't be changed or withdrawn" {
+  var book = with_one_sale()
+  expect book.change_price(Change { from: opening, price: 2000 }, opening + 1ms) fails Refusal {
+    reason: :too_late,
+    ..,
+  }
+
+  expect book.withdraw_price(opening, opening) fails Refusal { reason: :too_late, .. }
+}
+
+test "a product has at most 5,000 price changes" {
+  var book = Book(1000, 10, opening)
+  for hour in 1..5_000 {
+    book.change_price(Change { from: start_of(hour), price: hour }, opening)
+  }
+
+  expect book.change_price(Change { from: start_of(5_000), price: 1 }, opening) fails Refusal {
+    reason: :too_many_prices,
+    ..,
+  }
+}

@@ -49,6 +49,11 @@ pub fn Schedule.lowest(self, from: Moment, until: Moment) -> Kurus? {
 // Replaces any change at the same moment.
 pub fn Schedule.with_change(self, change: Change) -> Schedule {
   claim result.price_at(change.from) == change.price
+  claim every other: Change {
+    result.changes.has(other)
+      == (other == change or (@changes.has(other) and other.from != change.from))
+  }
+
   claim every moment: Moment {
     if moment < change.from { result.price_at(moment) == @price_at(moment) }
   }
@@ -61,6 +66,10 @@ pub fn Schedule.with_change(self, change: Change) -> Schedule {
 }
 
 pub fn Schedule.without_change(self, from: Moment) -> Schedule {
+  claim every other: Change {
+    result.changes.has(other) == (@changes.has(other) and other.from != from)
+  }
+
   claim every moment: Moment {
     if moment < from { result.price_at(moment) == @price_at(moment) }
   }

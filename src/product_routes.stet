@@ -1,12 +1,14 @@
-// The routes by which a seller lists products.
+// The routes by which a seller lists products, and keeps their prices and stock up to date.
 import error
 import json { Json }
+import time
 import server/http { Request, Response, SignedIn }
 import server/verbs { Verbs }
 import ./access
 import ./book { Book, Stock }
 import ./policy { CategoryName }
-import ./prices { Kurus }
+import ./prices { Change, Kurus }
+import ./refusal { Refusal }
 import ./state { database, Product, ProductName, Sku }
 import ./views { ProductView, product_view }
 
@@ -14,6 +16,9 @@ pub fn add_routes(edit router: http.Router<Text>) {
   router.write("POST /products", create)
   router.read("GET /products", list)
   router.read("GET /products/:sku", show)
+  router.write("POST /products/:sku/stock", adjust_stock)
+  router.write("POST /products/:sku/prices", change_price)
+  router.write("DELETE /products/:sku/prices/:from", withdraw_price)
 }
 
 data NewProduct is Json {
@@ -68,5 +73,62 @@ fn show(caller: SignedIn<Text>, request: Request, sku: Sku) -> ProductView {
   now = Clock.now()
   database.read(request, state => {
     product_view(sku, access.product(state, access.viewer_for(caller), sku), now)
+  })
+}
+
+// It's a difference and not a new total, so that a stale count can't bring back units that were
+// sold.
+data StockChange is Json { change: i32 }
+
+fn adjust_stock(
+  caller: SignedIn<Text>,
+  request: Request,
+  sku: Sku,
+  wanted: StockChange,
+) -> Response {
+  change_book(caller, request, sku, (book, _) => book.adjust_stock(wanted.change))
+}
+
+data PriceChange is Json { price: Kurus, from: time.Timestamp? }
+
+fn change_price(
+  caller: SignedIn<Text>,
+  request: Request,
+  sku: Sku,
+  wanted: PriceChange,
+) -> Response {
+  change_book(caller, request, sku, (book, now) => {
+    book.change_price(Change { from: wanted.from?.moment() else now, price: wanted.price }, now)
+  })
+}
+
+fn withdraw_price(
+  caller: SignedIn<Text>,
+  request: Request,
+  sku: Sku,
+  from: time.Timestamp,
+) -> Response {
+  change_book(caller, request, sku, (book, now) => {
+    if not book.prices.changes.any(change => change.from == from.moment()) {
+      fail error.not_found()
+    }
+
+    book.withdraw_price(from.moment(), now)
+  })
+}
+
+// Makes one change to a product's book, and replies with the product or the refusal.
+fn change_book(
+  caller: SignedIn<Text>,
+  request: Request,
+  sku: Str,
+  change: fn(edit Book, Moment) fails Refusal | error.Error,
+) -> Response {
+  database.write(request, caller, (state, tx) => {
+    viewer = access.writer_for(tx)
+    var product = access.product(state, viewer, sku)
+    change(edit product.book, tx.now) catch Refusal(refusal) { return views.refused(refusal) }
+    access.save_product(edit state, viewer, sku, product)
+    http.json_of(200, product_view(sku, product, tx.now))
   })
 }

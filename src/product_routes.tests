@@ -1,5 +1,6 @@
+import tasks
 import server/scenarios { kill, start }
-import ./scenes { add_product, add_seller, with_market }
+import ./scenes { add_product, add_seller, ask, at, plan_price, with_market }
 
 test "a product is listed once, in a category that exists, and survives a crash" with scenarios {
   with_market((_, ayse) => {
@@ -23,5 +24,55 @@ test "each seller pages through their own products" with scenarios {
     first = ayse.get("/products?limit=1")
     expect first.text_at("items.0.sku") == "kite"
     expect ayse.get("/products?from={first.text_at("next")}").text_at("items.0.sku") == "yoyo"
+  })
+}
+
+test "a price cut shrinks a later sale's discount, until it would leave none" with scenarios {
+  with_market((_, ayse) => {
+    _ = ask(ayse, "kite", "03-20T14", 8_000)
+    cut = ayse.post("/products/kite/prices", `{"price":8001}`)
+    expect cut.int_at("price") == 8_001 and cut.int_at("sales.0.discount") == 1
+
+    refused = plan_price(ayse, "kite", "03-15T00", 8_000)
+    expect refused.status() == 409 and refused.text_at("conflicting_sale") == at("03-20T14")
+    expect plan_price(ayse, "kite", "03-01T11", 20_000).text_at("error") == "too_late"
+    expect ayse.get("/products/kite").body == cut.body
+  })
+}
+
+test "a planned rise can't be withdrawn once a sale relies on it" with scenarios {
+  with_market((_, ayse) => {
+    expect plan_price(ayse, "kite", "03-05T00", 15_000).int_at("price") == 10_000
+    _ = plan_price(ayse, "kite", "06-01T00", 16_000)
+    expect ask(ayse, "kite", "04-04T00", 12_000).int_at("discount") == 3_000
+    expect ayse.delete("/products/kite/prices/{at("03-05T00")}").text_at("error")
+      == "disqualifies_sale"
+    expect ayse.delete("/products/kite/prices/{at("06-01T00")}").int_at("prices.size") == 2
+    expect ayse.delete("/products/kite/prices/{at("06-01T00")}").status() == 404
+  })
+}
+
+test "of a sale and a price cut that race and can't both stand, exactly one does" with scenarios {
+  with_market((_, ayse) => {
+    statuses = simulate(only: [], () => tasks.map_index(2, i => {
+      reply = if i == 0 {
+        ask(ayse, "kite", "03-20T14", 9_000)
+      } else {
+        plan_price(ayse, "kite", "03-10T00", 8_000)
+      }
+
+      reply.status()
+    }))
+
+    expect statuses == [201, 409] or statuses == [409, 200]
+  })
+}
+
+test "only stock that isn't promised can be removed" with scenarios {
+  with_market((_, ayse) => {
+    _ = ask(ayse, "kite", "03-20T14", 8_000, 7)
+    expect ayse.post("/products/kite/stock", `{"change":-4}`).text_at("error") == "not_enough_stock"
+    expect ayse.post("/products/kite/stock", `{"change":-3}`).int_at("stock") == 7
+    expect ayse.post("/products/kite/stock", `{"change":20}`).int_at("stock") == 27
   })
 }

@@ -45,3 +45,10 @@ pub fn ask(seller: TestClient, sku: Str, hour: Str, price: Int, quantity: Int = 
   wanted = json.object().put("starts", at(hour)).put("price", price).put("quantity", quantity)
   seller.post("/products/{sku}/sales", wanted.finish())
 }
+
+pub fn plan_price(seller: TestClient, sku: Str, hour: Str, price: Int) -> Reply {
+  seller.post(
+    "/products/{sku}/prices",
+    json.object().put("from", at(hour)).put("price", price).finish(),
+  )
+}
