@@ -134,3 +134,14 @@ fn Book.adopt(edit self, take prices: Schedule) {
 
   @prices = prices
 }
+
+// Taking a sale away can't lower any later sale's lowest recent price, so they need no checking.
+pub fn Book.cancel_sale(edit self, hour: Hour, now: Moment) {
+  claim succeeds == (now < start_of(hour))
+  claim @sales == if succeeds { (old @sales).filter(sale => sale.hour != hour) } else { old @sales }
+  claim @prices == old @prices and @stock == old @stock
+  claim @has_same_past(old self, now)
+
+  if start_of(hour) <= now { fail Refusal { reason: :too_late } }
+  @sales.retain(sale => sale.hour != hour)
+}

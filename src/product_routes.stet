@@ -118,7 +118,7 @@ fn withdraw_price(
 }
 
 // Makes one change to a product's book, and replies with the product or the refusal.
-fn change_book(
+pub fn change_book(
   caller: SignedIn<Text>,
   request: Request,
   sku: Str,

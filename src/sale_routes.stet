@@ -1,19 +1,22 @@
-// The routes by which a seller books sales.
+// The routes by which a seller books sales, and follows them through.
 import error
 import json { Json }
 import time
 import server/http { Request, Response, SignedIn }
 import server/verbs { Verbs }
 import ./access
+import ./book { Book }
 import ./booking
 import ./calendar
 import ./deal { Quantity, Sale }
 import ./prices { Kurus }
+import ./product_routes { change_book }
 import ./state { database, Sku }
 import ./views
 
 pub fn add_routes(edit router: http.Router<Text>) {
   router.write("POST /products/:sku/sales", request_sale)
+  router.write("DELETE /products/:sku/sales/:starts", cancel)
 }
 
 data SaleRequest is Json { starts: time.Timestamp, price: Kurus, quantity: Quantity }
@@ -42,4 +45,17 @@ fn request_sale(
     access.save_product(edit state, viewer, sku, product)
     http.json_of(201, views.sale_view(product.book, sale))
   })
+}
+
+fn cancel(caller: SignedIn<Text>, request: Request, sku: Sku, starts: time.Timestamp) -> Response {
+  change_book(
+    caller,
+    request,
+    sku,
+    (book, now) => book.cancel_sale(sale_starting(book, starts).hour, now),
+  )
+}
+
+fn sale_starting(book: Book, starts: time.Timestamp) -> Sale {
+  error.found(book.sale_at(error.found(calendar.hour_starting(starts))))
 }

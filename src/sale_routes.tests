@@ -130,3 +130,26 @@ test "an hour that has passed gets the next one" with scenarios {
     expect ayse.post("/products/kite/sales", long_ago).text_at("first_date") == at("03-01T13")
   })
 }
+
+test "canceling a sale frees its slot and its stock, and restores a later discount" with scenarios {
+  with_market((operator, ayse) => {
+    _ = operator.put("/categories/toys", `{"deals_per_hour":1}`)
+    _ = add_product(ayse, "ball")
+    _ = ask(ayse, "kite", "03-10T14", 9_000, 9)
+    expect ask(ayse, "kite", "03-20T14", 7_000).int_at("discount") == 2_000
+    expect ask(ayse, "ball", "03-10T14", 9_000).status() == 409
+
+    kite = ayse.delete("/products/kite/sales/{at("03-10T14")}")
+    expect kite.int_at("promised") == 1 and kite.int_at("sales.0.discount") == 3_000
+    expect ask(ayse, "ball", "03-10T14", 9_000).status() == 201
+    expect ayse.delete("/products/kite/sales/{at("03-10T14")}").status() == 404
+  })
+}
+
+test "a sale can't be canceled once it has begun" with scenarios {
+  with_market((_, ayse) => {
+    _ = ask(ayse, "kite", "03-01T13", 9_000)
+    scenarios.wait(1h)
+    expect ayse.delete("/products/kite/sales/{at("03-01T13")}").text_at("error") == "too_late"
+  })
+}
