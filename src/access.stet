@@ -1,4 +1,4 @@
-// Who may see what. Handlers look inside a product only through these functions.
+// Who may see what. Handlers look inside a seller's rows only through these functions.
 import error
 import server/http
 import server/private_rows { Private, Reader }
@@ -23,7 +23,7 @@ pub fn writer_for(tx: Tx) -> Viewer {
 
 pub fn Viewer.seller(self) -> Str { @reader.owner }
 
-pub fn read_product(viewer: Viewer, stored: Private<Product>) -> Product? {
+pub fn read_own<T: Copy>(viewer: Viewer, stored: Private<T>) -> T? {
   claim if result is not none { stored.owner == viewer.reader.owner }
 
   stored.read(viewer.reader)
@@ -32,7 +32,7 @@ pub fn read_product(viewer: Viewer, stored: Private<Product>) -> Product? {
 // Each seller has their own SKUs, so another seller's gets 404.
 pub fn product(state: State, viewer: Viewer, sku: Str) -> Product {
   stored = error.found(state.products.get((viewer.seller(), sku)))
-  error.found(read_product(viewer, stored))
+  error.found(read_own(viewer, stored))
 }
 
 pub fn save_product(edit state: State, viewer: Viewer, sku: Str, take saved: Product) {

@@ -1,7 +1,7 @@
 // One product's stock, prices and sales. Only this module can change them, and the claims on Book
 // hold whatever it's asked to do.
 import server/store
-import ./calendar { Hour, start_of }
+import ./calendar { Hour, end_of, start_of }
 import ./deal { Sale, is_offered, is_real_deal }
 import ./prices { Change, Kurus, Schedule }
 import ./refusal { Refusal }
@@ -19,7 +19,7 @@ pub type Book {
   pub readonly sales: List<Sale> = [],
 }
   // The same stock is never promised twice.
-  claim @sales.sum(sale => sale.quantity) <= @stock
+  claim @sales.sum(sale => sale.promised()) <= @stock
   // No confirmed sale is ever disqualified.
   claim every sale in @sales { deal.qualifies(@prices, @sales, sale) }
   // allow(slow-guard): there are at most `max_sales`.
@@ -33,7 +33,12 @@ pub fn Book.new(price: Kurus, stock: Stock, now: Moment) -> Book {
   Book { stock, prices: Schedule(now, price) }
 }
 
-pub fn Book.promised(self) -> Int { @sales.sum(sale => sale.quantity) }
+// A sale holds its stock until it's settled, and not just until it ends, as any of it may be sold.
+pub fn Book.promised(self) -> Int {
+  claim result == @sales.sum(sale => if sale.is_settled { 0 } else { sale.quantity })
+
+  @sales.sum(sale => sale.promised())
+}
 
 pub fn Book.sale_at(self, hour: Hour) -> Sale? { @sales.first_where(sale => sale.hour == hour) }
 
@@ -144,4 +149,25 @@ pub fn Book.cancel_sale(edit self, hour: Hour, now: Moment) {
 
   if start_of(hour) <= now { fail Refusal { reason: :too_late } }
   @sales.retain(sale => sale.hour != hour)
+}
+
+// Takes the units that `sale` sold out of stock, and frees the rest.
+pub fn Book.settle(edit self, sale: Sale, sold: Stock, now: Moment) {
+  proved require @sales.has(sale)
+  claim succeeds == (end_of(sale.hour) <= now and not sale.is_settled and sold <= sale.quantity)
+  claim if succeeds {
+    @stock == old @stock - sold and @promised() == old @promised() - sale.quantity
+  }
+
+  claim if succeeds { @sales.has(Sale { ..sale, is_settled: true }) } else { self == old self }
+  claim every other in old @sales { other == sale or @sales.has(other) }
+  claim @prices == old @prices
+  claim @has_same_past(old self, now)
+
+  if now < end_of(sale.hour) { fail Refusal { reason: :not_over } }
+  if sale.is_settled { fail Refusal { reason: :already_settled } }
+  if sold > sale.quantity { fail Refusal { reason: :oversold } }
+  at = @sales.find(sale) else panic("the sale is in this book")
+  @sales[at].is_settled = true
+  @stock -= sold
 }

@@ -106,3 +106,14 @@ test "a product has at most 5,000 price changes" {
     ..,
   }
 }
+
+test "a sale is settled once, after it ends, for no more than its quantity" {
+  var book = with_one_sale()
+  sale = book.sales[0]
+  expect book.settle(sale, 4, start_of(101) - 1ms) fails Refusal { reason: :not_over, .. }
+  expect book.settle(sale, 7, start_of(101)) fails Refusal { reason: :oversold, .. }
+  book.settle(sale, 4, start_of(101))
+  expect book.stock == 6 and book.promised() == 0
+  expect book.settle(book.sales[0], 0, start_of(101)) fails Refusal { reason: :already_settled, .. }
+  expect book.refusal(sale_at(110, 800), start_of(101))?.reason == :price_too_high
+}

@@ -8,7 +8,19 @@ pub type Quantity = Int where 1 <= it <= 1_000_000_000
 // A sale keeps the terms that it was booked under, so a new policy can't disqualify it.
 pub data Terms { look_back_days: LookBackDays, min_discount_percent: Percent }
 
-pub data Sale { hour: Hour, price: Kurus, quantity: Quantity, terms: Terms }
+// A sale is settled once its seller has reported what it sold. It then holds no stock, but its
+// price still counts against later sales.
+pub data Sale {
+  hour: Hour,
+  price: Kurus,
+  quantity: Quantity,
+  terms: Terms,
+  is_settled: Bool = false,
+}
+
+pub fn Sale.promised(self) -> Int {
+  if @is_settled { 0 } else { @quantity }
+}
 
 // The rule in the spec's words. The code below doesn't use these, and is proved to agree with them.
 

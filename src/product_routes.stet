@@ -61,7 +61,7 @@ fn list(
     viewer = access.viewer_for(caller)
     rows = state.products.all().under(viewer.seller())
     page = rows.page(wanted.from, wanted.limit, ((_, sku), stored) => {
-      product = try access.read_product(viewer, stored)
+      product = try access.read_own(viewer, stored)
       ProductLine { sku, name: product.name, category: product.category }
     })
 

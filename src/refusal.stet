@@ -9,6 +9,9 @@ pub table Reason    | message: Str {
   too_much_stock    | "A product can have at most 1,000,000,000 units in stock."
   too_many_sales    | "This product has too many recent and planned sales."
   too_many_prices   | "This product has too many recent and planned price changes."
+  not_over          | "That sale hasn't ended yet."
+  already_settled   | "That sale's result has already been reported."
+  oversold          | "That's more than the sale's quantity."
   price_too_high    | "The price doesn't undercut the product's lowest recent price and its regular price."
   disqualifies_sale | "That would disqualify a confirmed sale."
   hour_full         | "That hour has all of its deals."

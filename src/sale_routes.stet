@@ -3,20 +3,23 @@ import error
 import json { Json }
 import time
 import server/http { Request, Response, SignedIn }
+import server/private_rows { Private }
 import server/verbs { Verbs }
 import ./access
-import ./book { Book }
+import ./book { Book, Stock }
 import ./booking
 import ./calendar
 import ./deal { Quantity, Sale }
 import ./prices { Kurus }
 import ./product_routes { change_book }
-import ./state { database, Sku }
-import ./views
+import ./state { database, SaleResult, Sku }
+import ./views { Page, PageWanted, ResultView }
 
 pub fn add_routes(edit router: http.Router<Text>) {
   router.write("POST /products/:sku/sales", request_sale)
   router.write("DELETE /products/:sku/sales/:starts", cancel)
+  router.write("POST /products/:sku/sales/:starts/result", settle)
+  router.read("GET /products/:sku/results", list_results)
 }
 
 data SaleRequest is Json { starts: time.Timestamp, price: Kurus, quantity: Quantity }
@@ -54,6 +57,53 @@ fn cancel(caller: SignedIn<Text>, request: Request, sku: Sku, starts: time.Times
     sku,
     (book, now) => book.cancel_sale(sale_starting(book, starts).hour, now),
   )
+}
+
+data Report is Json { sold: Stock }
+
+fn settle(
+  caller: SignedIn<Text>,
+  request: Request,
+  sku: Sku,
+  starts: time.Timestamp,
+  report: Report,
+) -> Response {
+  database.write(request, caller, (state, tx) => {
+    viewer = access.writer_for(tx)
+    var product = access.product(state, viewer, sku)
+    sale = sale_starting(product.book, starts)
+    lowest_price = views.sale_view(product.book, sale).lowest_price
+    product.book.settle(sale, report.sold, tx.now) catch refusal { return views.refused(refusal) }
+    access.save_product(edit state, viewer, sku, product)
+
+    result = SaleResult {
+      price: sale.price,
+      lowest_price,
+      quantity: sale.quantity,
+      sold: report.sold,
+    }
+
+    state.results.insert((viewer.seller(), sku, sale.hour), Private(viewer.seller(), result))
+    http.json_of(201, views.result_view(sale.hour, result))
+  })
+}
+
+fn list_results(
+  caller: SignedIn<Text>,
+  request: Request,
+  sku: Sku,
+  wanted: PageWanted,
+) -> Page<ResultView> {
+  database.read(request, state => {
+    viewer = access.viewer_for(caller)
+    if not state.products.has((viewer.seller(), sku)) { fail error.not_found() }
+    rows = state.results.all().under((viewer.seller(), sku)).reversed()
+    page = rows.page(wanted.from, wanted.limit, ((_, _, hour), stored) => {
+      views.result_view(hour, try access.read_own(viewer, stored))
+    })
+
+    Page { items: page.items, next: page.next }
+  })
 }
 
 fn sale_starting(book: Book, starts: time.Timestamp) -> Sale {

@@ -153,3 +153,24 @@ test "a sale can't be canceled once it has begun" with scenarios {
     expect ayse.delete("/products/kite/sales/{at("03-01T13")}").text_at("error") == "too_late"
   })
 }
+
+test "a sale holds its stock until its result is in, and its record keeps the discount"
+    with scenarios {
+  with_market((_, ayse) => {
+    _ = ask(ayse, "kite", "03-01T13", 9_000, 10)
+    report = "/products/kite/sales/{at("03-01T13")}/result"
+    expect ayse.post(report, `{"sold":4}`).text_at("error") == "not_over"
+    scenarios.wait(2h)
+    expect ask(ayse, "kite", "03-10T14", 8_000).text_at("error") == "not_enough_stock"
+
+    expect ayse.post(report, `{"sold":4}`).status() == 201
+    expect ayse.post(report, `{"sold":4}`).text_at("error") == "already_settled"
+    kite = ayse.get("/products/kite")
+    expect kite.int_at("stock") == 6
+      and kite.int_at("promised") == 0
+      and kite.int_at("sales.size") == 0
+    expect ask(ayse, "kite", "03-10T14", 8_000, 6).int_at("lowest_price") == 9_000
+    expect ayse.get("/products/kite/results").json_at("items")
+      == `[{"starts":"2027-03-01T13:00:00+03:00","price":9000,"lowest_price":10000,"discount":1000,"quantity":10,"sold":4}]`
+  })
+}

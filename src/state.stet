@@ -2,9 +2,11 @@
 import server/private_rows { Private }
 import server/saved_state { Tx }
 import server/store
-import ./book { Book }
+import ./book { Book, Stock }
 import ./calendar { Hour }
+import ./deal { Quantity }
 import ./policy { Category, Policy, first_policy }
+import ./prices { Kurus }
 
 // The role of those who run the marketplace. Every other member is a seller.
 pub const operator_role = 1
@@ -15,6 +17,9 @@ pub type Sku = Text
 pub type ProductName = Text where 1 <= it.char_count() <= 200
 
 pub data Product { name: ProductName, category: Text, book: Book }
+
+// The lasting record of a settled sale.
+pub data SaleResult { price: Kurus, lowest_price: Kurus, quantity: Quantity, sold: Stock }
 
 // The date book. It's an index of the products' own sales, so the two can't disagree.
 pub data Slots { hour: store.Index<Hour>, category_hour: store.Index<(Text, Hour)> }
@@ -37,6 +42,9 @@ pub type State {
 
   // The key is the seller's id and the SKU.
   pub products: store.Table<(Text, Text), Private<Product>, store.InMemory, Slots> = store.Table(),
+
+  // The key is the product's, and the sale's hour.
+  pub results: store.Table<(Text, Text, Hour), Private<SaleResult>> = store.Table(),
 }
 
 pub State is store.Tables
@@ -64,7 +72,7 @@ pub State is saved_state.Stored {
   keeps_members = true
 
   fn rules(before: State, after: State, edit tx: Tx) {
-    State { policy, categories, products } = after
+    State { policy, categories, products, results } = after
 
     same_policy =
       policy == before.policy and categories.all_changes(before.categories, (_, _, _) => false)
@@ -72,6 +80,8 @@ pub State is saved_state.Stored {
 
     only_own = products.all_changes(before.products, ((seller, _), _, _) => seller == tx.user_id)
       and products.all_new_values(before.products, row => row.owner, owner => owner == tx.user_id)
+      and results.all_changes(before.results, ((seller, _, _), _, _) => seller == tx.user_id)
+      and results.all_new_values(before.results, row => row.owner, owner => owner == tx.user_id)
     kept_only_own = tx.keeps_rule("a seller changes only their own products", only_own)
     proved require kept_only_own
 

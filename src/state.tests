@@ -41,6 +41,13 @@ test "a seller changes only their own products" {
   )
 }
 
+test "a seller adds only their own results" {
+  result = SaleResult { price: 900, lowest_price: 1000, quantity: 1, sold: 1 }
+  (key, owner) = (each("ayse", "burak"), each("ayse", "burak"))
+  expect is_allowed("ayse", state => state.results.put((key, "0", 5), Private(owner, result)))
+    == (key == "ayse" and owner == "ayse")
+}
+
 test "a seller has at most 10,000 products" {
   expect is_allowed("ayse", state => for i in 1..10_000 { add_kite(edit state, "ayse", "{i}") })
   expect not is_allowed("ayse", state => for i in 1..10_001 { add_kite(edit state, "ayse", "{i}") })

@@ -6,7 +6,7 @@ import ./calendar { Hour, end_of, hour_text, local_text }
 import ./deal { Sale, is_lowest_recent }
 import ./prices { Kurus }
 import ./refusal { Refusal }
-import ./state { Product }
+import ./state { Product, SaleResult }
 
 pub type PageSize = Int where 1 <= it <= 200
 pub data PageWanted is http.Query { from: Text = "", limit: PageSize = 50 }
@@ -40,7 +40,10 @@ pub fn product_view(sku: Str, product: Product, now: Moment) -> ProductView {
       from: local_text(change.from),
       price: change.price,
     }),
-    sales: book.sales.sorted_by(sale => sale.hour).map(sale => sale_view(book, sale)),
+    sales: book.sales
+      .filter(sale => not sale.is_settled)
+      .sorted_by(sale => sale.hour)
+      .map(sale => sale_view(book, sale)),
   }
 }
 
@@ -77,6 +80,27 @@ pub fn sale_view(book: Book, sale: Sale) -> SaleView {
     lowest_price: lowest,
     discount,
     discount_percent: discount * 100 / lowest,
+  }
+}
+
+pub data ResultView is Json {
+  starts: Text,
+  price: Int,
+  lowest_price: Int,
+  discount: Int,
+  quantity: Int,
+  sold: Int,
+}
+
+pub fn result_view(hour: Hour, settled: SaleResult) -> ResultView {
+  SaleResult { price, lowest_price, quantity, sold } = settled
+  ResultView {
+    starts: hour_text(hour),
+    price,
+    lowest_price,
+    discount: lowest_price - price,
+    quantity,
+    sold,
   }
 }
 
