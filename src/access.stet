@@ -1,9 +1,13 @@
 // Who may see what. Handlers look inside a seller's rows only through these functions.
 import error
+import format
 import server/http
+import server/members { Members }
 import server/private_rows { Private, Reader }
 import server/saved_state { Tx }
+import ./calendar { Hour, hour_of }
 import ./state { Product, State }
+import ./views { DealView }
 
 // The seller who is asking. The field is private, so that handlers can't read a row themselves.
 pub check Viewer { reader: Reader }
@@ -37,4 +41,39 @@ pub fn product(state: State, viewer: Viewer, sku: Str) -> Product {
 
 pub fn save_product(edit state: State, viewer: Viewer, sku: Str, take saved: Product) {
   state.products.put((viewer.seller(), sku), Private(viewer.seller(), saved))
+}
+
+// A deal is public only while it runs, so that rivals and shoppers can't plan around it.
+pub fn running_deals(state: State, sellers: Members, now: Moment) -> List<DealView> {
+  deals_in(state, sellers, hour_of(now))
+}
+
+pub fn booked_deals(
+  _: http.Staff<Text>,
+  state: State,
+  sellers: Members,
+  hour: Hour,
+) -> List<DealView> {
+  deals_in(state, sellers, hour)
+}
+
+// The hour's sales that haven't been settled.
+fn deals_in(state: State, sellers: Members, hour: Hour) -> List<DealView> {
+  var deals = List<DealView>()
+  for row in state.products.all_with_key(it => it.hour, hour) {
+    ((seller_id, sku), stored) = (row.key(), row.value())
+    seller = sellers.get(seller_id) else continue  // A removed seller's rows outlast them briefly.
+    listed = stored.read(private_rows.read_as(stored.owner)) else panic("it's read as its owner")
+    sale = listed.book.sale_at(hour) else panic("the index is of the product's sales")
+    if sale.is_settled { continue }
+    deals.push(DealView {
+      seller: seller.name,
+      sku,
+      name: listed.name,
+      category: listed.category,
+      sale: format.Flat(views.sale_view(listed.book, sale)),
+    })
+  }
+
+  deals
 }

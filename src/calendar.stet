@@ -23,8 +23,11 @@ pub fn hour_starting(timestamp: time.Timestamp) -> Hour? {
   if time.Timestamp.of(start_of(hour)) == timestamp { hour } else { none }
 }
 
-// The hour that begins at midnight in Turkey.
-pub fn first_hour_of(date: time.Date) -> Hour { date.day_number() * 24 - utc_offset_minutes / 60 }
+// The hours of a day in Turkey.
+pub fn hours_of(date: time.Date) -> List<Hour> {
+  midnight = date.day_number() * 24 - utc_offset_minutes / 60
+  List<Hour>.filled_by(24, i => midnight + i)
+}
 
 pub fn local_text(moment: Moment) -> Text {
   time.Timestamp.of(moment).format_with_offset(utc_offset_minutes)

@@ -16,5 +16,6 @@ expect hour_written("9999-12-31T23:00:00Z") is not none
 test "a day begins at midnight in Turkey, in winter and in summer" {
   text = each("2027-01-01", "2027-07-01")
   date = time.Date.read(text) else panic("it's a date")
-  expect local_text(start_of(first_hour_of(date))) == "{text}T00:00:00+03:00"
+  expect hour_text(hours_of(date)[0]) == "{text}T00:00:00+03:00"
+  expect hours_of(date).last().map(hour_text) == "{text}T23:00:00+03:00"
 }

@@ -12,15 +12,19 @@ import server/private_rows
 import server/saved_state
 import ./access
 import ./accounts
+import ./deal_routes
 import ./policy_routes
 import ./product_routes
 import ./sale_routes
 import ./state { database, operator_role }
 
-// A product's prices and plans can only be read for its seller.
+// A product's prices and plans can only be read for its seller. The exceptions are its running
+// deal, which anyone may see, and its other bookings, which the operator may.
 claim never uses private_rows.read_as except [
   access.viewer_for,
   access.writer_for,
+  access.running_deals,
+  access.booked_deals,
   state.State.rules,
 ]
 
@@ -29,6 +33,7 @@ fn add_routes(edit router: http.Router<Text>) {
   policy_routes.add_routes(edit router)
   product_routes.add_routes(edit router)
   sale_routes.add_routes(edit router)
+  deal_routes.add_routes(edit router)
   router.health("/healthz", () => true)
 }
 

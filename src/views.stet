@@ -1,4 +1,5 @@
 // What clients are sent. Money is in kuruş, and times are Turkey's.
+import format
 import json { Json }
 import server/http
 import ./book { Book }
@@ -81,6 +82,14 @@ pub fn sale_view(book: Book, sale: Sale) -> SaleView {
     discount,
     discount_percent: discount * 100 / lowest,
   }
+}
+
+pub data DealView is Json {
+  seller: Text,
+  sku: Text,
+  name: Text,
+  category: Text,
+  sale: format.Flat<SaleView>,
 }
 
 pub data ResultView is Json {
