@@ -1,8 +1,9 @@
 // One product's stock, prices and sales. Only this module can change them, and the claims on Book
 // hold whatever it's asked to do.
 import server/store
-import ./calendar { Hour, end_of, start_of }
+import ./calendar { Hour, end_of, hour_of, start_of }
 import ./deal { Sale, is_offered, is_real_deal }
+import ./policy { max_look_back_days }
 import ./prices { Change, Kurus, Schedule }
 import ./refusal { Refusal }
 
@@ -170,4 +171,50 @@ pub fn Book.settle(edit self, sale: Sale, sold: Stock, now: Moment) {
   at = @sales.find(sale) else panic("the sale is in this book")
   @sales[at].is_settled = true
   @stock -= sold
+}
+
+// Drops the prices and settled sales that no look-back period can reach any more, so that a product
+// can go on for years within its quotas.
+pub fn Book.forget_old(edit self, now: Moment) {
+  claim every sale in old @sales { sale.is_settled or @sales.has(sale) }
+  claim @stock == old @stock and @promised() == old @promised()
+  claim every moment: Moment {
+    every price: Kurus {
+      if (old self).still_matters(moment, now) {
+        is_offered(@prices, @sales, moment, price)
+          == is_offered(old @prices, old @sales, moment, price)
+      }
+    }
+  }
+
+  cutoff = @oldest_needed(now)
+  prices = @prices.since(start_of(cutoff))
+  sales = @sales.filter(sale => sale.hour >= cutoff)
+  prove every sale in sales { is_real_deal(prices, sales, sale) } by {
+    prove is_real_deal(@prices, @sales, sale)
+    prove any change in prices.changes { change.from < start_of(sale.hour) }
+  }
+
+  self = Book { stock: @stock, prices, sales }
+}
+
+fn Book.oldest_needed(self, now: Moment) -> Hour {
+  claim start_of(result) <= now - 24h * max_look_back_days
+  claim every sale in @sales {
+    sale.is_settled or result <= sale.hour - 24 * max_look_back_days
+  }
+
+  var oldest = hour_of(now)
+  for sale in @sales {
+    if not sale.is_settled { oldest = min(oldest, sale.hour) }
+  }
+
+  Hour.of(oldest - 24 * max_look_back_days) else panic("the clock is out of range")
+}
+
+// Whether a sale that's still open, or any that's booked from now on, could look back at `moment`.
+pub spec fn Book.still_matters(self, moment: Moment, now: Moment) -> Bool {
+  now - moment <= 24h * max_look_back_days or any sale in @sales {
+    not sale.is_settled and (sale.looks_back_at(moment) or sale.is_on(moment))
+  }
 }

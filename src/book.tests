@@ -117,3 +117,20 @@ test "a sale is settled once, after it ends, for no more than its quantity" {
   expect book.settle(book.sales[0], 0, start_of(101)) fails Refusal { reason: :already_settled, .. }
   expect book.refusal(sale_at(110, 800), start_of(101))?.reason == :price_too_high
 }
+
+test "history is kept for an open sale, and then for the longest look-back period" {
+  var book = with_one_sale()
+  for hour in [90, 200] {
+    book.change_price(Change { from: start_of(hour), price: 1000 + hour }, opening)
+  }
+
+  before = copy book
+  book.forget_old(start_of(9_000))
+  expect book == before
+
+  book.settle(book.sales[0], 0, start_of(101))
+  book.forget_old(start_of(101 + 90 * 24) - 1ms)
+  expect book.sales.size == 1 and book.prices.changes.map(change => change.price) == [1090, 1200]
+  book.forget_old(start_of(9_000))
+  expect book.sales.is_empty() and book.prices.changes.map(change => change.price) == [1200]
+}

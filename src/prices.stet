@@ -77,6 +77,23 @@ pub fn Schedule.without_change(self, from: Moment) -> Schedule {
   Schedule { changes: @changes[..@count_before(from)] + @changes[@count_through(from)..] }
 }
 
+// Drops the changes that were superseded before `cutoff`.
+pub fn Schedule.since(self, cutoff: Moment) -> Schedule {
+  claim every moment: Moment {
+    if moment >= cutoff { result.price_at(moment) == @price_at(moment) }
+  }
+
+  claim every moment: Moment {
+    result.price_at(moment) is none or result.price_at(moment) == @price_at(moment)
+  }
+
+  claim every change in @changes {
+    result.changes[0].from < cutoff or result.changes.has(change)
+  }
+
+  Schedule { changes: @changes[max(@count_before(cutoff) - 1, 0)..] }
+}
+
 fn Schedule.count_before(self, moment: Moment) -> Int {
   @changes.partition_point(change => change.from < moment)
 }

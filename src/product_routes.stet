@@ -127,6 +127,7 @@ pub fn change_book(
   database.write(request, caller, (state, tx) => {
     viewer = access.writer_for(tx)
     var product = access.product(state, viewer, sku)
+    product.book.forget_old(tx.now)
     change(edit product.book, tx.now) catch Refusal(refusal) { return views.refused(refusal) }
     access.save_product(edit state, viewer, sku, product)
     http.json_of(200, product_view(sku, product, tx.now))

@@ -34,6 +34,7 @@ fn request_sale(
   database.write(request, caller, (state, tx) => {
     viewer = access.writer_for(tx)
     var product = access.product(state, viewer, sku)
+    product.book.forget_old(tx.now)
     terms = booking.terms_for(state, product)
     sale = Sale { hour, price: wanted.price, quantity: wanted.quantity, terms }
     if booking.refusal(state, product, sale, tx.now) is some(refusal) {

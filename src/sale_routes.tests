@@ -174,3 +174,18 @@ test "a sale holds its stock until its result is in, and its record keeps the di
       == `[{"starts":"2027-03-01T13:00:00+03:00","price":9000,"lowest_price":10000,"discount":1000,"quantity":10,"sold":4}]`
   })
 }
+
+test "old prices are forgotten, but a sale's result isn't" with scenarios {
+  with_market((_, ayse) => {
+    _ = ask(ayse, "kite", "03-01T13", 9_000)
+    scenarios.wait(2h)
+    _ = ayse.post("/products/kite/sales/{at("03-01T13")}/result", `{"sold":1}`)
+    _ = ayse.post("/products/kite/prices", `{"price":12000}`)
+    scenarios.move_clock(24h * 100)
+
+    back = scenes.log_in("ayse")
+    expect ask(back, "kite", "07-01T10", 11_000).int_at("lowest_price") == 12_000
+    expect back.get("/products/kite").int_at("prices.size") == 1
+    expect back.get("/products/kite/results").int_at("items.0.lowest_price") == 10_000
+  })
+}
