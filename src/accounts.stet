@@ -1,14 +1,17 @@
 // Accounts. Nobody joins by themselves, since a seller can take the marketplace's few slots and
 // publish deals in its name.
+import error
 import json { Json }
 import server/account
 import server/http { Anyone, NoLimit, Request, Response, SignedIn, Staff }
 import server/members
 import server/verbs { Verbs }
-import ./state { database }
+import ./state { database, State }
 
 pub fn add_routes(edit router: http.Router<Text>) {
   router.write("POST /logout", log_out)
+  router.write("DELETE /sellers/:name", remove_seller)
+  members.on_removed(edit router, database, State.remove_seller)
 
   // These hash a password, so they get a longer time limit.
   router.with(members.slow, group => {
@@ -26,6 +29,14 @@ fn add_seller(caller: Staff<Text>, request: Request, new: NewSeller) -> Response
   database.write(request, caller, (_, tx) => {
     seller = members.add_account(edit tx, new.name, password, database)
     http.json_of(201, SellerView { id: seller.id, name: seller.name })
+  })
+}
+
+fn remove_seller(caller: Staff<Text>, request: Request, name: Str) -> Response {
+  database.write(request, caller, (_, tx) => {
+    seller = error.found(tx.members.any_by_name(name))
+    members.remove_account(edit tx, seller.id, members.as_staff(caller), database)
+    http.empty(204)
   })
 }
 

@@ -22,3 +22,18 @@ test "a seller replaces the password that the operator gave them" with scenarios
     expect anonymous().post("/login", `{"name":"ayse","password":"only mine now"}`).status() == 200
   })
 }
+
+test "removing a seller ends their session and frees their slots" with scenarios {
+  scenes.with_market((operator, ayse) => {
+    _ = scenes.ask(ayse, "kite", "03-10T14", 9_000)
+    expect ayse.delete("/sellers/operator").status() == 403
+    expect operator.delete("/sellers/operator").status() == 403
+    expect operator.delete("/sellers/ayse").status() == 204
+    expect ayse.get("/products").status() == 401
+    expect operator.get("/bookings/2027-03-10").int_at("deals.size") == 0
+    expect scenarios.becomes_true(
+      1m,
+      () => operator.get("/slots/2027-03-10").int_at("hours.14.free") == 4,
+    )
+  })
+}

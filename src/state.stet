@@ -61,6 +61,14 @@ pub fn State.category_deals_in(self, category: Str, hour: Hour) -> Int {
   @products.count_by(it => it.category_hour, (category, hour))
 }
 
+// Deletes a removed seller's rows, which frees their slots. The library calls it as that seller.
+pub fn State.remove_seller(edit self, edit tx: Tx, _seller: Str) {
+  // A new table won't compile until it's listed here.
+  State { policy: _, categories: _, products: _, results: _ } = self
+  _ = @products.remove_range(:under(tx.user_id))
+  _ = @results.remove_range(:under(tx.user_id))
+}
+
 // An hour may be over a limit that was lowered after it was booked, but then it can't gain a deal.
 fn State.is_overbooked(self, before: State, category: Str, hour: Hour) -> Bool {
   @deals_in(hour) > max(@policy.deals_per_hour, before.deals_in(hour))

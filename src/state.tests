@@ -68,3 +68,16 @@ test "nobody is booked into a full hour" {
   expect not is_allowed("ayse", state => add_deals(edit state, ["toys"; 3]))
   expect not is_allowed("ayse", state => add_deals(edit state, ["books"; 5]))
 }
+
+test "a removed seller's rows are deleted, and nobody else's are" {
+  var state = State {}, tx = saved_state.fake_tx("ayse", Moment.epoch())
+  result = SaleResult { price: 900, lowest_price: 1000, quantity: 1, sold: 1 }
+  for seller in ["ayse", "burak"] {
+    add_kite(edit state, seller, "0")
+    state.results.put((seller, "0", 5), Private(seller, result))
+  }
+
+  state.remove_seller(edit tx, "ayse")
+  expect state.products.all().keys() == [("burak", "0")]
+  expect state.results.all().keys() == [("burak", "0", 5)]
+}
