@@ -143,12 +143,15 @@ fn Book.adopt(edit self, take prices: Schedule) {
 
 // Taking a sale away can't lower any later sale's lowest recent price, so they need no checking.
 pub fn Book.cancel_sale(edit self, hour: Hour, now: Moment) {
-  claim succeeds == (now < start_of(hour))
+  claim succeeds == (now < start_of(hour) and (old self).sale_at(hour)?.is_settled != true)
   claim @sales == if succeeds { (old @sales).filter(sale => sale.hour != hour) } else { old @sales }
   claim @prices == old @prices and @stock == old @stock
   claim @has_same_past(old self, now)
 
   if start_of(hour) <= now { fail Refusal { reason: :too_late } }
+
+  // A settled sale only looks as if it's still to come when the clock has been set back.
+  if @sale_at(hour)?.is_settled == true { fail Refusal { reason: :already_settled } }
   @sales.retain(sale => sale.hour != hour)
 }
 

@@ -134,3 +134,9 @@ test "history is kept for an open sale, and then for the longest look-back perio
   book.forget_old(start_of(9_000))
   expect book.sales.is_empty() and book.prices.changes.map(change => change.price) == [1200]
 }
+
+test "a settled sale can't be canceled, even if the clock is set back" {
+  var book = with_one_sale()
+  book.settle(book.sales[0], 4, start_of(101))
+  expect book.cancel_sale(100, opening) fails Refusal { reason: :already_settled, .. }
+}
