@@ -20,3 +20,30 @@
 5. Nobody is booked into an hour that's full, for the marketplace or for the category.
 6. A price or a date that I'm offered instead really works, and no higher price or earlier date does.
 7. No other seller can see my plans or change my products.
+
+## Other rules
+- A look-back period ends as its sale begins. A price counts if it's in force at any moment of it,
+  and the regular price counts during earlier sales too.
+- To undercut a price is to be at least one kuruş below it.
+- Until a sale begins, its discount can shrink or grow with the prices and sales before it. A booking
+  guarantees the hour, the price and the stock.
+- A sale keeps the look-back period and least discount that it was booked under. Lowering a limit on
+  deals cancels none, and only stops new ones.
+- A sale holds its stock until its seller settles it, however long after its end that is. Settling
+  takes what was sold out of stock, and frees the rest. A sale that sold nothing still lowers the bar.
+- A price change replaces one for the same moment, and leaves later planned changes in place.
+- Withdrawing a planned price is refused, like any change, if it would disqualify a sale.
+- An offered price or date isn't held, so another seller may take the slot first.
+- A product can't be deleted, listed again under its SKU or moved to another category, and a category
+  can't be deleted. To close a category, set its deals per hour to 0.
+- Only the operator adds sellers, and is the one who can end a sale that's running, by removing its
+  seller.
+- A product forgets prices and settled sales once they're 90 days older than both now and its oldest
+  unsettled sale. The results of settled sales are kept.
+- Turkey is taken to be at UTC+3 all year, and "now" is the server's clock.
+- Quotas: plans reach 366 days ahead. A seller has up to 10,000 products, and a product up to 500
+  sales and 5,000 price changes that it hasn't forgotten.
+- Sizes: a look-back period is 1 to 90 days, an hour has up to 100 deals, a price is up to ten billion
+  lira, and stock is up to a billion units. A SKU has up to 64 ASCII letters, digits, `-` and `_`, a
+  category's name up to 64 lower-case ASCII letters, digits and `-`, and a product's name up to 200
+  characters.

@@ -1,3 +1,104 @@
 # Flash Sale Date Book
 
-An HTTP service that books marketplace sellers into featured sales. SPEC.md says what it's for.
+An HTTP service that books marketplace sellers into one-hour featured sales. A sale has to undercut
+the lowest price that its product has in the look-back period before it, counting planned price
+changes and other booked sales. A request gets a booking, or else the highest price and the first
+date that would work. NOTES.md has the choices that were made where SPEC.md is silent.
+
+## Running it
+
+    stet build
+    OPERATOR_NAME=operator OPERATOR_PASSWORD='a long secret' tmp/main
+
+It listens on `HOST` and `PORT` (127.0.0.1:8080), and keeps its data in the folder `DATA` (data/).
+The two settings above create the operator, the first time that it starts.
+
+In another shell, the operator adds a category and a seller:
+
+    api() { curl -s "127.0.0.1:8080$1" -H "Authorization: Bearer $TOKEN" "${@:2}"; echo; }
+    log_in() { TOKEN=$(curl -s 127.0.0.1:8080/login --json "$1" | sed 's/.*"token":"\([^"]*\).*/\1/'); }
+
+    log_in '{"name": "operator", "password": "a long secret"}'
+    api /categories/toys -X PUT --json '{"deals_per_hour": 2}'
+    api /sellers --json '{"name": "ayse", "password": "another secret"}'
+
+The seller lists a kite at 100 lira, and books it at 80 lira next week:
+
+    log_in '{"name": "ayse", "password": "another secret"}'
+    api /products --json '{"sku": "kite", "name": "Uçurtma", "category": "toys", "price": 10000, "stock": 50}'
+    in_days() { date -d "+$1 days" +%FT14:00:00+03:00; }
+    api /products/kite/sales --json '{"starts": "'$(in_days 7)'", "price": 8000, "quantity": 20}'
+
+That lowers the bar, so 90 lira a week later is refused. The reply has a `highest_price` of 7999, and
+a `first_date` 30 days after the first sale ends. A regular price of 75 lira is refused too, since it
+would disqualify the sale.
+
+    api /products/kite/sales --json '{"starts": "'$(in_days 14)'", "price": 9000, "quantity": 20}'
+    api /products/kite/prices --json '{"price": 7500}'
+
+## Routes
+
+Money is in whole kuruş. Times are RFC 3339, in any offset, and come back in Turkey's. A date is a
+day in Turkey, as in 2027-03-10. Send an `idempotency-key` header to make a write safe to retry.
+
+| Who | Route | Body | What it does |
+|-|-|-|-|
+| Anyone | `GET /deals` | | This hour's deals and their discounts |
+| Anyone | `GET /healthz` | | Whether the server is up |
+| Anyone | `POST /login` | `name`, `password` | Returns a bearer `token` |
+| Signed in | `POST /logout` | | Ends the session |
+| Signed in | `PUT /password` | `password`, `new_password` | Returns a new `token` |
+| Signed in | `GET /policy` | | The look-back period and the limits |
+| Signed in | `GET /slots/:date` | | Each hour's free slots, by category |
+| Seller | `POST /products` | `sku`, `name`, `category`, `price`, `stock` | Lists a product |
+| Seller | `GET /products` | | Their products |
+| Seller | `GET /products/:sku` | | Its prices, stock and unsettled sales |
+| Seller | `POST /products/:sku/stock` | `change` | Adds units, or removes them if it's negative |
+| Seller | `POST /products/:sku/prices` | `price`, optional `from` | Sets the regular price, now or later |
+| Seller | `DELETE /products/:sku/prices/:from` | | Withdraws a planned price |
+| Seller | `POST /products/:sku/sales` | `starts`, `price`, `quantity` | Requests the hour from `starts` |
+| Seller | `DELETE /products/:sku/sales/:starts` | | Cancels a sale that hasn't begun |
+| Seller | `POST /products/:sku/sales/:starts/result` | `sold` | Settles a sale that has ended |
+| Seller | `GET /products/:sku/results` | | Its settled sales, latest first |
+| Operator | `PUT /policy` | `look_back_days`, `deals_per_hour` | Sets the marketplace's limits |
+| Operator | `PUT /categories/:name` | `deals_per_hour`, optional `min_discount_percent` | Adds or changes a category |
+| Operator | `POST /sellers` | `name`, `password` | Adds a seller |
+| Operator | `DELETE /sellers/:name` | | Removes a seller, with their products, sales and results |
+| Operator | `GET /bookings/:date` | | The day's unsettled sales |
+
+The lists of products and results come in pages: pass `limit`, and a page's `next` as `from`.
+
+A refusal is a 409 with an `error` code (src/refusal.stet lists them), a `message`, and the
+`conflicting_sale` if one is in the way. A refused sale also has these, each only if there is one:
+- `highest_price`, at which the same hour and quantity would be booked.
+- `first_date`, the first hour from the one asked for in which the same price and quantity would be.
+
+## What's proved, and what isn't
+
+Proved, for every history of prices and sales:
+- Every confirmed sale is cheaper than each price on offer in its look-back period, by at least the
+  discount that its terms ask for, and cheaper than the regular price during its own hour.
+- A product's unsettled sales never promise more than its stock.
+- A sale's advertised discount is exactly the lowest price in that period less its own. It's never
+  zero, and its percentage is never rounded up.
+- A product refuses a sale or a price change only if it breaks one of those rules, is out of time,
+  repeats an hour, or is over a quota. A sale is also refused if its hour has no room.
+- The highest price and the first date would be accepted, and no higher price or earlier date (from
+  the one asked for) would be. If one is left out, there is none.
+- No booking, cancellation, settlement or price change alters a price that has already been offered,
+  as long as the clock isn't set back. Forgetting old history loses no price that an unsettled or
+  future sale looks back at.
+- A seller can change only their own products and results, and can't read another's, apart from the
+  lists of running deals and of bookings.
+
+Checked on every change, as the server runs: no booking takes an hour over the marketplace's or the
+category's limit, and only an operator changes those limits.
+
+Only tested:
+- That the routes pass the right request, time and terms to the proved code, and save and send its
+  answers. The whole server is compared with a plain hour-by-hour model for that.
+- Counting the deals in an hour, reading and writing times, the records of settled sales, and that
+  shoppers see only this hour's deals and only operators see the rest.
+- Requests that race, retries, crashes and disk faults.
+- Size. For a product at its quotas, the longest search for a date takes about a tenth of a second,
+  during which other writes wait.
