@@ -47,6 +47,13 @@ pub fn Book.sale_at(self, hour: Hour) -> Sale? { @sales.first_where(sale => sale
 pub fn Book.adjust_stock(edit self, change: i32) {
   claim succeeds == (old @promised() <= old @stock + change <= 1_000_000_000)
   claim @stock == if succeeds { old @stock + change } else { old @stock }
+  claim if fails Refusal(refusal) {
+    refusal.sale is none and match refusal.reason {
+      :not_enough_stock => @stock + change < @promised()
+      :too_much_stock => @stock + change > 1_000_000_000
+      else => false
+    }
+  }
 
   stock = @stock + Int(change)
   if stock < @promised() { fail Refusal { reason: :not_enough_stock } }
@@ -74,9 +81,27 @@ pub spec fn Book.can_add(self, sale: Sale, now: Moment) -> Bool {
     and every each in @sales + [sale] { is_real_deal(@prices, @sales + [sale], each) }
 }
 
+// Whether `refusal` is a true reason why the product can't have `sale`.
+pub spec fn Book.rules_out_sale(self, refusal: Refusal, sale: Sale, now: Moment) -> Bool {
+  match (refusal.reason, refusal.sale) {
+    (:too_late, none) => start_of(sale.hour) <= now
+    (:too_far_ahead, none) => start_of(sale.hour) > now + horizon
+    (:already_booked, some(hour)) => hour == sale.hour
+      and any other in @sales { other.hour == hour }
+    (:too_many_sales, none) => @sales.size >= max_sales
+    (:not_enough_stock, none) => @promised() + sale.quantity > @stock
+    (:price_too_high, none) => not is_real_deal(@prices, @sales, sale)
+    (:disqualifies_sale, some(hour)) => any later in @sales {
+      later.hour == hour and not is_real_deal(@prices, @sales + [sale], later)
+    }
+    else => false
+  }
+}
+
 // It only compares `sale` with each later one, since those already pass against everything else.
 pub fn Book.refusal(self, sale: Sale, now: Moment) -> Refusal? {
   claim (result is none) == @can_add(sale, now)
+  claim if result is some(refusal) { @rules_out_sale(refusal, sale, now) }
 
   start = start_of(sale.hour)
   if start <= now { return Refusal { reason: :too_late } }
@@ -103,6 +128,11 @@ pub spec fn Book.keeps_sales_with(self, prices: Schedule) -> Bool {
   every sale in @sales { is_real_deal(prices, @sales, sale) }
 }
 
+// Whether the product has a sale in `hour` that would no longer be a real deal at these prices.
+pub spec fn Book.loses_sale_with(self, prices: Schedule, hour: Hour) -> Bool {
+  any sale in @sales { sale.hour == hour and not is_real_deal(prices, @sales, sale) }
+}
+
 // Sets the regular price, from now or from a later moment.
 pub fn Book.change_price(edit self, change: Change, now: Moment) {
   spec changed = (old @prices).with_change(change)
@@ -113,6 +143,15 @@ pub fn Book.change_price(edit self, change: Change, now: Moment) {
   claim @prices == if succeeds { changed } else { old @prices }
   claim @sales == old @sales and @stock == old @stock
   claim @has_same_past(old self, now)
+  claim if fails Refusal(refusal) {
+    match (refusal.reason, refusal.sale) {
+      (:too_late, none) => change.from < now
+      (:too_far_ahead, none) => change.from > now + horizon
+      (:too_many_prices, none) => changed.changes.size > max_price_changes
+      (:disqualifies_sale, some(hour)) => @loses_sale_with(changed, hour)
+      else => false
+    }
+  }
 
   if change.from < now { fail Refusal { reason: :too_late } }
   if change.from > now + horizon { fail Refusal { reason: :too_far_ahead } }
@@ -128,6 +167,13 @@ pub fn Book.withdraw_price(edit self, from: Moment, now: Moment) {
   claim @prices == if succeeds { changed } else { old @prices }
   claim @sales == old @sales and @stock == old @stock
   claim @has_same_past(old self, now)
+  claim if fails Refusal(refusal) {
+    match (refusal.reason, refusal.sale) {
+      (:too_late, none) => from <= now
+      (:disqualifies_sale, some(hour)) => @loses_sale_with(changed, hour)
+      else => false
+    }
+  }
 
   if from <= now { fail Refusal { reason: :too_late } }
   @adopt(@prices.without_change(from))
@@ -147,6 +193,13 @@ pub fn Book.cancel_sale(edit self, hour: Hour, now: Moment) {
   claim @sales == if succeeds { (old @sales).filter(sale => sale.hour != hour) } else { old @sales }
   claim @prices == old @prices and @stock == old @stock
   claim @has_same_past(old self, now)
+  claim if fails Refusal(refusal) {
+    refusal.sale is none and match refusal.reason {
+      :too_late => start_of(hour) <= now
+      :already_settled => any sale in @sales { sale.hour == hour and sale.is_settled }
+      else => false
+    }
+  }
 
   if start_of(hour) <= now { fail Refusal { reason: :too_late } }
 
@@ -167,6 +220,14 @@ pub fn Book.settle(edit self, sale: Sale, sold: Stock, now: Moment) {
   claim every other in old @sales { other == sale or @sales.has(other) }
   claim @prices == old @prices
   claim @has_same_past(old self, now)
+  claim if fails Refusal(refusal) {
+    refusal.sale is none and match refusal.reason {
+      :not_over => now < end_of(sale.hour)
+      :already_settled => sale.is_settled
+      :oversold => sold > sale.quantity
+      else => false
+    }
+  }
 
   if now < end_of(sale.hour) { fail Refusal { reason: :not_over } }
   if sale.is_settled { fail Refusal { reason: :already_settled } }

@@ -24,8 +24,25 @@ pub spec fn has_room(state: State, category: Str, hour: Hour) -> Bool {
     and state.category_deals_in(category, hour) < limits.deals_per_hour
 }
 
+// Whether `refusal` is a true reason why `sale` can't be booked.
+pub spec fn rules_out(
+  state: State,
+  product: Product,
+  refusal: Refusal,
+  sale: Sale,
+  now: Moment,
+) -> Bool {
+  match (refusal.reason, refusal.sale) {
+    (:hour_full, none) => state.deals_in(sale.hour) >= state.policy.deals_per_hour
+    (:category_full, none) => state.categories.row(product.category) is some(limits)
+      and state.category_deals_in(product.category, sale.hour) >= limits.deals_per_hour
+    else => product.book.rules_out_sale(refusal, sale, now)
+  }
+}
+
 pub fn refusal(state: State, product: Product, sale: Sale, now: Moment) -> Refusal? {
   claim (result is none) == can_book(state, product, sale, now)
+  claim if result is some(found) { rules_out(state, product, found, sale, now) }
 
   own = product.book.refusal(sale, now)
 

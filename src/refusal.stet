@@ -12,7 +12,7 @@ pub table Reason    | message: Str {
   not_over          | "That sale hasn't ended yet."
   already_settled   | "That sale's result has already been reported."
   oversold          | "That's more than the sale's quantity."
-  price_too_high    | "The price doesn't undercut the product's lowest recent price and its regular price."
+  price_too_high    | "The price isn't far enough below the product's lowest recent price or its regular price."
   disqualifies_sale | "That would disqualify a confirmed sale."
   hour_full         | "That hour has all of its deals."
   category_full     | "That hour has all of its deals in this product's category."
