@@ -6,7 +6,7 @@ import server/members { Members }
 import server/private_rows { Private, Reader }
 import server/saved_state { Tx }
 import ./calendar { Hour, hour_of }
-import ./state { Product, State }
+import ./state { Product, State, product_in, saving_takes_own_slots }
 import ./views { DealView }
 
 // The seller who is asking. The field is private, so that handlers can't read a row themselves.
@@ -35,12 +35,25 @@ pub fn read_own<T: Copy>(viewer: Viewer, stored: Private<T>) -> T? {
 
 // Each seller has their own SKUs, so another seller's gets 404.
 pub fn product(state: State, viewer: Viewer, sku: Str) -> Product {
+  claim if succeeds {
+    state.products.row((viewer.seller(), sku)) is some(stored) and product_in(stored) == result
+  }
+
   stored = error.found(state.products.get((viewer.seller(), sku)))
   error.found(read_own(viewer, stored))
 }
 
 pub fn save_product(edit state: State, viewer: Viewer, sku: Str, take saved: Product) {
+  spec key = (viewer.seller(), sku)
+  claim state.products.differs_only_at((old state).products, key)
+  claim state.products.row(key) is some(stored)
+    and product_in(stored) == old saved
+    and stored.owner == viewer.seller()
+  claim identical(state, State { ..old state, products: state.products })
+  claim if (old state).has_room_for(key, old saved) { state.overbooks_nothing(old state) }
+
   state.products.put((viewer.seller(), sku), Private(viewer.seller(), saved))
+  proof saving_takes_own_slots(old state, state, key, old saved)
 }
 
 // A deal is public only while it runs, so that rivals and shoppers can't plan around it.

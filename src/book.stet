@@ -43,10 +43,15 @@ pub fn Book.promised(self) -> Int {
 
 pub fn Book.sale_at(self, hour: Hour) -> Sale? { @sales.first_where(sale => sale.hour == hour) }
 
+pub spec fn Book.has_sale_in(self, hour: Hour) -> Bool {
+  any sale in @sales { sale.hour == hour }
+}
+
 // Adds units that have come in, or with a negative `change`, removes some.
 pub fn Book.adjust_stock(edit self, change: i32) {
   claim succeeds == (old @promised() <= old @stock + change <= 1_000_000_000)
   claim @stock == if succeeds { old @stock + change } else { old @stock }
+  claim @prices == old @prices and @sales == old @sales
   claim if fails Refusal(refusal) {
     refusal.sale is none and match refusal.reason {
       :not_enough_stock => @stock + change < @promised()
@@ -86,8 +91,7 @@ pub spec fn Book.rules_out_sale(self, refusal: Refusal, sale: Sale, now: Moment)
   match (refusal.reason, refusal.sale) {
     (:too_late, none) => start_of(sale.hour) <= now
     (:too_far_ahead, none) => start_of(sale.hour) > now + horizon
-    (:already_booked, some(hour)) => hour == sale.hour
-      and any other in @sales { other.hour == hour }
+    (:already_booked, some(hour)) => hour == sale.hour and @has_sale_in(hour)
     (:too_many_sales, none) => @sales.size >= max_sales
     (:not_enough_stock, none) => @promised() + sale.quantity > @stock
     (:price_too_high, none) => not is_real_deal(@prices, @sales, sale)
@@ -218,6 +222,10 @@ pub fn Book.settle(edit self, sale: Sale, sold: Stock, now: Moment) {
 
   claim if succeeds { @sales.has(Sale { ..sale, is_settled: true }) } else { self == old self }
   claim every other in old @sales { other == sale or @sales.has(other) }
+  claim every other in @sales {
+    other == Sale { ..sale, is_settled: true } or (old @sales).has(other)
+  }
+
   claim @prices == old @prices
   claim @has_same_past(old self, now)
   claim if fails Refusal(refusal) {
@@ -241,6 +249,7 @@ pub fn Book.settle(edit self, sale: Sale, sold: Stock, now: Moment) {
 // can go on for years within its quotas.
 pub fn Book.forget_old(edit self, now: Moment) {
   claim every sale in old @sales { sale.is_settled or @sales.has(sale) }
+  claim every sale in @sales { (old @sales).has(sale) }
   claim @stock == old @stock and @promised() == old @promised()
   claim every moment: Moment {
     every price: Kurus {

@@ -15,13 +15,7 @@ pub fn terms_for(state: State, product: Product) -> Terms {
 }
 
 pub spec fn can_book(state: State, product: Product, sale: Sale, now: Moment) -> Bool {
-  product.book.can_add(sale, now) and has_room(state, product.category, sale.hour)
-}
-
-pub spec fn has_room(state: State, category: Str, hour: Hour) -> Bool {
-  state.deals_in(hour) < state.policy.deals_per_hour
-    and state.categories.row(category) is some(limits)
-    and state.category_deals_in(category, hour) < limits.deals_per_hour
+  product.book.can_add(sale, now) and state.has_room(product.category, sale.hour)
 }
 
 // Whether `refusal` is a true reason why `sale` can't be booked.
@@ -33,9 +27,9 @@ pub spec fn rules_out(
   now: Moment,
 ) -> Bool {
   match (refusal.reason, refusal.sale) {
-    (:hour_full, none) => state.deals_in(sale.hour) >= state.policy.deals_per_hour
+    (:hour_full, none) => state.featured(sale.hour) >= state.policy.deals_per_hour
     (:category_full, none) => state.categories.row(product.category) is some(limits)
-      and state.category_deals_in(product.category, sale.hour) >= limits.deals_per_hour
+      and state.featured_in(product.category, sale.hour) >= limits.deals_per_hour
     else => product.book.rules_out_sale(refusal, sale, now)
   }
 }

@@ -1,4 +1,6 @@
 // The stored data, and the rules that every change to it has to keep.
+part proofs/state
+
 import server/private_rows { Private }
 import server/saved_state { Tx }
 import server/store
@@ -21,13 +23,48 @@ pub data Product { name: ProductName, category: Text, book: Book }
 // The lasting record of a settled sale.
 pub data SaleResult { price: Kurus, lowest_price: Kurus, quantity: Quantity, sold: Stock }
 
+// Only claims can call this, so it shows nobody anything.
+pub spec fn product_in(stored: Private<Product>) -> Product? {
+  stored.read(private_rows.read_as(stored.owner))
+}
+
+pub spec fn is_featured(stored: Private<Product>, hour: Hour) -> Bool {
+  product_in(stored) is some(product) and product.book.has_sale_in(hour)
+}
+
+pub spec fn is_featured_in(stored: Private<Product>, category: Str, hour: Hour) -> Bool {
+  product_in(stored) is some(product) and product.category == category and is_featured(stored, hour)
+}
+
 // The date book. It's an index of the products' own sales, so the two can't disagree.
 pub data Slots { hour: store.Index<Hour>, category_hour: store.Index<(Text, Hour)> }
 
 Slots is store.Indexes<(Text, Text), Private<Product>> {
   fn add_keys(edit self, _key: (Text, Text), stored: Private<Product>) {
+    claim every hour: Hour {
+      @hour.has(hour) == ((old @hour).has(hour) or is_featured(stored, hour))
+    }
+
+    claim every key: (Text, Hour) {
+      @category_hour.has(key)
+        == ((old @category_hour).has(key) or is_featured_in(stored, key.0, key.1))
+    }
+
     product = stored.read_for_index(@hour)
-    for sale in product.book.sales {
+    prove product_in(stored) == product
+    for done, sale in product.book.sales {
+      invariant every hour: Hour {
+        @hour.has(hour)
+          == ((old @hour).has(hour) or any each in product.book.sales[..done] { each.hour == hour })
+      }
+
+      invariant every key: (Text, Hour) {
+        @category_hour.has(key)
+          == ((old @category_hour).has(key)
+            or (key.0 == product.category
+              and any each in product.book.sales[..done] { each.hour == key.1 }))
+      }
+
       @hour.add(sale.hour)
       @category_hour.add((product.category, sale.hour))
     }
@@ -55,10 +92,51 @@ pub fn State.category(self, name: Str) -> Category {
   @categories.get(name) else panic("a product's category is never removed")
 }
 
-pub fn State.deals_in(self, hour: Hour) -> Int { @products.count_by(it => it.hour, hour) }
+// What an hour's deals are, going by every product's own sales and not by the index.
+pub spec fn State.featured(self, hour: Hour) -> Int {
+  @products.contents().filter((_, stored) => is_featured(stored, hour)).size()
+}
+
+pub spec fn State.featured_in(self, category: Str, hour: Hour) -> Int {
+  @products.contents().filter((_, stored) => is_featured_in(stored, category, hour)).size()
+}
+
+pub fn State.deals_in(self, hour: Hour) -> Int {
+  claim result == min(@featured(hour), 1 << 50)
+
+  @products.count_by(it => it.hour, hour)
+}
 
 pub fn State.category_deals_in(self, category: Str, hour: Hour) -> Int {
+  claim result == min(@featured_in(category, hour), 1 << 50)
+
   @products.count_by(it => it.category_hour, (category, hour))
+}
+
+pub spec fn State.has_room(self, category: Str, hour: Hour) -> Bool {
+  @featured(hour) < @policy.deals_per_hour
+    and @categories.row(category) is some(limits)
+    and @featured_in(category, hour) < limits.deals_per_hour
+}
+
+// Whether each of `product`'s sales is one that's saved under `key` already, or has a free slot.
+pub spec fn State.has_room_for(self, key: (Text, Text), product: Product) -> Bool {
+  every sale in product.book.sales {
+    @has_room(product.category, sale.hour)
+      or (@products.row(key) is some(stored)
+        and is_featured_in(stored, product.category, sale.hour))
+  }
+}
+
+// An hour that has gained a deal is within the marketplace's limit, and so is each category that
+// has.
+pub spec fn State.overbooks_nothing(self, before: State) -> Bool {
+  every hour: Hour {
+    @featured(hour) <= max(before.featured(hour), @policy.deals_per_hour) and every category: Text {
+      @featured_in(category, hour)
+        <= max(before.featured_in(category, hour), @categories.row(category)?.deals_per_hour else 0)
+    }
+  }
 }
 
 // Deletes a removed seller's rows, which frees their slots. The library calls it as that seller.
@@ -71,6 +149,8 @@ pub fn State.remove_seller(edit self, edit tx: Tx, _seller: Str) {
 
 // An hour may be over a limit that was lowered after it was booked, but then it can't gain a deal.
 fn State.is_overbooked(self, before: State, category: Str, hour: Hour) -> Bool {
+  claim if @overbooks_nothing(before) { not result }
+
   @deals_in(hour) > max(@policy.deals_per_hour, before.deals_in(hour))
     or @category_deals_in(category, hour)
       > max(@category(category).deals_per_hour, before.category_deals_in(category, hour))
@@ -99,7 +179,13 @@ pub State is saved_state.Stored {
       not product.book.sales.any(sale => after.is_overbooked(before, product.category, sale.hour))
     })
 
-    tx.guard_rule("nobody is booked into a full hour", has_room)
+    kept_room = tx.keeps_rule("nobody is booked into a full hour", has_room)
+    proved require kept_room
+
+    // The same for every hour and category, and without the index.
+    if not tx.skips_proof {
+      proved require after.overbooks_nothing(before)
+    }
 
     tx.guard_rule(
       "a seller has at most 10,000 products",
