@@ -195,6 +195,16 @@ fn Book.adopt(edit self, take prices: Schedule) {
 pub fn Book.cancel_sale(edit self, hour: Hour, now: Moment) {
   claim succeeds == (now < start_of(hour) and (old self).sale_at(hour)?.is_settled != true)
   claim @sales == if succeeds { (old @sales).filter(sale => sale.hour != hour) } else { old @sales }
+  claim if succeeds {
+    every sale in old @sales {
+      if sale.hour == hour { not sale.is_settled } else { @sales.has(sale) }
+    }
+  }
+
+  claim if succeeds {
+    every sale in @sales { sale.hour != hour and (old @sales).has(sale) }
+  }
+
   claim @prices == old @prices and @stock == old @stock
   claim @has_same_past(old self, now)
   claim if fails Refusal(refusal) {
@@ -250,6 +260,12 @@ pub fn Book.settle(edit self, sale: Sale, sold: Stock, now: Moment) {
 pub fn Book.forget_old(edit self, now: Moment) {
   claim every sale in old @sales { sale.is_settled or @sales.has(sale) }
   claim every sale in @sales { (old @sales).has(sale) }
+  spec oldest = (old self).oldest_needed(now)
+  claim every sale in old @sales { sale.hour < oldest or @sales.has(sale) }
+  claim every moment: Moment {
+    if moment >= start_of(oldest) { @prices.price_at(moment) == (old @prices).price_at(moment) }
+  }
+
   claim @stock == old @stock and @promised() == old @promised()
   claim every moment: Moment {
     every price: Kurus {
@@ -271,7 +287,8 @@ pub fn Book.forget_old(edit self, now: Moment) {
   self = Book { stock: @stock, prices, sales }
 }
 
-fn Book.oldest_needed(self, now: Moment) -> Hour {
+// The hour from which the product's history has to be kept.
+pub fn Book.oldest_needed(self, now: Moment) -> Hour {
   claim start_of(result) <= now - 24h * max_look_back_days
   claim every sale in @sales {
     sale.is_settled or result <= sale.hour - 24 * max_look_back_days

@@ -12,6 +12,7 @@ import server/private_rows
 import server/saved_state
 import ./access
 import ./accounts
+import ./book
 import ./deal_routes
 import ./policy_routes
 import ./product_routes
@@ -27,6 +28,9 @@ claim never uses private_rows.read_as except [
   access.booked_deals,
   state.State.rules,
 ]
+
+// A confirmed sale is never dropped to make way for something else. Only its seller calls it off.
+claim never uses book.Book.cancel_sale except [sale_routes.cancel]
 
 fn add_routes(edit router: http.Router<Text>) {
   accounts.add_routes(edit router)

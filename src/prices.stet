@@ -46,6 +46,25 @@ pub fn Schedule.lowest(self, from: Moment, until: Moment) -> Kurus? {
   in_force.min_by(change => change.price)?.price
 }
 
+// Whether both give the same price at every moment from `from` up to, but not including, `until`.
+pub fn Schedule.agrees_with(self, other: Schedule, from: Moment, until: Moment) -> Bool {
+  require from < until
+  claim result == every moment: Moment {
+    if from <= moment < until { @price_at(moment) == other.price_at(moment) }
+  }
+
+  @current(from) == other.current(from)
+    and @is_followed_by(other, from, until)
+    and other.is_followed_by(self, from, until)
+}
+
+// Whether `other` has the price of each change in the period, at the moment of that change.
+fn Schedule.is_followed_by(self, other: Schedule, from: Moment, until: Moment) -> Bool {
+  @changes.all(
+    change => not (from <= change.from < until) or other.current(change.from) == change.price
+  )
+}
+
 // Replaces any change at the same moment.
 pub fn Schedule.with_change(self, change: Change) -> Schedule {
   claim result.price_at(change.from) == change.price

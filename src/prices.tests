@@ -28,3 +28,10 @@ test "without a change, the price before it goes on" {
   expect sample().without_change(at(20)).current(at(25)) == 900
   expect sample().without_change(at(21)) == sample()
 }
+
+test "two schedules agree on a period if no moment of it has different prices" {
+  cut = sample().with_change(Change { from: at(25), price: 400 })
+  expect cut.agrees_with(sample(), at(0), at(25)) and cut.agrees_with(sample(), at(30), at(99))
+  expect not sample().agrees_with(cut, at(0), at(26))
+    and not cut.agrees_with(sample(), at(29), at(99))
+}

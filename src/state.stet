@@ -7,6 +7,7 @@ import server/store
 import ./book { Book, Stock }
 import ./calendar { Hour }
 import ./deal { Quantity }
+import ./history
 import ./policy { Category, Policy, first_policy }
 import ./prices { Kurus }
 
@@ -141,6 +142,8 @@ pub spec fn State.overbooks_nothing(self, before: State) -> Bool {
 
 // Deletes a removed seller's rows, which frees their slots. The library calls it as that seller.
 pub fn State.remove_seller(edit self, edit tx: Tx, _seller: Str) {
+  require tx.members.get(tx.user_id) is none
+
   // A new table won't compile until it's listed here.
   State { policy: _, categories: _, products: _, results: _ } = self
   _ = @products.remove_range(:under(tx.user_id))
@@ -154,6 +157,11 @@ fn State.is_overbooked(self, before: State, category: Str, hour: Hour) -> Bool {
   @deals_in(hour) > max(@policy.deals_per_hour, before.deals_in(hour))
     or @category_deals_in(category, hour)
       > max(@category(category).deals_per_hour, before.category_deals_in(category, hour))
+}
+
+// The rules read every seller's rows. The claim in main.stet keeps anything else from calling this.
+fn opened<T>(stored: Private<T>) -> read T {
+  stored.read(private_rows.read_as(stored.owner)) else panic("it's read as its owner")
 }
 
 pub State is saved_state.Stored {
@@ -173,9 +181,39 @@ pub State is saved_state.Stored {
     kept_only_own = tx.keeps_rule("a seller changes only their own products", only_own)
     proved require kept_only_own
 
+    has_history = products.all_changes(before.products, (_, old_row, new_row) => {
+      stored = new_row else return true
+      product = opened(stored)
+      old_stored = old_row else return history.is_blank(product.book, tx.now)
+      was = old_stored.read(private_rows.read_as(old_stored.owner))
+        else panic("it's read as its owner")
+      product.category == was.category and history.is_kept(was.book, product.book, tx.now)
+    })
+
+    kept_history = tx.keeps_rule("a product keeps its category and its history", has_history)
+    proved require kept_history
+
+    // Or it could be listed again with no history.
+    stays_listed = products.all_changes(
+      before.products,
+      ((seller, _), _, new_row) => new_row is not none or tx.members.get(seller) is none,
+    )
+    kept_listed = tx.keeps_rule("a product is only removed with its seller", stays_listed)
+    proved require kept_listed
+
+    has_category = categories.all_changes(before.categories, (_, _, new_row) => new_row is not none)
+      and products.all_changes(before.products, (_, old_row, new_row) => {
+        (none, some(stored)) = (old_row, new_row) else return true
+        product = opened(stored)
+        categories.has(product.category)
+      })
+
+    kept_category = tx.keeps_rule("a product's category exists", has_category)
+    proved require kept_category
+
     has_room = products.all_changes(before.products, (_, _, changed) => {
       stored = changed else return true
-      product = stored.read(private_rows.read_as(stored.owner)) else panic("it's read as its owner")
+      product = opened(stored)
       not product.book.sales.any(sale => after.is_overbooked(before, product.category, sale.hour))
     })
 

@@ -1,5 +1,7 @@
 // These break each rule in `State.rules` on purpose. The routes never do, so nothing else would
 // notice if a rule were weakened.
+import server/members
+import ./calendar { start_of }
 import ./deal
 
 fn kite() -> Product {
@@ -10,32 +12,54 @@ fn add_kite(edit state: State, seller: Str, sku: Str) {
   state.products.put((seller, sku), Private(seller, kite()))
 }
 
-// Returns whether the rules let `user_id` make this edit, when Ayşe has one product.
-fn is_allowed(user_id: Str, make_edit: fn(edit State)) -> Bool {
-  var before = State {}
-  before.categories.put("toys", Category { deals_per_hour: 2 })
-  before.categories.put("books", Category { deals_per_hour: 9 })
-  add_kite(edit before, "ayse", "0")
-  role = if user_id == "operator" { operator_role } else { 0 }
-  var after = copy before, tx = saved_state.fake_tx(user_id, Moment.epoch(), role)
+// Ayşe has one product.
+fn market() -> State {
+  var state = State {}
+  state.categories.put("toys", Category { deals_per_hour: 2 })
+  state.categories.put("books", Category { deals_per_hour: 9 })
+  add_kite(edit state, "ayse", "0")
+  state
+}
+
+// Returns what the log would say of the first rule that this edit breaks.
+fn complaint(before: State, take tx: Tx, make_edit: fn(edit State)) -> Text? {
+  var after = copy before
   make_edit(edit after)
   saved_state.run_rules(before, after, edit tx)
-  tx.broken_rule is none
+  tx.broken_rule.map(e => "{e}")
+}
+
+fn tx_for(user_id: Str, hour: Hour = 0) -> Tx {
+  saved_state.fake_tx(
+    user_id,
+    start_of(hour),
+    if user_id == "operator" { operator_role } else { 0 },
+  )
+}
+
+fn is_allowed(user_id: Str, make_edit: fn(edit State)) -> Bool {
+  complaint(market(), tx_for(user_id), make_edit) is none
+}
+
+// It names the rule, so that a test can't pass because of another one.
+fn breaks(rule: Str, user_id: Str, make_edit: fn(edit State)) -> Bool {
+  complaint(market(), tx_for(user_id), make_edit)?.contains(rule) == true
 }
 
 test "only an operator changes the policy" {
   toys = Category { deals_per_hour: 1 }
   expect is_allowed("operator", state => state.categories.put("toys", toys))
-  expect not is_allowed("ayse", state => state.categories.put("toys", toys))
+  expect breaks("only an operator", "ayse", state => state.categories.put("toys", toys))
   expect is_allowed("operator", state => state.policy.look_back_days = 1)
-  expect not is_allowed("ayse", state => state.policy.look_back_days = 1)
+  expect breaks("only an operator", "ayse", state => state.policy.look_back_days = 1)
 }
 
 test "a seller changes only their own products" {
   expect is_allowed("burak", state => add_kite(edit state, "burak", "1"))
-  expect not is_allowed("burak", state => add_kite(edit state, "ayse", "1"))
-  expect not is_allowed("burak", state => state.products.remove(("ayse", "0")))
-  expect not is_allowed(
+  expect breaks("their own", "burak", state => add_kite(edit state, "ayse", "1"))
+  expect breaks("their own", "burak", state => state.products.remove(("ayse", "0")))
+  expect breaks(
+    "their own",
     "burak",
     state => state.products.put(("burak", "1"), Private("ayse", kite())),
   )
@@ -53,20 +77,56 @@ test "a seller has at most 10,000 products" {
   expect not is_allowed("ayse", state => for i in 1..10_001 { add_kite(edit state, "ayse", "{i}") })
 }
 
+test "a product can't be listed afresh, listed with a past or moved to another category" {
+  (sku, product) = each(
+    ("0", Product { ..kite(), book: Book(2000, 10, start_of(3)) }),
+    ("0", Product { ..kite(), category: "books" }),
+    ("1", kite()),
+  )
+
+  found = complaint(
+    market(),
+    tx_for("ayse", 3),
+    state => state.products.put(("ayse", sku), Private("ayse", product)),
+  )
+  expect found?.contains("keeps its category and its history") == true
+}
+
+test "a seller who is still a member can't lose a product" {
+  var tx = tx_for("operator"), before = market()
+  seller = members.add_account(edit tx, "burak", members.no_password(), database).id
+  saved_state.act_as(edit tx, seller)
+  add_kite(edit before, seller, "0")
+  expect complaint(before, tx, state => state.products.remove((seller, "0")))
+      ?.contains("with its seller")
+    == true
+  expect is_allowed("ayse", state => state.products.remove(("ayse", "0")))
+}
+
+test "a product's category exists" {
+  expect breaks("category exists", "operator", state => state.categories.remove("toys"))
+  pan = Product { ..kite(), category: "kitchen" }
+  expect breaks(
+    "category exists",
+    "ayse",
+    state => state.products.put(("ayse", "1"), Private("ayse", pan)),
+  )
+}
+
 // Adds a product in each of the categories, all on sale in the same hour.
 fn add_deals(edit state: State, categories: [Str]) {
   terms = deal.Terms { look_back_days: 1, min_discount_percent: 0 }
   for i, category in categories {
     var product = Product { ..kite(), category }
     product.book.add_sale(deal.Sale { hour: 5, price: 900, quantity: 1, terms }, Moment.epoch())
-    state.products.put(("ayse", "{i}"), Private("ayse", product))
+    state.products.put(("ayse", "deal{i}"), Private("ayse", product))
   }
 }
 
 test "nobody is booked into a full hour" {
   expect is_allowed("ayse", state => add_deals(edit state, ["toys", "toys", "books", "books"]))
-  expect not is_allowed("ayse", state => add_deals(edit state, ["toys"; 3]))
-  expect not is_allowed("ayse", state => add_deals(edit state, ["books"; 5]))
+  expect breaks("full hour", "ayse", state => add_deals(edit state, ["toys"; 3]))
+  expect breaks("full hour", "ayse", state => add_deals(edit state, ["books"; 5]))
 }
 
 test "a removed seller's rows are deleted, and nobody else's are" {

@@ -1,0 +1,62 @@
+// What a change to a product has to leave alone. `State.rules` applies this to whatever is saved,
+// so it also covers a route that puts another book in a product's place.
+import ./book { Book }
+import ./calendar { Hour, end_of, start_of }
+import ./deal { Sale, is_offered }
+import ./prices { Kurus }
+
+// Past prices stay as they were, from `oldest` on. A sale stays as it was too, except that it may
+// be canceled before it begins, settled after it ends, and then forgotten. A new one is still to
+// come.
+pub spec fn follows(before: Book, after: Book, oldest: Hour, now: Moment) -> Bool {
+  same_prices = every moment: Moment {
+    if start_of(oldest) <= moment < now {
+      after.prices.price_at(moment) == before.prices.price_at(moment)
+    }
+  }
+
+  same_sales = every sale in before.sales {
+    after.sales.has(sale)
+      or (end_of(sale.hour) <= now and after.sales.has(Sale { ..sale, is_settled: true }))
+      or (not after.has_sale_in(sale.hour)
+        and if sale.is_settled { sale.hour < oldest } else { now < start_of(sale.hour) })
+  }
+
+  same_prices
+    and same_sales
+    and every sale in after.sales { before.has_sale_in(sale.hour) or is_coming(sale, now) }
+}
+
+// Whether `after` could be what `before` has become by a change that's made `now`.
+pub fn is_kept(before: Book, after: Book, now: Moment) -> Bool {
+  claim result == follows(before, after, before.oldest_needed(now), now)
+
+  // No price that a sale could look back at is lost, altered or made up.
+  claim if result {
+    every moment: Moment {
+      every price: Kurus {
+        if moment < now and before.still_matters(moment, now) {
+          is_offered(after.prices, after.sales, moment, price)
+            == is_offered(before.prices, before.sales, moment, price)
+        }
+      }
+    }
+  }
+
+  oldest = before.oldest_needed(now)
+  after.prices.agrees_with(before.prices, start_of(oldest), now)
+    and before.sales.all(sale => match after.sale_at(sale.hour) {
+      some(kept) =>
+        kept == sale or (kept == Sale { ..sale, is_settled: true } and end_of(sale.hour) <= now)
+      none => if sale.is_settled { sale.hour < oldest } else { now < start_of(sale.hour) }
+    })
+    and after.sales.all(sale => before.sale_at(sale.hour) is not none or is_coming(sale, now))
+}
+
+// Whether `book` has no past, as a product's mustn't when it's listed.
+pub fn is_blank(book: Book, now: Moment) -> Bool {
+  book.prices.changes.all(change => change.from >= now)
+    and book.sales.all(sale => is_coming(sale, now))
+}
+
+fn is_coming(sale: Sale, now: Moment) -> Bool { now < start_of(sale.hour) and not sale.is_settled }

@@ -1,0 +1,66 @@
+// No method of a Book loses history, so these put together books that weren't made from each other.
+import ./deal { Terms }
+import ./prices { Change }
+
+const long_after = 101 + 90 * 24
+
+fn sale_at(hour: Hour, price: Kurus = 800) -> Sale {
+  Sale { hour, price, quantity: 1, terms: Terms { look_back_days: 1, min_discount_percent: 0 } }
+}
+
+// A product that has been 1,000 kuruş since hour 0.
+fn with_sales(sales: [Sale]) -> Book {
+  var book = Book(1000, 10, start_of(0))
+  for sale in sales { book.add_sale(sale, start_of(0)) }
+  book
+}
+
+fn with_settled_sale() -> Book { with_sales([Sale { ..sale_at(100), is_settled: true }]) }
+
+test "a price can be changed until its moment has passed" {
+  var changed = with_sales([])
+  changed.change_price(Change { from: start_of(50), price: 2000 }, start_of(0))
+  (before, after) = each((with_sales([]), changed), (changed, with_sales([])))
+  expect is_kept(before, after, start_of(50))
+  expect not is_kept(before, after, start_of(50) + 1us)
+}
+
+test "a sale can be added or canceled until it begins" {
+  (none_booked, one_booked) = (with_sales([]), with_sales([sale_at(100)]))
+  (before, after) = each((none_booked, one_booked), (one_booked, none_booked))
+  expect is_kept(before, after, start_of(100) - 1us)
+  expect not is_kept(before, after, start_of(each(100, 9_000)))
+}
+
+test "a confirmed sale's price, quantity and terms never change" {
+  altered = each(
+    sale_at(100, 900),
+    Sale { ..sale_at(100), quantity: 2 },
+    Sale { ..sale_at(100), terms: Terms { look_back_days: 2, min_discount_percent: 0 } },
+  )
+
+  expect not is_kept(with_sales([sale_at(100)]), with_sales([altered]), start_of(1))
+}
+
+test "a sale is settled once it has ended, and stays so" {
+  open = with_sales([sale_at(100)])
+  expect is_kept(open, with_settled_sale(), start_of(101))
+  expect not is_kept(open, with_settled_sale(), start_of(101) - 1us)
+  expect not is_kept(with_settled_sale(), open, start_of(101))
+  expect not is_kept(with_sales([]), with_settled_sale(), start_of(1))
+}
+
+test "a settled sale and an old price can be forgotten after 90 days" {
+  expect is_kept(with_settled_sale(), with_sales([]), start_of(long_after))
+  expect not is_kept(with_settled_sale(), with_sales([]), start_of(long_after) - 1us)
+
+  shortened = Book(1000, 10, start_of(101))
+  expect is_kept(with_sales([]), shortened, start_of(long_after))
+  expect not is_kept(with_sales([]), shortened, start_of(long_after) - 1us)
+}
+
+test "a new product has no past" {
+  expect is_blank(with_sales([sale_at(100)]), start_of(0))
+  expect not is_blank(with_sales([]), start_of(0) + 1us)
+  expect not is_blank(with_settled_sale(), start_of(0))
+}
