@@ -7,7 +7,13 @@ import ./prices { Kurus }
 import ./refusal { Reason, Refusal }
 import ./state { Product, State }
 
+// The terms that a sale of `product` is booked under, and that a refusal's offers are worked out
+// by.
 pub fn terms_for(state: State, product: Product) -> Terms {
+  claim result.look_back_days == state.policy.look_back_days
+  claim state.categories.row(product.category) is some(limits)
+    and result.min_discount_percent == limits.min_discount_percent
+
   Terms {
     look_back_days: state.policy.look_back_days,
     min_discount_percent: state.category(product.category).min_discount_percent,

@@ -211,6 +211,21 @@ pub State is saved_state.Stored {
     kept_category = tx.keeps_rule("a product's category exists", has_category)
     proved require kept_category
 
+    has_terms = products.all_changes(before.products, (_, old_row, new_row) => {
+      product = opened(new_row else return true)
+      limits = categories.get(product.category) else return true  // The rule above covers that.
+      product.book.sales.all(sale => {
+        is_new =
+          old_row is none or (old_row is some(was) and opened(was).book.sale_at(sale.hour) is none)
+        not is_new
+          or (sale.terms.look_back_days == policy.look_back_days
+            and sale.terms.min_discount_percent == limits.min_discount_percent)
+      })
+    })
+
+    kept_terms = tx.keeps_rule("a sale is booked under the policy and category in force", has_terms)
+    proved require kept_terms
+
     has_room = products.all_changes(before.products, (_, _, changed) => {
       stored = changed else return true
       product = opened(stored)

@@ -113,9 +113,27 @@ test "a product's category exists" {
   )
 }
 
+test "a sale is booked under the policy and category in force" {
+  var before = market(), product = kite()
+  before.categories.put("toys", Category { deals_per_hour: 2, min_discount_percent: 10 })
+  (days, percent, sku) = (each(29, 30, 31), each(9, 10, 11), each("0", "new"))
+  terms = deal.Terms { look_back_days: days, min_discount_percent: percent }
+  product.book.add_sale(deal.Sale { hour: 5, price: 500, quantity: 1, terms }, Moment.epoch())
+  found = complaint(
+    before,
+    tx_for("ayse"),
+    state => state.products.put(("ayse", sku), Private("ayse", product)),
+  )
+  expect if days == 30 and percent == 10 {
+    found is none
+  } else {
+    found?.contains("in force") == true
+  }
+}
+
 // Adds a product in each of the categories, all on sale in the same hour.
 fn add_deals(edit state: State, categories: [Str]) {
-  terms = deal.Terms { look_back_days: 1, min_discount_percent: 0 }
+  terms = deal.Terms { look_back_days: 30, min_discount_percent: 0 }
   for i, category in categories {
     var product = Product { ..kite(), category }
     product.book.add_sale(deal.Sale { hour: 5, price: 900, quantity: 1, terms }, Moment.epoch())
