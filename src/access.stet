@@ -6,7 +6,7 @@ import server/members { Members }
 import server/private_rows { Private, Reader }
 import server/saved_state { Tx }
 import ./calendar { Hour, hour_of }
-import ./state { Product, State, product_in, saving_takes_own_slots }
+import ./state { Product, SaleResult, State, product_in, saving_takes_own_slots }
 import ./views { DealView }
 
 // The seller who is asking. The field is private, so that handlers can't read a row themselves.
@@ -54,6 +54,16 @@ pub fn save_product(edit state: State, viewer: Viewer, sku: Str, take saved: Pro
 
   state.products.put((viewer.seller(), sku), Private(viewer.seller(), saved))
   proof saving_takes_own_slots(old state, state, key, old saved)
+}
+
+pub fn add_result(edit state: State, viewer: Viewer, sku: Str, hour: Hour, record: SaleResult) {
+  spec key = (viewer.seller(), sku, hour)
+  claim not (old state).results.contents().has(key)
+  claim state.results.differs_only_at((old state).results, key)
+  claim state.results.row(key) is some(stored) and stored.read(viewer.reader) == record
+  claim identical(state, State { ..old state, results: state.results })
+
+  state.results.insert((viewer.seller(), sku, hour), Private(viewer.seller(), record))
 }
 
 // A deal is public only while it runs, so that rivals and shoppers can't plan around it.

@@ -2,7 +2,7 @@
 // so it also covers a route that puts another book in a product's place.
 import ./book { Book }
 import ./calendar { Hour, end_of, start_of }
-import ./deal { Sale, is_offered }
+import ./deal { Sale, is_lowest_recent, is_offered }
 import ./prices { Kurus }
 
 // Past prices stay as they were, from `oldest` on. A sale stays as it was too, except that it may
@@ -38,6 +38,18 @@ pub fn is_kept(before: Book, after: Book, now: Moment) -> Bool {
         if moment < now and before.still_matters(moment, now) {
           is_offered(after.prices, after.sales, moment, price)
             == is_offered(before.prices, before.sales, moment, price)
+        }
+      }
+    }
+  }
+
+  // Once a sale has begun, its discount stays as it was advertised until it's settled.
+  claim if result {
+    every sale in before.sales {
+      every lowest: Kurus {
+        if start_of(sale.hour) <= now and not sale.is_settled {
+          is_lowest_recent(after.prices, after.sales, sale, lowest)
+            == is_lowest_recent(before.prices, before.sales, sale, lowest)
         }
       }
     }

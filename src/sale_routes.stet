@@ -3,7 +3,6 @@ import error
 import json { Json }
 import time
 import server/http { Request, Response, SignedIn }
-import server/private_rows { Private }
 import server/verbs { Verbs }
 import ./access
 import ./book { Book, Stock }
@@ -73,20 +72,26 @@ fn settle(
     viewer = access.writer_for(tx)
     var product = access.product(state, viewer, sku)
     sale = sale_starting(product.book, starts)
-    lowest_price = views.sale_view(product.book, sale).lowest_price
-    product.book.settle(sale, report.sold, tx.now) catch refusal { return views.refused(refusal) }
-    access.save_product(edit state, viewer, sku, product)
-
-    result = SaleResult {
-      price: sale.price,
-      lowest_price,
-      quantity: sale.quantity,
-      sold: report.sold,
+    result = settled(edit product.book, sale, report.sold, tx.now) catch refusal {
+      return views.refused(refusal)
     }
 
-    state.results.insert((viewer.seller(), sku, sale.hour), Private(viewer.seller(), result))
+    access.save_product(edit state, viewer, sku, product)
+    access.add_result(edit state, viewer, sku, sale.hour, result)
     http.json_of(201, views.result_view(sale.hour, result))
   })
+}
+
+// Settles `sale`, and returns its record.
+fn settled(edit book: Book, sale: Sale, sold: Stock, now: Moment) -> SaleResult {
+  proved require book.sales.has(sale)
+  claim if succeeds {
+    result.sold == sold and result.is_true_of(sale, old book, book)
+  }
+
+  lowest_price = views.sale_view(book, sale).lowest_price
+  book.settle(sale, sold, now)
+  SaleResult { price: sale.price, lowest_price, quantity: sale.quantity, sold }
 }
 
 fn list_results(

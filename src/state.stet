@@ -6,7 +6,7 @@ import server/saved_state { Tx }
 import server/store
 import ./book { Book, Stock }
 import ./calendar { Hour }
-import ./deal { Quantity }
+import ./deal { Quantity, Sale }
 import ./history
 import ./policy { Category, Policy, first_policy }
 import ./prices { Kurus }
@@ -159,6 +159,24 @@ fn State.is_overbooked(self, before: State, category: Str, hour: Hour) -> Bool {
       > max(@category(category).deals_per_hour, before.category_deals_in(category, hour))
 }
 
+// Whether this is a true record of `sale`, which the change from `before` to `after` settles: it
+// has the discount that was advertised, and what was sold has left the stock.
+pub spec fn SaleResult.is_true_of(self, sale: Sale, before: Book, after: Book) -> Bool {
+  @price == sale.price
+    and deal.is_lowest_recent(before.prices, before.sales, sale, @lowest_price)
+    and @sold <= @quantity == sale.quantity
+    and after.stock <= before.stock - @sold
+}
+
+fn SaleResult.records(self, sale: Sale, before: Book, after: Book) -> Bool {
+  claim result == @is_true_of(sale, before, after)
+
+  @price == sale.price
+    and deal.lowest_recent(before.prices, before.sales, sale) == @lowest_price
+    and @sold <= @quantity == sale.quantity
+    and after.stock <= before.stock - @sold
+}
+
 // The rules read every seller's rows. The claim in main.stet keeps anything else from calling this.
 fn opened<T>(stored: Private<T>) -> read T {
   stored.read(private_rows.read_as(stored.owner)) else panic("it's read as its owner")
@@ -182,11 +200,8 @@ pub State is saved_state.Stored {
     proved require kept_only_own
 
     has_history = products.all_changes(before.products, (_, old_row, new_row) => {
-      stored = new_row else return true
-      product = opened(stored)
-      old_stored = old_row else return history.is_blank(product.book, tx.now)
-      was = old_stored.read(private_rows.read_as(old_stored.owner))
-        else panic("it's read as its owner")
+      product = opened(new_row else return true)
+      was = opened(old_row else return history.is_blank(product.book, tx.now))
       product.category == was.category and history.is_kept(was.book, product.book, tx.now)
     })
 
@@ -204,8 +219,7 @@ pub State is saved_state.Stored {
     has_category = categories.all_changes(before.categories, (_, _, new_row) => new_row is not none)
       and products.all_changes(before.products, (_, old_row, new_row) => {
         (none, some(stored)) = (old_row, new_row) else return true
-        product = opened(stored)
-        categories.has(product.category)
+        categories.has(opened(stored).category)
       })
 
     kept_category = tx.keeps_rule("a product's category exists", has_category)
@@ -215,9 +229,8 @@ pub State is saved_state.Stored {
       product = opened(new_row else return true)
       limits = categories.get(product.category) else return true  // The rule above covers that.
       product.book.sales.all(sale => {
-        is_new =
-          old_row is none or (old_row is some(was) and opened(was).book.sale_at(sale.hour) is none)
-        not is_new
+        was_booked = old_row is some(was) and opened(was).book.sale_at(sale.hour) is not none
+        was_booked
           or (sale.terms.look_back_days == policy.look_back_days
             and sale.terms.min_discount_percent == limits.min_discount_percent)
       })
@@ -226,9 +239,35 @@ pub State is saved_state.Stored {
     kept_terms = tx.keeps_rule("a sale is booked under the policy and category in force", has_terms)
     proved require kept_terms
 
+    is_recorded = products.all_changes(before.products, ((seller, sku), old_row, new_row) => {
+      (was, product) = (opened(old_row else return true), opened(new_row else return true))
+      was.book.sales.all(sale => {
+        if sale.is_settled or not product.book.sales.has(Sale { ..sale, is_settled: true }) {
+          return true
+        }
+
+        results.get((seller, sku, sale.hour)) is some(record)
+          and opened(record).records(sale, was.book, product.book)
+      })
+    })
+
+    kept_recorded = tx.keeps_rule("settling a sale saves a true record of it", is_recorded)
+    proved require kept_recorded
+
+    is_lasting = results.all_changes(before.results, ((seller, sku, hour), old_row, new_row) => {
+      if new_row is none { return tx.members.get(seller) is none }
+      old_row is none
+        and before.products.get((seller, sku)) is some(was)
+        and opened(was).book.sales.any(sale => sale.hour == hour and not sale.is_settled)
+        and products.get((seller, sku)) is some(stored)
+        and opened(stored).book.sales.any(sale => sale.hour == hour and sale.is_settled)
+    })
+
+    kept_lasting = tx.keeps_rule("a result is only saved by settling, and then lasts", is_lasting)
+    proved require kept_lasting
+
     has_room = products.all_changes(before.products, (_, _, changed) => {
-      stored = changed else return true
-      product = opened(stored)
+      product = opened(changed else return true)
       not product.book.sales.any(sale => after.is_overbooked(before, product.category, sale.hour))
     })
 

@@ -65,13 +65,6 @@ test "a seller changes only their own products" {
   )
 }
 
-test "a seller adds only their own results" {
-  result = SaleResult { price: 900, lowest_price: 1000, quantity: 1, sold: 1 }
-  (key, owner) = (each("ayse", "burak"), each("ayse", "burak"))
-  expect is_allowed("ayse", state => state.results.put((key, "0", 5), Private(owner, result)))
-    == (key == "ayse" and owner == "ayse")
-}
-
 test "a seller has at most 10,000 products" {
   expect is_allowed("ayse", state => for i in 1..10_000 { add_kite(edit state, "ayse", "{i}") })
   expect not is_allowed("ayse", state => for i in 1..10_001 { add_kite(edit state, "ayse", "{i}") })
@@ -92,10 +85,18 @@ test "a product can't be listed afresh, listed with a past or moved to another c
   expect found?.contains("keeps its category and its history") == true
 }
 
-test "a seller who is still a member can't lose a product" {
-  var tx = tx_for("operator"), before = market()
+// The other tests' sellers aren't members, so to the rules they've been removed.
+fn tx_for_member() -> Tx {
+  var tx = tx_for("operator")
   seller = members.add_account(edit tx, "burak", members.no_password(), database).id
   saved_state.act_as(edit tx, seller)
+  tx
+}
+
+test "a seller who is still a member can't lose a product" {
+  var before = market()
+  tx = tx_for_member()
+  seller = copy tx.user_id
   add_kite(edit before, seller, "0")
   expect complaint(before, tx, state => state.products.remove((seller, "0")))
       ?.contains("with its seller")
@@ -129,6 +130,75 @@ test "a sale is booked under the policy and category in force" {
   } else {
     found?.contains("in force") == true
   }
+}
+
+const true_result = SaleResult { price: 900, lowest_price: 1000, quantity: 5, sold: 2 }
+
+// Ayşe's product has had a sale in hour 5, which she now settles as `true_result` says.
+fn complaint_of_settling(record: fn(edit State)) -> Text? {
+  var before = market(), product = kite()
+  terms = deal.Terms { look_back_days: 30, min_discount_percent: 0 }
+  sale = Sale { hour: 5, price: 900, quantity: 5, terms }
+  product.book.add_sale(sale, Moment.epoch())
+  before.products.put(("ayse", "0"), Private("ayse", product))
+  product.book.settle(sale, 2, start_of(6))
+  complaint(before, tx_for("ayse", 6), state => {
+    state.products.put(("ayse", "0"), Private("ayse", product))
+    record(edit state)
+  })
+}
+
+test "a seller adds only their own results" {
+  (key, owner) = (each("ayse", "burak"), each("ayse", "burak"))
+  found =
+    complaint_of_settling(state => state.results.put((key, "0", 5), Private(owner, true_result)))
+  expect if key == "ayse" and owner == "ayse" {
+    found is none
+  } else {
+    found?.contains("their own") == true
+  }
+}
+
+test "a result has its sale's hour, price, discount and quantity, and what left the stock" {
+  (hour, result) = each(
+    (4, true_result),
+    (5, SaleResult { ..true_result, price: 800 }),
+    (5, SaleResult { ..true_result, lowest_price: 1001 }),
+    (5, SaleResult { ..true_result, quantity: 4 }),
+    (5, SaleResult { ..true_result, sold: 3 }),
+  )
+
+  found =
+    complaint_of_settling(state => state.results.put(("ayse", "0", hour), Private("ayse", result)))
+  expect found?.contains("true record") == true
+}
+
+test "a sale isn't settled without a result" {
+  expect complaint_of_settling(_ => {})?.contains("true record") == true
+}
+
+test "a result isn't saved without settling its sale" {
+  expect breaks(
+    "by settling",
+    "ayse",
+    state => state.results.put(("ayse", "0", 5), Private("ayse", true_result)),
+  )
+}
+
+test "a member's result is never edited or removed" {
+  var before = market()
+  tx = tx_for_member()
+  key: (Text, Text, Hour) = (tx.user_id, "0", 5)
+  before.results.put(key, Private(tx.user_id, true_result))
+  edited = Private(tx.user_id, SaleResult { ..true_result, sold: 1 })
+  is_edit = each(true, false)
+  found = complaint(before, tx, state => if is_edit {
+    state.results.put(key, edited)
+  } else {
+    state.results.remove(key)
+  })
+
+  expect found?.contains("and then lasts") == true
 }
 
 // Adds a product in each of the categories, all on sale in the same hour.

@@ -102,6 +102,9 @@ pub data ResultView is Json {
 }
 
 pub fn result_view(hour: Hour, settled: SaleResult) -> ResultView {
+  claim result.price == settled.price and result.lowest_price == settled.lowest_price
+  claim result.discount == result.lowest_price - result.price
+
   SaleResult { price, lowest_price, quantity, sold } = settled
   ResultView {
     starts: hour_text(hour),
