@@ -40,6 +40,8 @@
   seller.
 - A product forgets prices and settled sales once they're 90 days older than both now and its oldest
   unsettled sale. The results of settled sales are kept.
+- Sellers can see how many slots are taken in each hour and category, but not by whom or at what
+  price. An hour that's over 90 days old is shown with none taken.
 - Turkey is taken to be at UTC+3 all year, and "now" is the server's clock.
 - Quotas: plans reach 366 days ahead. A seller has up to 10,000 products, and a product up to 500
   sales and 5,000 price changes that it hasn't forgotten.

@@ -5,7 +5,8 @@ import time
 import server/http { Anyone, Request, SignedIn, Staff }
 import server/verbs { Verbs }
 import ./access
-import ./calendar { Hour, hour_text, hours_of }
+import ./calendar { Hour, hour_of, hour_text, hours_of }
+import ./policy { max_look_back_days }
 import ./state { database, State }
 import ./views { DealView }
 
@@ -33,18 +34,21 @@ data SlotView is Json { starts: Text, free: Int, free_by_category: Map<Text, Int
 data FreeSlots is Json { hours: List<SlotView> }
 
 fn list_free(_: SignedIn<Text>, request: Request, date: time.Date) -> FreeSlots {
+  now = Clock.now()
   database.read(request, state => FreeSlots {
-    hours: hours_of(date).map(hour => slot_view(state, hour)),
+    hours: hours_of(date).map(hour => slot_view(state, hour, now)),
   })
 }
 
 // An hour has more deals than its limit if that was lowered after they were booked.
-fn slot_view(state: State, hour: Hour) -> SlotView {
-  free = max(state.policy.deals_per_hour - state.deals_in(hour), 0)
+fn slot_view(state: State, hour: Hour, now: Moment) -> SlotView {
+  // A product forgets an old sale when it's next changed, so counting those would show that it was.
+  is_counted = hour >= hour_of(now) - 24 * max_look_back_days
+  free = max(state.policy.deals_per_hour - if is_counted { state.deals_in(hour) } else { 0 }, 0)
   var free_by_category = Map<Text, Int>()
   for name, category in state.categories.all().to_map() {
-    left = category.deals_per_hour - state.category_deals_in(name, hour)
-    free_by_category[name] = left.clamp(0, free)
+    taken = if is_counted { state.category_deals_in(name, hour) } else { 0 }
+    free_by_category[name] = (category.deals_per_hour - taken).clamp(0, free)
   }
 
   SlotView { starts: hour_text(hour), free, free_by_category }

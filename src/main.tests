@@ -74,6 +74,7 @@ test "no sequence of requests breaks a rule" (seed: request_search.Seed) with sc
 }
 
 test "nobody else can tell what a seller plans to charge" with scenarios {
+  set_time_limit(2m)
   two_worlds.run(with_server, worlds => {
     (ayse, burak) = (set_up_seller("ayse").people[0], set_up_seller("burak").people[0])
     _ = worlds.secretly(
@@ -81,5 +82,78 @@ test "nobody else can tell what a seller plans to charge" with scenarios {
       outsiders: [burak, anonymous()],
       () => plan_price(ayse, "ayse-kite", "03-05T00", 8_500),
     )
+  })
+}
+
+// A rival asks for what would clash with Ayşe's plans, since a refusal could give them away.
+fn probe(rival: TestClient, hour: Str) {
+  _ = add_product(rival, "ayse-kite")
+  for sku in ["ayse-kite", "burak-kite"] {
+    for price in [20_000, 7_000] { _ = ask(rival, sku, hour, price) }
+  }
+}
+
+// Other sellers may know that a slot in toys is taken, since they can't have it.
+test "nobody else can tell a coming sale's product, price or quantity" with scenarios {
+  set_time_limit(2m)
+  two_worlds.run(with_server, worlds => {
+    (ayse, burak) = (set_up_seller("ayse").people[0], set_up_seller("burak").people[0])
+    _ = add_product(ayse, "ball")
+    _ = worlds.secretly_either(
+      owner: ayse,
+      outsiders: [burak, anonymous()],
+      () => ask(ayse, "ayse-kite", "03-12T14", 7_500, 2),
+      () => ask(ayse, "ball", "03-12T14", 6_000, 5),
+    )
+
+    probe(burak, "03-12T14")
+    worlds.also_get(["/slots/2027-03-12", "/bookings/2027-03-12"])
+  })
+}
+
+test "nobody else can tell a seller's stock, or what a sale sold" with scenarios {
+  set_time_limit(2m)
+  two_worlds.run(with_server, worlds => {
+    (ayse, burak) = (set_up_seller("ayse").people[0], set_up_seller("burak").people[0])
+    expect ask(ayse, "ayse-kite", "03-01T18", 8_500, 4).status() == 201
+    scenarios.wait(3h)
+    report = "/products/ayse-kite/sales/{at("03-01T18")}/result"
+    _ = worlds.secretly_either(
+      owner: ayse,
+      outsiders: [burak, log_in("operator"), anonymous()],
+      () => ayse.post(report, `{"sold":4}`),
+      () => {
+        expect ayse.post("/products/ayse-kite/stock", `{"change":90}`).status() == 200
+        ayse.post(report, `{"sold":0}`)
+      },
+    )
+
+    probe(burak, "03-10T14")
+    worlds.also_get(["/slots/2027-03-01", "/bookings/2027-03-01", "/bookings/2027-03-10"])
+  })
+}
+
+// A change makes a product forget its old sales, which takes them out of the date book.
+test "an old day's slots don't show that a seller has made a plan" with scenarios {
+  set_time_limit(2m)
+  two_worlds.run(with_server, worlds => {
+    operator = log_in("operator")
+    _ = operator.put("/categories/toys", `{"deals_per_hour":2}`)
+    seller = add_seller(operator, "ayse")
+    _ = add_seller(operator, "burak")
+    _ = add_product(seller, "kite")
+    _ = ask(seller, "kite", "03-01T13", 9_000)
+    scenarios.wait(2h)
+    expect seller.post("/products/kite/sales/{at("03-01T13")}/result", `{"sold":1}`).status() == 201
+
+    scenarios.move_clock(24h * 90)
+    ayse = log_in("ayse")
+    _ = worlds.secretly(
+      owner: ayse,
+      outsiders: [log_in("burak")],
+      () => plan_price(ayse, "kite", "07-01T00", 8_500),
+    )
+
+    worlds.also_get(["/slots/2027-03-01"])
   })
 }
