@@ -15,6 +15,7 @@ import ./accounts
 import ./book
 import ./deal_routes
 import ./policy_routes
+import ./privacy
 import ./product_routes
 import ./sale_routes
 import ./state { database, operator_role }
@@ -28,6 +29,9 @@ claim never uses private_rows.read_as except [
   access.booked_deals,
   state.State.rules,
 ]
+
+// Given a later time, it would show any route the deals that are still to come.
+claim never uses access.running_deals except [deal_routes.list_running]
 
 // A confirmed sale is never dropped to make way for something else. Only its seller calls it off.
 claim never uses book.Book.cancel_sale except [sale_routes.cancel]

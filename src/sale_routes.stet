@@ -4,14 +4,14 @@ import json { Json }
 import time
 import server/http { Request, Response, SignedIn }
 import server/verbs { Verbs }
-import ./access
+import ./access { Viewer }
 import ./book { Book, Stock }
 import ./booking
-import ./calendar
+import ./calendar { Hour }
 import ./deal { Quantity, Sale }
 import ./prices { Kurus }
 import ./product_routes { change_book }
-import ./state { database, SaleResult, Sku }
+import ./state { database, SaleResult, Sku, State }
 import ./views { Page, PageWanted, ResultView }
 
 pub fn add_routes(edit router: http.Router<Text>) {
@@ -31,23 +31,35 @@ fn request_sale(
 ) -> Response {
   hour = error.check_field("starts", calendar.hour_starting(wanted.starts), "must be on the hour")
   database.write(request, caller, (state, tx) => {
-    viewer = access.writer_for(tx)
-    var product = access.product(state, viewer, sku)
-    product.book.forget_old(tx.now)
-    terms = booking.terms_for(state, product)
-    sale = Sale { hour, price: wanted.price, quantity: wanted.quantity, terms }
-    if booking.refusal(state, product, sale, tx.now) is some(refusal) {
-      return views.refused(
-        refusal,
-        highest_price: booking.highest_price(state, product, sale, tx.now),
-        first_hour: booking.first_hour(state, product, sale, tx.now),
-      )
-    }
-
-    product.book.add_sale(sale, tx.now) catch _ { panic("nothing stood in the sale's way") }
-    access.save_product(edit state, viewer, sku, product)
-    http.json_of(201, views.sale_view(product.book, sale))
+    book_sale(edit state, access.writer_for(tx), sku, hour, wanted.price, wanted.quantity, tx.now)
   })
+}
+
+// Books the sale or refuses it, and returns the reply. privacy.stet proves what that can't give
+// away.
+pub fn book_sale(
+  edit state: State,
+  viewer: Viewer,
+  sku: Str,
+  hour: Hour,
+  price: Kurus,
+  quantity: Quantity,
+  now: Moment,
+) -> Response {
+  var product = access.product(state, viewer, sku)
+  product.book.forget_old(now)
+  sale = Sale { hour, price, quantity, terms: booking.terms_for(state, product) }
+  if booking.refusal(state, product, sale, now) is some(refusal) {
+    return views.refused(
+      refusal,
+      highest_price: booking.highest_price(state, product, sale, now),
+      first_hour: booking.first_hour(state, product, sale, now),
+    )
+  }
+
+  product.book.add_sale(sale, now) catch _ { panic("nothing stood in the sale's way") }
+  access.save_product(edit state, viewer, sku, product)
+  http.json_of(201, views.sale_view(product.book, sale))
 }
 
 fn cancel(caller: SignedIn<Text>, request: Request, sku: Sku, starts: time.Timestamp) -> Response {

@@ -1,0 +1,68 @@
+// Proves that what a seller is told about a product depends on nothing of a rival's, apart from how
+// many slots are taken. Nothing calls this code.
+import error
+import ./access { Viewer }
+import ./calendar { Hour, start_of }
+import ./deal { Quantity }
+import ./prices { Kurus }
+import ./sale_routes { book_sale }
+import ./state { State }
+
+type Outcome<T> = replied(T) | refused(error.Error)
+
+fn outcome<T>(f: fn() -> T fails error.Error) -> Outcome<T> {
+  :replied(f() catch failure { return :refused(failure) })
+}
+
+// Whether two states agree on all that `seller` may know. Other sellers' products, prices, sales,
+// stock and results may differ in any other way.
+pub spec fn look_alike(a: State, b: State, seller: Str, now: Moment) -> Bool {
+  same_products = every sku: Text {
+    identical(a.products.row((seller, sku)), b.products.row((seller, sku)))
+  }
+
+  same_slots = every hour: Hour {
+    every category: Text {
+      if start_of(hour) > now {
+        a.featured(hour) == b.featured(hour)
+          and a.featured_in(category, hour) == b.featured_in(category, hour)
+      }
+    }
+  }
+
+  a.policy == b.policy and identical(a.categories, b.categories) and same_products and same_slots
+}
+
+// Showing a product, and every change to one, starts from this.
+pub fn lookup_shows_no_secret(
+  a: State,
+  b: State,
+  viewer: Viewer,
+  sku: Str,
+  now: Moment,
+) -> ProofOnly<Bool> fails nothing {
+  claim result
+
+  in_a = outcome(() => access.product(a, viewer, sku))
+  in_b = outcome(() => access.product(b, viewer, sku))
+  proof_only(if look_alike(a, b, viewer.seller(), now) { identical(in_a, in_b) })
+}
+
+// This covers the booking, and a refusal with its highest price and first date.
+pub fn request_shows_no_secret(
+  edit a: State,
+  edit b: State,
+  viewer: Viewer,
+  sku: Str,
+  hour: Hour,
+  price: Kurus,
+  quantity: Quantity,
+  now: Moment,
+) -> ProofOnly<Bool> fails nothing {
+  claim result
+
+  spec were_alike = look_alike(a, b, viewer.seller(), now)
+  in_a = outcome(() => book_sale(edit a, viewer, sku, hour, price, quantity, now))
+  in_b = outcome(() => book_sale(edit b, viewer, sku, hour, price, quantity, now))
+  proof_only(if were_alike { identical(in_a, in_b) })
+}
