@@ -1,25 +1,26 @@
-// Compares the server with a slow, plain model that's written from the spec and shares none of its
-// code. The model counts hours from the one in which the server starts, and looks back one day.
+// Compares the server with a slow, plain model that's written from the spec and NOTES.md, and
+// shares none of its code. The model counts minutes and hours from the hour in which the server
+// starts. It judges every sale by the whole of its product's history, however old that is.
 import json
 import time
-import server/scenarios { Reply, TestClient, kill, start, wait }
+import server/scenarios { Reply, TestClient, anonymous, kill, move_clock, start, wait }
 import ./scenes { add_seller, log_in, with_server }
 
-const look_back = 24
-const deals_per_hour = 2
 const first_stock = 6
+const season = 90 * 24
 
-// Nothing is planned this late, so if no earlier hour works, none does.
-const last_hour = 120
+type Seller = ayse | burak
+type Category = toys | books
 
-table Item | category: Str | per_hour: Int | percent: Int {
-  kite     | "toys"        | 1             | 0
-  ball     | "toys"        | 1             | 0
-  novel    | "books"       | 2             | 20
-  atlas    | "books"       | 2             | 20
+table Item   | seller: Seller | sku: Str | category: Category {
+  kite       | :ayse          | "kite"   | :toys
+  rival_kite | :burak         | "kite"   | :toys
+  novel      | :ayse          | "novel"  | :books
+  atlas      | :burak         | "atlas"  | :books
 }
 
-// These hours are often a look-back period apart, give or take one.
+// Hours from the start of the season. They're often a look-back period apart, give or take one, and
+// so is each from those of the season before.
 table When | hour: Int {
   first    | 1
   second   | 2
@@ -29,163 +30,379 @@ table When | hour: Int {
   later    | 50
 }
 
+table LookBack | days: Int {
+  one_day      | 1
+  two_days     | 2
+  longest      | 90
+}
+
 type Price = Int where 5 <= it <= 11
 type Units = Int where 1 <= it <= 3
+type Slots = Int where 0 <= it <= 3
+
+// Few guesses would name a sale or a price that exists, so most steps pick one that does.
+type Pick = Int where 0 <= it <= 11
+type Target = known(Pick) | guess(Item, When)
 
 type Action =
   | ask(Item, When, Price, Units)
-  | cancel(Item, When)
-  | plan(Item, When, Price)
-  | withdraw(Item, When)
-  | settle(Item, When, Units)
+  | cancel(Target)
+  | plan(Item, When, Price, is_half_past: Bool)
+  | reprice_now(Item, Price)
+  | withdraw(Target)
+  | settle(Target, Units)
+  | settle_oldest(Units)
   | remove_stock(Item, Units)
-  | pass_half_a_day
+  | add_stock(Item, Units)
+  | set_policy(LookBack, Slots)
+  | set_category(Category, Slots, needs_a_fifth_off: Bool)
+  | pass_time
+  | pass_season
   | crash
 
 type Actions = List<Action> where it.size <= 40
 
-data Booked { item: Item, hour: Int, price: Int, units: Int, sold: Int? = none }
+data Limits { per_hour: Int, percent: Int }
+data Plan { item: Item, minute: Int, price: Int }
 
-data Model {
-  now: Int = 0,
-  plans: Map<(Item, Int), Int> = Map.of(Item.all, item => ((item, 0), 10)),
-  booked: List<Booked> = [],
-  removed: List<(Item, Int)> = [],
+data Booked {
+  item: Item,
+  hour: Int,
+  price: Int,
+  units: Int,
+  days: Int,
+  percent: Int,
+  sold: Int? = none,
 }
 
-fn Model.regular(self, item: Item, hour: Int) -> Int {
-  var since = hour
-  while not @plans.has((item, since)) { since -= 1 }
-  @plans.get((item, since)) else panic("it was just found")
+// A true reason to refuse a request, with the hour of the sale that's in the way.
+data Fault { error: Text, sale: Int? = none }
+
+data Model {
+  // The server's clock is a few seconds past this minute, so it's kept off the half hours.
+  now: Int = 5,
+  season_start: Int = 0,
+  days: Int = 1,
+  per_hour: Int = 2,
+  limits: List<Limits> = [Limits { per_hour: 1, percent: 0 }, Limits { per_hour: 2, percent: 20 }],
+  plans: List<Plan> = Item.all.map(item => Plan { item, minute: 5, price: 10 }),
+  booked: List<Booked> = [],
+  stock: List<Int> = Item.all.map(_ => first_stock),
+
+  // For each item, the hour before which the server needn't show its history.
+  forgotten: List<Int> = Item.all.map(_ => 0),
+}
+
+fn Model.hour(self) -> Int { @now / 60 }
+
+fn Model.regular(self, item: Item, minute: Int) -> Int? {
+  @plans
+    .filter(plan => plan.item == item and plan.minute <= minute)
+    .max_by(plan => plan.minute)?.price
+}
+
+// Every regular price that the item has in these hours.
+fn Model.regulars(self, item: Item, from: Int, until: Int) -> List<Int> {
+  within = @plans.filter(plan => plan.item == item and from * 60 <= plan.minute < until * 60)
+  ([from * 60] + within.map(plan => plan.minute)).filter_map(minute => @regular(item, minute))
+}
+
+fn Model.sales(self, item: Item) -> List<Booked> {
+  @booked.filter(sale => sale.item == item).sorted_by(sale => sale.hour)
+}
+
+fn Model.open_sales(self, item: Item) -> List<Booked> {
+  @sales(item).filter(sale => sale.sold is none)
+}
+
+fn Model.unpromised(self, item: Item) -> Int {
+  @stock[Int(item)] - @open_sales(item).sum(sale => sale.units)
 }
 
 fn Model.lowest(self, sale: Booked) -> Int {
-  var offered = List<Int>()
-  for hour in max(sale.hour - look_back, 0)..sale.hour {
-    offered.push(@regular(sale.item, hour))
-    if @find(sale.item, hour) is some(at) { offered.push(@booked[at].price) }
-  }
-
+  from = sale.hour - 24 * sale.days
+  earlier = @booked.filter(other => other.item == sale.item and from <= other.hour < sale.hour)
+  offered = @regulars(sale.item, from, sale.hour) + earlier.map(other => other.price)
   offered.min() else panic("a sale comes after the first hour")
+}
+
+fn Model.is_real(self, sale: Booked) -> Bool {
+  lowest = @lowest(sale)
+  sale.price < lowest
+    and (lowest - sale.price) * 100 >= sale.percent * lowest
+    and @regulars(sale.item, sale.hour, sale.hour + 1).all(regular => sale.price < regular)
+}
+
+fn Model.spoiled(self, sales: [Booked]) -> List<Fault> {
+  sales
+    .filter(sale => not @is_real(sale))
+    .map(sale => Fault { error: "disqualifies_sale", sale: sale.hour })
+}
+
+fn fault_if(is_so: Bool, error: Str, sale: Int? = none) -> List<Fault> {
+  if is_so { [Fault { error, sale }] } else { [] }
+}
+
+fn Model.faults_of(self, sale: Booked) -> List<Fault> {
+  together = @booked.filter(other => other.hour == sale.hour)
+  in_category = together.count(other => other.item.category == sale.item.category)
+  at_any_price = fault_if(sale.hour <= @hour(), "too_late")
+    + fault_if(together.any(other => other.item == sale.item), "already_booked", sale.hour)
+    + fault_if(sale.units > @unpromised(sale.item), "not_enough_stock")
+    + fault_if(together.size >= @per_hour, "hour_full")
+    + fault_if(in_category >= @limits[Int(sale.item.category)].per_hour, "category_full")
+
+  // A seller isn't told to change the price if that wouldn't help.
+  if not at_any_price.is_empty() { return at_any_price }
+  with_sale = Model { ..self, booked: @booked + [sale] }
+  fault_if(not @is_real(sale), "price_too_high") + with_sale.spoiled(@sales(sale.item))
+}
+
+// The hour before which a change would make the item forget its history.
+fn Model.forgets_before(self, item: Item) -> Int {
+  oldest = min(@hour(), @open_sales(item).first()?.hour else @hour())
+  max(@forgotten[Int(item)], oldest - season)
+}
+
+// The regular prices that are left once those that ended before `hour` are forgotten.
+fn Model.plans_since(self, item: Item, hour: Int) -> List<Plan> {
+  all = @plans.filter(plan => plan.item == item)
+  all
+    .filter(plan => not all.any(next => plan.minute < next.minute < hour * 60))
+    .sorted_by(plan => plan.minute)
 }
 
 fn Model.find(self, item: Item, hour: Int) -> Int? {
   @booked.find_where(sale => sale.item == item and sale.hour == hour)
 }
 
-fn Model.stock(self, item: Item) -> Int {
-  first_stock
-    - @removed.sum(((from, units)) => if from == item { units } else { 0 })
-    - @booked.sum(sale => if sale.item == item { sale.sold else 0 } else { 0 })
+fn Model.sale_target(self, target: Target) -> (Item, Int) {
+  match target {
+    :guess(item, when) => (item, @season_start + when.hour)
+    :known(pick) => {
+      sale = @booked.get(pick % max(@booked.size, 1)) else return (:kite, 1)
+      (sale.item, sale.hour)
+    }
+  }
 }
 
-fn Model.open_sales(self, item: Item) -> List<Booked> {
-  @booked.filter(sale => sale.item == item and sale.sold is none).sorted_by(sale => sale.hour)
+// Only a planned price has a time that the model knows exactly.
+fn Model.price_target(self, target: Target) -> (Item, Int) {
+  match target {
+    :guess(item, when) => (item, (@season_start + when.hour) * 60)
+    :known(pick) => {
+      planned = @plans.filter(plan => plan.minute % 30 == 0)
+      plan = planned.get(pick % max(planned.size, 1)) else return (:kite, 60)
+      (plan.item, plan.minute)
+    }
+  }
 }
 
-fn Model.is_in_order(self) -> Bool {
-  Item.all.all(item => @open_sales(item).sum(sale => sale.units) <= @stock(item))
-    and @booked.all(sale => {
-      lowest = @lowest(sale)
-      together = @booked.filter(other => other.hour == sale.hour)
-      sale.price < min(lowest, @regular(sale.item, sale.hour))
-        and (lowest - sale.price) * 100 >= sale.item.percent * lowest
-        and together.size <= deals_per_hour
-        and together.count(other => other.item.category == sale.item.category) <= sale.item.per_hour
-        and together.count(other => other.item == sale.item) == 1
-    })
-}
-
-fn Model.allows(self, sale: Booked) -> Bool {
-  sale.hour > @now and Model { ..self, booked: @booked + [sale] }.is_in_order()
-}
-
-// Becomes `next` if that's allowed, and returns the status that the server should give.
-fn Model.move_to(edit self, take next: Model, is_in_time: Bool, success: Int = 200) -> Int {
-  if not is_in_time or not next.is_in_order() { return 409 }
-  self = next
-  success
-}
-
-fn written(hour: Int) -> Text {
+fn minute_text(minute: Int) -> Text {
   first = time.parse("2027-03-01T12:00:00+03:00") else panic("it's a time")
-  time.Timestamp.of(first + 1h * hour).format_with_offset(180)
+  time.Timestamp.of(first + 1m * minute).format_with_offset(180)
+}
+
+fn written(hour: Int) -> Text { minute_text(hour * 60) }
+
+data Clients { operator: TestClient, sellers: List<TestClient> }
+
+fn Clients.new() -> Clients {
+  Clients { operator: log_in("operator"), sellers: Seller.all.map(seller => log_in(seller.name)) }
+}
+
+fn Clients.of(self, item: Item) -> TestClient { @sellers[Int(item.seller)] }
+
+// Returns whether the request was accepted, which it has to be unless it has a fault.
+fn check_outcome(reply: Reply, faults: [Fault], success: Int = 200) -> Bool {
+  expect reply.status() == if faults.is_empty() { success } else { 409 }
+  if faults.is_empty() { return true }
+  given = (reply.text_at("error"), json.parse(reply.body).at("conflicting_sale").opt_text())
+  expect faults.map(fault => (copy fault.error, fault.sale.map(written))).has(given)
+  false
 }
 
 fn check_offers(model: Model, sale: Booked, refused: Reply) {
   reply = json.parse(refused.body)
-  highest =
-    List<Int>.filled_by(12, i => i + 1).last_where(price => model.allows(Booked { ..sale, price }))
+  prices = List<Int>.filled_by(12, i => i + 1)
+  highest = prices.last_where(price => model.faults_of(Booked { ..sale, price }).is_empty())
   expect reply.at("highest_price").opt_int() == highest
 
-  hours = List<Int>.filled_by(last_hour, i => sale.hour + i)
-  first = hours.first_where(hour => model.allows(Booked { ..sale, hour }))
+  // Nothing is planned after the season's first days, so if no hour up to here works, none does.
+  last = model.season_start + 53 + 24 * sale.days
+  hours = List<Int>.filled_by(last - sale.hour, i => sale.hour + i)
+  first = hours.first_where(hour => model.faults_of(Booked { ..sale, hour }).is_empty())
   expect reply.at("first_date").opt_text() == first.map(written)
 }
 
-fn take_step(edit model: Model, seller: TestClient, action: Action) {
-  var next = copy model
+// Becomes `next`, in which `item` has been changed, unless that has a fault.
+fn Model.move_to(
+  edit self,
+  take next: Model,
+  item: Item,
+  reply: Reply,
+  faults: [Fault],
+  success: Int = 200,
+) {
+  next.forgotten[Int(item)] = @forgets_before(item)
+  if check_outcome(reply, faults, success) { self = next }
+}
+
+fn Model.ask(edit self, clients: Clients, item: Item, when: When, price: Int, units: Int) {
+  hour = @season_start + when.hour
+  percent = @limits[Int(item.category)].percent
+  sale = Booked { item, hour, price, units, days: @days, percent }
+  wanted = json.object().put("starts", written(hour)).put("price", price).put("quantity", units)
+  reply = clients.of(item).post("/products/{item.sku}/sales", wanted.finish())
+  @move_to(Model { ..self, booked: @booked + [sale] }, item, reply, @faults_of(sale), 201)
+  if reply.status() == 409 {
+    check_offers(self, sale, reply)
+  } else {
+    check_sale(self, sale, reply, "")
+  }
+
+  compare_day(self, clients, hour)
+}
+
+fn Model.cancel(edit self, clients: Clients, item: Item, hour: Int) {
+  reply = clients.of(item).delete("/products/{item.sku}/sales/{written(hour)}")
+  if @find(item, hour) is some(at) and hour >= @forgets_before(item) {
+    var next = copy self
+    _ = next.booked.remove(at)
+    @move_to(next, item, reply, fault_if(hour <= @hour(), "too_late"))
+    compare_day(self, clients, hour)
+  } else {
+    expect reply.status() == 404
+  }
+}
+
+fn Model.settle(edit self, clients: Clients, item: Item, hour: Int, sold: Int) {
+  report = json.object().put("sold", sold).finish()
+  reply = clients.of(item).post("/products/{item.sku}/sales/{written(hour)}/result", report)
+  if @find(item, hour) is some(at) and hour >= @forgotten[Int(item)] {
+    sale = @booked[at]
+    faults = fault_if(hour >= @hour(), "not_over")
+      + fault_if(sale.sold is not none, "already_settled")
+      + fault_if(sold > sale.units, "oversold")
+    if check_outcome(reply, faults, 201) {
+      expect reply.int_at("discount") == @lowest(sale) - sale.price
+      @booked[at].sold = sold
+      @stock[Int(item)] -= sold
+    }
+  } else {
+    expect reply.status() == 404
+  }
+}
+
+// Sets the item's price from `minute`, or with none, withdraws the one that was planned for then.
+fn Model.replan(edit self, item: Item, minute: Int, price: Int?, reply: Reply) {
+  var next = copy self
+  next.plans.retain(plan => plan.item != item or plan.minute != minute)
+  if price is some(new) { next.plans.push(Plan { item, minute, price: new }) }
+  faults = if minute < @now { fault_if(true, "too_late") } else { next.spoiled(@sales(item)) }
+  @move_to(next, item, reply, faults)
+}
+
+fn Model.adjust_stock(edit self, clients: Clients, item: Item, change: Int) {
+  body = json.object().put("change", change).finish()
+  reply = clients.of(item).post("/products/{item.sku}/stock", body)
+  var next = copy self
+  next.stock[Int(item)] += change
+  @move_to(next, item, reply, fault_if(next.unpromised(item) < 0, "not_enough_stock"))
+}
+
+fn Model.wait_until(edit self, minute: Int) {
+  wait(1m * (minute - @now))
+  @now = minute
+}
+
+fn Model.pass_season(edit self, edit clients: Clients) {
+  @season_start += season
+  move_clock(1m * (@season_start * 60 + 5 - @now))
+  @now = @season_start * 60 + 5
+  clients = Clients()
+}
+
+fn send_policy(model: Model, operator: TestClient) {
+  policy = json.object().put("look_back_days", model.days).put("deals_per_hour", model.per_hour)
+  expect operator.put("/policy", policy.finish()).status() == 200
+  for category in Category.all {
+    Limits { per_hour, percent } = model.limits[Int(category)]
+    limits = json.object().put("deals_per_hour", per_hour).put("min_discount_percent", percent)
+    expect operator.put("/categories/{category.name}", limits.finish()).status() == 200
+  }
+}
+
+fn take_step(edit model: Model, edit clients: Clients, action: Action) {
   match action {
-    :ask(item, when, price, units) => {
-      sale = Booked { item, hour: when.hour, price, units }
-      wanted =
-        json.object().put("starts", written(when.hour)).put("price", price).put("quantity", units)
-      reply = seller.post("/products/{item.name}/sales", wanted.finish())
-      next.booked.push(sale)
-      expect reply.status() == model.move_to(next, when.hour > model.now, 201)
-      if reply.status() == 409 { check_offers(model, sale, reply) }
+    :ask(item, when, price, units) => model.ask(clients, item, when, price, units)
+    :cancel(target) => {
+      (item, hour) = model.sale_target(target)
+      model.cancel(clients, item, hour)
     }
-    :cancel(item, when) => {
-      status = seller.delete("/products/{item.name}/sales/{written(when.hour)}").status()
-      at = model.find(item, when.hour) else {
-        expect status == 404
-        return
-      }
-
-      _ = next.booked.remove(at)
-      expect status == model.move_to(next, when.hour > model.now)
+    :plan(item, when, price, is_half_past) => {
+      minute = (model.season_start + when.hour) * 60 + if is_half_past { 30 } else { 0 }
+      change = json.object().put("from", minute_text(minute)).put("price", price).finish()
+      model.replan(
+        item,
+        minute,
+        price,
+        clients.of(item).post("/products/{item.sku}/prices", change),
+      )
     }
-    :plan(item, when, price) => {
-      change = json.object().put("from", written(when.hour)).put("price", price).finish()
-      next.plans[(item, when.hour)] = price
-      expect seller.post("/products/{item.name}/prices", change).status()
-        == model.move_to(next, when.hour > model.now)
+    :reprice_now(item, price) => {
+      model.wait_until(model.now + if model.now % 30 < 25 { 1 } else { 10 })
+      change = json.object().put("price", price).finish()
+      model.replan(
+        item,
+        model.now,
+        price,
+        clients.of(item).post("/products/{item.sku}/prices", change),
+      )
     }
-    :withdraw(item, when) => {
-      status = seller.delete("/products/{item.name}/prices/{written(when.hour)}").status()
-      _ = next.plans.swap_remove((item, when.hour)) else {
-        expect status == 404
-        return
-      }
-
-      expect status == model.move_to(next, when.hour > model.now)
-    }
-    :settle(item, when, sold) => {
-      report = json.object().put("sold", sold).finish()
-      reply = seller.post("/products/{item.name}/sales/{written(when.hour)}/result", report)
-      at = model.find(item, when.hour) else {
+    :withdraw(target) => {
+      (item, minute) = model.price_target(target)
+      reply = clients.of(item).delete("/products/{item.sku}/prices/{minute_text(minute)}")
+      if model.plans_since(item, model.forgets_before(item)).any(plan => plan.minute == minute) {
+        model.replan(item, minute, none, reply)
+      } else {
         expect reply.status() == 404
-        return
+      }
+    }
+    :settle(target, sold) => {
+      (item, hour) = model.sale_target(target)
+      model.settle(clients, item, hour, sold)
+    }
+    :settle_oldest(sold) => for item in Item.all {
+      if model.open_sales(item).first() is some(sale) {
+        model.settle(clients, item, sale.hour, min(sold, sale.units))
+      }
+    }
+    :remove_stock(item, units) => model.adjust_stock(clients, item, -units)
+    :add_stock(item, units) => model.adjust_stock(clients, item, units)
+    :set_policy(look_back, per_hour) => {
+      model.days = look_back.days
+      model.per_hour = per_hour
+      send_policy(model, clients.operator)
+    }
+    :set_category(category, per_hour, needs_a_fifth_off) => {
+      model.limits[Int(category)] = Limits {
+        per_hour,
+        percent: if needs_a_fifth_off { 20 } else { 0 },
       }
 
-      sale = model.booked[at]
-      next.booked[at].sold = sold
-      is_due = when.hour < model.now and sale.sold is none and sold <= sale.units
-      expect reply.status() == model.move_to(next, is_due, 201)
-      if is_due {
-        expect reply.int_at("discount") == model.lowest(sale) - sale.price
+      send_policy(model, clients.operator)
+    }
+
+    // It goes on to the next hour in which a sale may begin or have just ended.
+    :pass_time => {
+      stops = When.all.flat_map(when => [when.hour, when.hour + 1])
+      match stops.first_where(hour => model.season_start + hour > model.hour()) {
+        some(hour) => model.wait_until((model.season_start + hour) * 60 + 5)
+        none => model.pass_season(edit clients)
       }
     }
-    :remove_stock(item, units) => {
-      change = json.object().put("change", -units).finish()
-      next.removed.push((item, units))
-      expect seller.post("/products/{item.name}/stock", change).status()
-        == model.move_to(next, true)
-    }
-    :pass_half_a_day => if model.now < 52 {
-      wait(13h)
-      model.now += 13
-    }
+    :pass_season => model.pass_season(edit clients)
     :crash => {
       kill()
       start([])
@@ -193,49 +410,172 @@ fn take_step(edit model: Model, seller: TestClient, action: Action) {
   }
 }
 
-fn compare(model: Model, seller: TestClient, item: Item) {
-  shown = seller.get("/products/{item.name}")
-  sales = model.open_sales(item)
+// `path` is where the reply has the sale, as in "sales.0", or is empty if that is the whole reply.
+fn check_sale(model: Model, sale: Booked, shown: Reply, path: Str) {
+  view = json.parse(if path.is_empty() { copy shown.body } else { shown.json_at(path) })
+  lowest = model.lowest(sale)
+  expect view.at("starts").text() == written(sale.hour)
+    and view.at("ends").text() == written(sale.hour + 1)
+  expect view.at("price").int() == sale.price and view.at("quantity").int() == sale.units
+  expect view.at("lowest_price").int() == lowest
+    and view.at("discount").int() == lowest - sale.price
+  expect view.at("discount_percent").int() == (lowest - sale.price) * 100 / lowest
+}
+
+fn compare_product(model: Model, clients: Clients, item: Item) {
+  shown = clients.of(item).get("/products/{item.sku}")
+  stock = model.stock[Int(item)]
   expect shown.int_at("price") == model.regular(item, model.now)
-  expect shown.int_at("stock") == model.stock(item) and shown.int_at("sales.size") == sales.size
-  for i, sale in sales {
-    expect shown.text_at("sales.{i}.starts") == written(sale.hour)
-    expect shown.int_at("sales.{i}.discount") == model.lowest(sale) - sale.price
-  }
-}
+  expect shown.int_at("stock") == stock
+    and shown.int_at("promised") == stock - model.unpromised(item)
 
-fn open_market() -> TestClient {
-  operator = log_in("operator")
-  _ = operator.put(
-    "/policy",
-    json.object().put("look_back_days", 1).put("deals_per_hour", deals_per_hour).finish(),
-  )
-  seller = add_seller(operator, "ayse")
-  for item in Item.all {
-    limits =
-      json.object().put("deals_per_hour", item.per_hour).put("min_discount_percent", item.percent)
-    _ = operator.put("/categories/{item.category}", limits.finish())
-    product =
-      json.object().put("sku", item.name).put("name", item.name).put("category", item.category)
-    _ = seller.post("/products", product.put("price", 10).put("stock", first_stock).finish())
+  plans = model.plans_since(item, model.forgotten[Int(item)])
+  expect shown.int_at("prices.size") == plans.size
+  for i, plan in plans {
+    expect shown.int_at("prices.{i}.price") == plan.price
+    expect shown.text_at("prices.{i}.from").starts_with(minute_text(plan.minute).first_bytes(16))
   }
 
-  seller
+  sales = model.open_sales(item)
+  expect shown.int_at("sales.size") == sales.size
+  for i, sale in sales { check_sale(model, sale, shown, "sales.{i}") }
 }
 
-// The first requests fill the date book, so that the actions after them have something to act on.
-test "the server agrees with a plain model" (requests: [(Item, When, Price); 10], actions: Actions)
-    with scenarios {
-  with_server(() => {
-    seller = open_market()
-    var model = Model {}
-    for (item, when, price) in requests {
-      take_step(edit model, seller, :ask(item, when, price, 2))
-    }
-
-    for action in actions {
-      take_step(edit model, seller, action)
-      for item in Item.all { compare(model, seller, item) }
-    }
+// The reply has to list the unsettled sales of the hours from `from` up to `until`, and no others.
+fn check_deals(model: Model, shown: Reply, from: Int, until: Int) {
+  sales = model.booked.filter(sale => from <= sale.hour < until and sale.sold is none)
+  expect shown.int_at("deals.size") == sales.size
+  listed = List<Text>.filled_by(sales.size, i => {
+    ["seller", "sku", "category", "starts"]
+      .map(field => shown.text_at("deals.{i}.{field}"))
+      .join(" ")
   })
+
+  for sale in sales {
+    item = sale.item
+    at = listed.find("{item.seller.name} {item.sku} {item.category.name} {written(sale.hour)}")
+    check_sale(model, sale, shown, "deals.{at else panic("a deal is missing")}")
+  }
+}
+
+// Compares the bookings and the free slots of the day in Turkey that has `hour`.
+fn compare_day(model: Model, clients: Clients, hour: Int) {
+  midnight = hour - (hour + 12) % 24
+  date = written(midnight).first_bytes(10)
+  check_deals(model, clients.operator.get("/bookings/{date}"), midnight, midnight + 24)
+
+  slots = json.parse(clients.sellers[0].get("/slots/{date}").body)
+  for i in 0..24 {
+    shown = slots.at("hours").item(i)
+    taken =
+      model.booked.filter(sale => sale.hour == midnight + i and sale.hour >= model.hour() - season)
+    free = max(model.per_hour - taken.size, 0)
+    expect shown.at("starts").text() == written(midnight + i) and shown.at("free").int() == free
+    for category in Category.all {
+      left =
+        model.limits[Int(category)].per_hour - taken.count(sale => sale.item.category == category)
+      expect shown.at("free_by_category").at(category.name).int() == max(min(left, free), 0)
+    }
+  }
+}
+
+// The model works out each discount afresh, so this also shows that none has moved since its sale.
+fn compare_results(model: Model, clients: Clients, item: Item) {
+  shown = clients.of(item).get("/products/{item.sku}/results")
+  settled = model.sales(item).filter(sale => sale.sold is not none).reversed()
+  expect shown.int_at("items.size") == settled.size
+  for i, sale in settled {
+    lowest = model.lowest(sale)
+    record = json.object()
+      .put("starts", written(sale.hour))
+      .put("price", sale.price)
+      .put("lowest_price", lowest)
+      .put("discount", lowest - sale.price)
+      .put("quantity", sale.units)
+      .put("sold", sale.sold else 0)
+    expect shown.json_at("items.{i}") == record.finish()
+  }
+}
+
+fn open_market(model: Model) -> Clients {
+  operator = log_in("operator")
+  send_policy(model, operator)
+  clients = Clients {
+    sellers: Seller.all.map(seller => add_seller(operator, seller.name)),
+    operator,
+  }
+
+  wait(1m * model.now)
+  for item in Item.all {
+    product =
+      json.object().put("sku", item.sku).put("name", item.name).put("category", item.category.name)
+    listing = product.put("price", 10).put("stock", first_stock).finish()
+    expect clients.of(item).post("/products", listing).status() == 201
+  }
+
+  clients
+}
+
+// `opening` fills the date book, so that the actions after it have something to act on.
+fn play(look_back: LookBack, opening: [(Item, When, Price)], actions: [Action]) {
+  with_server(() => {
+    var model = Model { days: look_back.days }
+    var clients = open_market(model)
+    for (item, when, price) in opening { model.ask(clients, item, when, price, 2) }
+    for action in actions {
+      take_step(edit model, edit clients, action)
+      for item in Item.all { compare_product(model, clients, item) }
+      check_deals(model, anonymous().get("/deals"), model.hour(), model.hour() + 1)
+    }
+
+    for item in Item.all { compare_results(model, clients, item) }
+    var hours = model.booked.sorted_by(sale => sale.hour).map(sale => sale.hour)
+    hours.dedup_by(hour => (hour + 12) / 24)
+    for hour in hours { compare_day(model, clients, hour) }
+  })
+}
+
+test "the server agrees with a plain model" (
+  look_back: LookBack,
+  opening: [(Item, When, Price); 10],
+  actions: Actions,
+) with scenarios {
+  set_time_limit(3m)
+  play(look_back, opening, actions)
+}
+
+// Generated runs seldom get this far.
+test "the server agrees with the model as a sale passes out of the longest look-back period"
+    with scenarios {
+  set_time_limit(3m)
+  play(
+    :longest,
+    [(:kite, :first, 7), (:novel, :second, 8)],
+    [
+      :plan(:kite, :day, 11, true),
+      :pass_time,
+      :pass_time,
+      :settle(:known(0), 1),
+      :pass_season,
+      :add_stock(:kite, 1),
+      :ask(:kite, :first, 7, 1),
+      :ask(:kite, :second, 9, 1),
+      :cancel(:guess(:kite, :second)),
+      :pass_time,
+      :settle(:known(0), 1),
+      :add_stock(:kite, 1),
+      :cancel(:known(0)),
+      :pass_time,
+      :add_stock(:kite, 1),
+      :settle(:known(0), 1),
+      :ask(:kite, :day_on, 10, 1),
+      :ask(:kite, :day, 9, 1),
+      :pass_season,
+      :plan(:novel, :day, 9, false),
+      :settle_oldest(2),
+      :add_stock(:kite, 1),
+      :add_stock(:novel, 1),
+      :withdraw(:known(0)),
+    ],
+  )
 }
