@@ -20,6 +20,11 @@
 5. Nobody is booked into an hour that's full, for the marketplace or for the category.
 6. A price or a date that I'm offered instead really works, and no higher price or earlier date does.
 7. No other seller can see my plans or change my products.
+8. A price that shoppers have been offered is never rewritten, or lost while a sale could look back
+   at it.
+9. A sale is booked under the policy and category in force.
+10. A settled sale's record has the discount that shoppers saw, and never changes.
+11. The reason that I'm given for a refusal is true, and a sale that it names is really in the way.
 
 ## Other rules
 - A look-back period ends as its sale begins. A price counts if it's in force at any moment of it,

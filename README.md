@@ -83,22 +83,50 @@ Proved, for every history of prices and sales:
   zero, and its percentage is never rounded up.
 - A product refuses a sale or a price change only if it breaks one of those rules, is out of time,
   repeats an hour, or is over a quota. A sale is also refused if its hour has no room.
+- The reason that's given for refusing a sale, a price, a cancellation, a result or a change of stock
+  is true. Its conflicting sale has the same hour, or really would be disqualified.
 - The highest price and the first date would be accepted, and no higher price or earlier date (from
   the one asked for) would be. If one is left out, there is none.
-- No booking, cancellation, settlement or price change alters a price that has already been offered,
-  as long as the clock isn't set back. Forgetting old history loses no price that an unsettled or
-  future sale looks back at.
-- A seller can change only their own products and results, and can't read another's, apart from the
-  lists of running deals and of bookings.
 
-Checked on every change, as the server runs: no booking takes an hour over the marketplace's or the
-category's limit, and only an operator changes those limits.
+Proved of the saved data, for every route and job. Each is also checked on every change:
+- No change takes an hour over the marketplace's or a category's limit. The count is proved to be
+  that of the products with a sale in the hour.
+- A sale is booked for an hour that's still to come, under the look-back period and the least
+  discount that are in force. Its price, quantity and terms never change.
+- No change loses, alters or makes up a past price that an unsettled or future sale could look back
+  at, even by replacing the product whole. So a sale's discount stays fixed once it has begun.
+- A confirmed sale is only dropped before it begins, and only its own route cancels one. A settled
+  sale is kept for 90 days.
+- Settling a sale saves a record with its price, quantity and advertised discount, and takes what
+  it sold out of stock. No record is saved in any other way, or edited.
+- A product keeps its category, and a category is never removed. Products and results are only
+  removed once their seller has been.
+- A seller changes only their own products and results.
+
+Proved about privacy:
+- A seller can't read another's products or results, apart from the lists of running deals and of
+  bookings.
+- The product that a seller looks up, and the reply to their request for a sale, depend on nothing
+  of a rival's but the number of slots that are taken in each hour and category.
+
+Where the proofs stop:
+- "Past" and "begun" go by the server's clock. If it's set back, what was past can be changed again.
+- They trust the store and its indexes, and that sign-in finds the right seller. They don't rule out
+  a panic, which fails its request and saves nothing, and say nothing of how long a reply takes.
+
+Only checked on every change, as the server runs: only an operator changes the policy and the
+categories, and a seller has at most 10,000 products.
 
 Only tested:
-- That the routes pass the right request, time and terms to the proved code, and save and send its
-  answers. The whole server is compared with a plain hour-by-hour model for that.
-- Counting the deals in an hour, reading and writing times, the records of settled sales, and that
-  shoppers see only this hour's deals and only operators see the rest.
+- That the routes pass the right request and time to the proved code, accept what it accepts, and
+  send its answers. The whole server is compared with a plain model for that, with two sellers, a
+  changing policy, prices that change within an hour, and history that grows old and is forgotten.
+- The lists of running deals, bookings, free slots and results, which the model also covers. Reading
+  and writing times, and that only operators see coming deals.
+- That no other reply tells a rival or a shopper about a planned price, a coming sale's product,
+  price or quantity, the stock or what a sale sold. Each test plays a scene with and without the
+  secret.
 - Requests that race, retries, crashes and disk faults.
 - Size. For a product at its quotas, the longest search for a date takes about a tenth of a second,
-  during which other writes wait.
+  during which other writes wait. They also wait while a removed seller's rows are deleted, which
+  was measured by hand at under 3 seconds for 10,000 products and 200,000 sales.
