@@ -88,15 +88,15 @@ Proved, for every history of prices and sales:
 - The highest price and the first date would be accepted, and no higher price or earlier date (from
   the one asked for) would be. If one is left out, there is none.
 
-Proved of the saved data, for every route and job. Each is also checked on every change:
+Proved of the saved data, for every route and job. `State.rules` also checks each change as it runs:
 - No change takes an hour over the marketplace's or a category's limit. The count is proved to be
   that of the products with a sale in the hour.
 - A sale is booked for an hour that's still to come, under the look-back period and the least
   discount that are in force. Its price, quantity and terms never change.
 - No change loses, alters or makes up a past price that an unsettled or future sale could look back
   at, even by replacing the product whole. So a sale's discount stays fixed once it has begun.
-- A confirmed sale is only dropped before it begins, and only its own route cancels one. A settled
-  sale is kept for 90 days.
+- Unless its seller is removed, an unsettled sale is only dropped before it begins, and a settled one
+  once it's 90 days old. No other route than the one that cancels a sale calls the code that does.
 - Settling a sale saves a record with its price, quantity and advertised discount, and takes what
   it sold out of stock. No record is saved in any other way, or edited.
 - A product keeps its category, and a category is never removed. Products and results are only
