@@ -128,5 +128,5 @@ Only tested:
   secret.
 - Requests that race, retries, crashes and disk faults.
 - Size. For a product at its quotas, the longest search for a date takes about a tenth of a second,
-  during which other writes wait. They also wait while a removed seller's rows are deleted, which
-  was measured by hand at under 3 seconds for 10,000 products and 200,000 sales.
+  during which other writes wait. A removed seller's rows are deleted in small batches, so other
+  writes go on. By hand, it took 6 seconds to free the slots of 10,000 products and 800,000 sales.

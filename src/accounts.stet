@@ -11,7 +11,9 @@ import ./state { database, State }
 pub fn add_routes(edit router: http.Router<Text>) {
   router.write("POST /logout", log_out)
   router.write("DELETE /sellers/:name", remove_seller)
-  members.on_removed(edit router, database, State.remove_seller)
+  database.background(edit router, operator => {
+    members.clean_up_removed(operator, database, State.remove_seller_batch)
+  })
 
   // These hash a password, so they get a longer time limit.
   router.with(members.slow, group => {

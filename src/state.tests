@@ -221,11 +221,15 @@ test "a removed seller's rows are deleted, and nobody else's are" {
   var state = State {}, tx = saved_state.fake_tx("ayse", Moment.epoch())
   result = SaleResult { price: 900, lowest_price: 1000, quantity: 1, sold: 1 }
   for seller in ["ayse", "burak"] {
-    add_kite(edit state, seller, "0")
-    state.results.put((seller, "0", 5), Private(seller, result))
+    for sku in 0..20 { add_kite(edit state, seller, "{sku}") }
+    for hour in 0..2_500 {
+      state.results.put((seller, "0", hour), Private(seller, result))
+    }
   }
 
-  state.remove_seller(edit tx, "ayse")
-  expect state.products.all().keys() == [("burak", "0")]
-  expect state.results.all().keys() == [("burak", "0", 5)]
+  var batches = 0
+  while state.remove_seller_batch(edit tx, "ayse") { batches += 1 }
+  expect batches == 6  // There are three of products, and three of results.
+  expect state.products.count_under("ayse") == 0 and state.results.count_under("ayse") == 0
+  expect state.products.count_under("burak") == 20 and state.results.count_under("burak") == 2_500
 }
