@@ -76,3 +76,13 @@ test "only stock that isn't promised can be removed" with scenarios {
     expect ayse.post("/products/kite/stock", `{"change":20}`).int_at("stock") == 27
   })
 }
+
+// A seller's system may send each price every quarter of an hour, whether or not it has changed.
+test "sending the same price over and over doesn't stop it from being changed" with scenarios {
+  set_time_limit(3m)
+  with_market((_, ayse) => {
+    for _ in 1..5_000 { _ = ayse.post("/products/kite/prices", `{"price":10000}`) }
+    expect ayse.post("/products/kite/prices", `{"price":5000}`).status() == 200
+    expect ask(ayse, "kite", "03-10T14", 9_000).int_at("highest_price") == 4_999
+  })
+}
