@@ -258,6 +258,9 @@ pub fn Book.settle(edit self, sale: Sale, sold: Stock, now: Moment) {
 // Drops the prices and settled sales that no look-back period can reach any more, so that a product
 // can go on for years within its quotas.
 pub fn Book.forget_old(edit self, now: Moment) {
+  // Sending the same price again doesn't use up the quota of changes.
+  claim @prices.has_no_repeats(now)
+
   claim every sale in old @sales { sale.is_settled or @sales.has(sale) }
   claim every sale in @sales { (old @sales).has(sale) }
   spec oldest = (old self).oldest_needed(now)

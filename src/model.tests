@@ -63,7 +63,9 @@ type Action =
 type Actions = List<Action> where it.size <= 40
 
 data Limits { per_hour: Int, percent: Int }
-data Plan { item: Item, minute: Int, price: Int }
+
+// The server stops showing a price that changed nothing, but the model still counts it.
+data Plan { item: Item, minute: Int, price: Int, is_shown: Bool = true }
 
 data Booked {
   item: Item,
@@ -164,11 +166,25 @@ fn Model.forgets_before(self, item: Item) -> Int {
   max(@forgotten[Int(item)], oldest - season)
 }
 
-// The regular prices that are left once those that ended before `hour` are forgotten.
-fn Model.plans_since(self, item: Item, hour: Int) -> List<Plan> {
-  all = @plans.filter(plan => plan.item == item)
+// A change to the item starts by forgetting its old history, and the prices that have begun and
+// were what it already cost.
+fn Model.tidied(self, item: Item) -> Model {
+  var next = copy self
+  next.forgotten[Int(item)] = @forgets_before(item)
+  for edit plan in next.plans {
+    if plan.item == item and plan.minute <= @now and @regular(item, plan.minute - 1) == plan.price {
+      plan.is_shown = false
+    }
+  }
+
+  next
+}
+
+// The regular prices that the item hasn't forgotten.
+fn Model.shown_plans(self, item: Item) -> List<Plan> {
+  all = @plans.filter(plan => plan.item == item and plan.is_shown)
   all
-    .filter(plan => not all.any(next => plan.minute < next.minute < hour * 60))
+    .filter(plan => not all.any(next => plan.minute < next.minute < @forgotten[Int(item)] * 60))
     .sorted_by(plan => plan.minute)
 }
 
@@ -235,16 +251,8 @@ fn check_offers(model: Model, sale: Booked, refused: Reply) {
   expect reply.at("first_date").opt_text() == first.map(written)
 }
 
-// Becomes `next`, in which `item` has been changed, unless that has a fault.
-fn Model.move_to(
-  edit self,
-  take next: Model,
-  item: Item,
-  reply: Reply,
-  faults: [Fault],
-  success: Int = 200,
-) {
-  next.forgotten[Int(item)] = @forgets_before(item)
+// Becomes `next`, unless that has a fault.
+fn Model.move_to(edit self, take next: Model, reply: Reply, faults: [Fault], success: Int = 200) {
   if check_outcome(reply, faults, success) { self = next }
 }
 
@@ -254,7 +262,7 @@ fn Model.ask(edit self, clients: Clients, item: Item, when: When, price: Int, un
   sale = Booked { item, hour, price, units, days: @days, percent }
   wanted = json.object().put("starts", written(hour)).put("price", price).put("quantity", units)
   reply = clients.of(item).post("/products/{item.sku}/sales", wanted.finish())
-  @move_to(Model { ..self, booked: @booked + [sale] }, item, reply, @faults_of(sale), 201)
+  @move_to(Model { ..@tidied(item), booked: @booked + [sale] }, reply, @faults_of(sale), 201)
   if reply.status() == 409 {
     check_offers(self, sale, reply)
   } else {
@@ -267,9 +275,9 @@ fn Model.ask(edit self, clients: Clients, item: Item, when: When, price: Int, un
 fn Model.cancel(edit self, clients: Clients, item: Item, hour: Int) {
   reply = clients.of(item).delete("/products/{item.sku}/sales/{written(hour)}")
   if @find(item, hour) is some(at) and hour >= @forgets_before(item) {
-    var next = copy self
+    var next = @tidied(item)
     _ = next.booked.remove(at)
-    @move_to(next, item, reply, fault_if(hour <= @hour(), "too_late"))
+    @move_to(next, reply, fault_if(hour <= @hour(), "too_late"))
     compare_day(self, clients, hour)
   } else {
     expect reply.status() == 404
@@ -296,19 +304,19 @@ fn Model.settle(edit self, clients: Clients, item: Item, hour: Int, sold: Int) {
 
 // Sets the item's price from `minute`, or with none, withdraws the one that was planned for then.
 fn Model.replan(edit self, item: Item, minute: Int, price: Int?, reply: Reply) {
-  var next = copy self
+  var next = @tidied(item)
   next.plans.retain(plan => plan.item != item or plan.minute != minute)
   if price is some(new) { next.plans.push(Plan { item, minute, price: new }) }
   faults = if minute < @now { fault_if(true, "too_late") } else { next.spoiled(@sales(item)) }
-  @move_to(next, item, reply, faults)
+  @move_to(next, reply, faults)
 }
 
 fn Model.adjust_stock(edit self, clients: Clients, item: Item, change: Int) {
   body = json.object().put("change", change).finish()
   reply = clients.of(item).post("/products/{item.sku}/stock", body)
-  var next = copy self
+  var next = @tidied(item)
   next.stock[Int(item)] += change
-  @move_to(next, item, reply, fault_if(next.unpromised(item) < 0, "not_enough_stock"))
+  @move_to(next, reply, fault_if(next.unpromised(item) < 0, "not_enough_stock"))
 }
 
 fn Model.wait_until(edit self, minute: Int) {
@@ -363,7 +371,7 @@ fn take_step(edit model: Model, edit clients: Clients, action: Action) {
     :withdraw(target) => {
       (item, minute) = model.price_target(target)
       reply = clients.of(item).delete("/products/{item.sku}/prices/{minute_text(minute)}")
-      if model.plans_since(item, model.forgets_before(item)).any(plan => plan.minute == minute) {
+      if model.tidied(item).shown_plans(item).any(plan => plan.minute == minute) {
         model.replan(item, minute, none, reply)
       } else {
         expect reply.status() == 404
@@ -429,7 +437,7 @@ fn compare_product(model: Model, clients: Clients, item: Item) {
   expect shown.int_at("stock") == stock
     and shown.int_at("promised") == stock - model.unpromised(item)
 
-  plans = model.plans_since(item, model.forgotten[Int(item)])
+  plans = model.shown_plans(item)
   expect shown.int_at("prices.size") == plans.size
   for i, plan in plans {
     expect shown.int_at("prices.{i}.price") == plan.price
@@ -576,6 +584,33 @@ test "the server agrees with the model as a sale passes out of the longest look-
       :add_stock(:kite, 1),
       :add_stock(:novel, 1),
       :withdraw(:known(0)),
+    ],
+  )
+}
+
+// A planned repeat has to stay until it begins, since it ends a lower price that's put before it.
+test "the server agrees with the model about prices that change nothing" with scenarios {
+  set_time_limit(3m)
+  play(
+    :one_day,
+    [],
+    [
+      :plan(:kite, :first, 10, false),
+      :plan(:kite, :day, 10, false),
+      :reprice_now(:kite, 10),
+      :reprice_now(:kite, 10),
+      :plan(:kite, :second, 7, false),
+      :ask(:kite, :day_on, 9, 1),
+      :pass_time,
+      :withdraw(:guess(:kite, :first)),
+      :pass_time,
+      :reprice_now(:kite, 7),
+      :ask(:kite, :later, 9, 1),
+      :pass_season,
+      :reprice_now(:kite, 10),
+      :settle_oldest(1),
+      :pass_season,
+      :add_stock(:kite, 1),
     ],
   )
 }

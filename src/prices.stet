@@ -22,6 +22,13 @@ pub spec fn Schedule.price_at(self, moment: Moment) -> Kurus? {
   @changes.last_where(change => change.from <= moment)?.price
 }
 
+// Whether each change before `now` really changed the price.
+pub spec fn Schedule.has_no_repeats(self, now: Moment) -> Bool {
+  every i in 1..@changes.size {
+    @changes[i].from >= now or @changes[i].price != @changes[i - 1].price
+  }
+}
+
 pub fn Schedule.current(self, now: Moment) -> Kurus? {
   claim result == @price_at(now)
 
