@@ -37,6 +37,8 @@
 - A sale holds its stock until its seller settles it, however long after its end that is. Settling
   takes what was sold out of stock, and frees the rest. A sale that sold nothing still lowers the bar.
 - A price change replaces one for the same moment, and leaves later planned changes in place.
+- Sending the price that a product already has is accepted. Once its moment has passed it doesn't
+  count toward the quota, and the product's next change drops it from the list of prices.
 - Withdrawing a planned price is refused, like any change, if it would disqualify a sale.
 - An offered price or date isn't held, so another seller may take the slot first.
 - A product can't be deleted, listed again under its SKU or moved to another category, and a category

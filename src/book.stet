@@ -255,8 +255,8 @@ pub fn Book.settle(edit self, sale: Sale, sold: Stock, now: Moment) {
   @stock -= sold
 }
 
-// Drops the prices and settled sales that no look-back period can reach any more, so that a product
-// can go on for years within its quotas.
+// Drops the prices and settled sales that no look-back period can reach any more, and the past
+// prices that changed nothing, so that a product can go on for years within its quotas.
 pub fn Book.forget_old(edit self, now: Moment) {
   // Sending the same price again doesn't use up the quota of changes.
   claim @prices.has_no_repeats(now)
@@ -280,10 +280,12 @@ pub fn Book.forget_old(edit self, now: Moment) {
   }
 
   cutoff = @oldest_needed(now)
-  prices = @prices.since(start_of(cutoff))
+  distinct = @prices.without_repeats(now)
+  prices = distinct.since(start_of(cutoff))
   sales = @sales.filter(sale => sale.hour >= cutoff)
   prove every sale in sales { is_real_deal(prices, sales, sale) } by {
     prove is_real_deal(@prices, @sales, sale)
+    prove distinct.changes[0].from < start_of(sale.hour)
     prove any change in prices.changes { change.from < start_of(sale.hour) }
   }
 

@@ -103,6 +103,33 @@ pub fn Schedule.without_change(self, from: Moment) -> Schedule {
   Schedule { changes: @changes[..@count_before(from)] + @changes[@count_through(from)..] }
 }
 
+// Drops the changes before `now` that left the price as it was. A planned one stays, since it would
+// end a different price that's put before it.
+pub fn Schedule.without_repeats(self, now: Moment) -> Schedule {
+  claim result.has_no_repeats(now) and result.changes.first() == @changes.first()
+  claim every moment: Moment { result.price_at(moment) == @price_at(moment) }
+
+  var kept = List<Change>()
+  for done, change in @changes {
+    invariant every i in 1..kept.size {
+      kept[i - 1].from < kept[i].from
+        and (kept[i].from >= now or kept[i].price != kept[i - 1].price)
+    }
+
+    invariant every each in kept { done > 0 and each.from <= @changes[done - 1].from }
+    invariant kept.first() == @changes[..done].first()
+    invariant kept.last()?.price == @changes[..done].last()?.price
+    invariant every moment: Moment {
+      kept.last_where(each => each.from <= moment)?.price
+        == @changes[..done].last_where(each => each.from <= moment)?.price
+    }
+
+    if change.from >= now or kept.last()?.price != change.price { kept.push(change) }
+  }
+
+  Schedule { changes: kept }
+}
+
 // Drops the changes that were superseded before `cutoff`.
 pub fn Schedule.since(self, cutoff: Moment) -> Schedule {
   claim every moment: Moment {

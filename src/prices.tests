@@ -35,3 +35,12 @@ test "two schedules agree on a period if no moment of it has different prices" {
   expect not sample().agrees_with(cut, at(0), at(26))
     and not cut.agrees_with(sample(), at(29), at(99))
 }
+
+test "a change that repeats the price is dropped once it's past" {
+  repeated = sample()
+    .with_change(Change { from: at(21), price: 500 })
+    .with_change(Change { from: at(22), price: 500 })
+  expect repeated.without_repeats(at(21)) == repeated
+  expect repeated.without_repeats(at(22)) == repeated.without_change(at(21))
+  expect repeated.without_repeats(at(23)) == sample()
+}
