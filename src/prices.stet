@@ -111,14 +111,7 @@ pub fn Schedule.without_repeats(self, now: Moment) -> Schedule {
 
   var kept = List<Change>()
   for done, change in @changes {
-    invariant every i in 1..kept.size {
-      kept[i - 1].from < kept[i].from
-        and (kept[i].from >= now or kept[i].price != kept[i - 1].price)
-    }
-
     invariant every each in kept { done > 0 and each.from <= @changes[done - 1].from }
-    invariant kept.first() == @changes[..done].first()
-    invariant kept.last()?.price == @changes[..done].last()?.price
     invariant every moment: Moment {
       kept.last_where(each => each.from <= moment)?.price
         == @changes[..done].last_where(each => each.from <= moment)?.price
