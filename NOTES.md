@@ -7,7 +7,26 @@
   one hour, and an optional least discount, in percent.
 - **May a product be featured before it has a whole look-back period of prices?** Here it may, and
   is judged on the prices that it has had. So a seller who lists the same goods under a new SKU
-  starts a new history, which the service can't tell from a new product.
+  starts a new history, which the service can't tell from a new product. They can list at 10,000
+  lira and be featured at 100 lira, as 99% off, in the next hour. A least time on the list would
+  stop that, but would also keep new products out.
+- **How many of the slots may one seller hold?** Here it's all of them, for a year ahead, at one
+  kuruş off unless the category asks for more. They can cancel until the moment that a sale begins.
+  The operator can't cancel one booking, and can only remove the seller.
+- **What should happen when the server's clock has been wrong?** Here it's always believed, which can
+  break rule 8. Once it's set back, a deal that shoppers have seen can be canceled, a price can be
+  put into the past, and a new price lasts only until the time of the one that it was meant to
+  replace. While it's months fast, changing a product forgets prices that are really recent. The
+  service could refuse changes while its clock is behind the last one, but a clock that had been a
+  year fast would then stop them for a year.
+- **Is 5,000 price changes enough for a product?** It's about 55 a day over 90 days, and fewer if
+  an old sale is left unsettled. At the quota a real price cut is refused, and sales are still judged
+  by the prices that were saved.
+- **May the operator sell?** Here they may, though they see every seller's bookings and can't be
+  removed. The alternative is to refuse them a seller's routes.
+- **What if a seller forgets their password?** There's no reset, so the operator can only remove them,
+  with their history. The operator also chooses the first password, and can sign in with it until the
+  seller changes it.
 - **Is "the first date that would work" allowed to be earlier than the one asked for?** Here it
   isn't, since the seller may not be ready sooner.
 
@@ -43,8 +62,15 @@
 - An offered price or date isn't held, so another seller may take the slot first.
 - A product can't be deleted, listed again under its SKU or moved to another category, and a category
   can't be deleted. To close a category, set its deals per hour to 0.
+- Saving a category replaces both of its limits, so a least discount that's left out becomes 0.
+- A product's name can't be changed, and is shown to shoppers as it was sent, even if it's only
+  spaces or has control characters.
+- The reply to a write that has an `idempotency-key` is stored for retries, and a product's can be
+  350 KB. Once half of the server's memory is in use, a large reply isn't stored, and its retry gets
+  409 `already_done`, which means that the write was made.
 - Only the operator adds sellers, and is the one who can end a sale that's running, by removing its
-  seller.
+  seller. A removed seller's deals vanish at once, and a large seller's slots are freed over the
+  next few seconds.
 - A product forgets prices and settled sales once they're 90 days older than both now and its oldest
   unsettled sale. The results of settled sales are kept.
 - Sellers can see how many slots are taken in each hour and category, but not by whom or at what

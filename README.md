@@ -66,10 +66,13 @@ day in Turkey, as in 2027-03-10. Send an `idempotency-key` header to make a writ
 | Operator | `DELETE /sellers/:name` | | Removes a seller, with their products, sales and results |
 | Operator | `GET /bookings/:date` | | The day's unsettled sales |
 
+The operator can call a seller's routes too, for products of their own.
+
 The lists of products and results come in pages: pass `limit`, and a page's `next` as `from`.
 
 A refusal is a 409 with an `error` code (src/refusal.stet lists them), a `message`, and the
-`conflicting_sale` if one is in the way. A refused sale also has these, each only if there is one:
+`conflicting_sale` if one is in the way. Listing a product can also get `sku_taken`, or `conflict` at
+the seller's quota. A refused sale also has these, each only if there is one:
 - `highest_price`, at which the same hour and quantity would be booked.
 - `first_date`, the first hour from the one asked for in which the same price and quantity would be.
 
@@ -83,6 +86,8 @@ Proved, for every history of prices and sales:
   zero, and its percentage is never rounded up.
 - A product refuses a sale or a price change only if it breaks one of those rules, is out of time,
   repeats an hour, or is over a quota. A sale is also refused if its hour has no room.
+- Forgetting a product's old history leaves no past price that merely repeats the one before it, so
+  those don't use up its quota.
 - The reason that's given for refusing a sale, a price, a cancellation, a result or a change of stock
   is true. Its conflicting sale has the same hour, or really would be disqualified.
 - The highest price and the first date would be accepted, and no higher price or earlier date (from
@@ -97,20 +102,25 @@ Proved of the saved data, for every route and job. `State.rules` also checks eac
   at, even by replacing the product whole. So a sale's discount stays fixed once it has begun.
 - Unless its seller is removed, an unsettled sale is only dropped before it begins, and a settled one
   once it's 90 days old. No other route than the one that cancels a sale calls the code that does.
-- Settling a sale saves a record with its price, quantity and advertised discount, and takes what
-  it sold out of stock. No record is saved in any other way, or edited.
+- Settling a sale saves a record with its price, quantity and advertised discount, and takes at
+  least what it sold out of stock. No record is saved in any other way, or edited. That it takes no
+  more is only tested.
 - A product keeps its category, and a category is never removed. Products and results are only
   removed once their seller has been.
 - A seller changes only their own products and results.
 
 Proved about privacy:
-- A seller can't read another's products or results, apart from the lists of running deals and of
-  bookings.
+- A seller can't read another's product names, prices, quantities, stock or results, apart from the
+  lists of running deals and of bookings. That no route shows a rival's SKUs, or which of them has
+  which hour, is only tested.
 - The product that a seller looks up, and the reply to their request for a sale, depend on nothing
   of a rival's but the number of slots that are taken in each hour and category.
 
 Where the proofs stop:
-- "Past" and "begun" go by the server's clock. If it's set back, what was past can be changed again.
+- They only know the prices that a seller has sent under that SKU, since it was listed.
+- "Past", "begun" and "90 days old" go by the server's clock. If it's set back, what was past can be
+  changed again. If it's months fast, a product that's changed meanwhile loses recent prices for
+  good, and its discounts can then be too large.
 - They trust the store and its indexes, and that sign-in finds the right seller. They don't rule out
   a panic, which fails its request and saves nothing, and say nothing of how long a reply takes.
 
