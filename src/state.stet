@@ -83,6 +83,9 @@ pub type State {
 
   // The key is the product's, and the sale's hour.
   pub results: store.Table<(Text, Text, Hour), Private<SaleResult>> = store.Table(),
+
+  // When a product was last listed or changed.
+  pub last_saved: Moment = Moment.epoch(),
 }
 
 pub State is store.Tables
@@ -150,7 +153,7 @@ pub fn State.remove_seller_batch(edit self, edit tx: Tx, _seller: Str) -> Bool {
   require tx.members.get(tx.user_id) is none
 
   // A new table won't compile until it's listed here.
-  State { policy: _, categories: _, products: _, results: _ } = self
+  State { policy: _, categories: _, products: _, results: _, last_saved: _ } = self
   if not @products.remove_range(:under(tx.user_id), products_per_batch).is_empty() { return true }
   not @results.remove_range(:under(tx.user_id), results_per_batch).is_empty()
 }
@@ -187,11 +190,20 @@ fn opened<T>(stored: Private<T>) -> read T {
   stored.read(private_rows.read_as(stored.owner)) else panic("it's read as its owner")
 }
 
+// Deleting a removed seller's products doesn't count, since it doesn't depend on the time.
+fn State.saves_a_product(self, before: State) -> Bool {
+  not @products.all_changes(before.products, (_, _, new_row) => new_row is none)
+}
+
 pub State is saved_state.Stored {
   keeps_members = true
 
+  fn add_to_change(before: State, edit after: State, edit tx: Tx) {
+    if after.saves_a_product(before) { after.last_saved = tx.now }
+  }
+
   fn rules(before: State, after: State, edit tx: Tx) {
-    State { policy, categories, products, results } = after
+    State { policy, categories, products, results, last_saved } = after
 
     same_policy =
       policy == before.policy and categories.all_changes(before.categories, (_, _, _) => false)
@@ -203,6 +215,16 @@ pub State is saved_state.Stored {
       and results.all_new_values(before.results, row => row.owner, owner => owner == tx.user_id)
     kept_only_own = tx.keeps_rule("a seller changes only their own products", only_own)
     proved require kept_only_own
+
+    // The rules below take `tx.now` to divide the past from the future, so it mustn't go back.
+    is_in_order = if after.saves_a_product(before) {
+      before.last_saved <= tx.now and last_saved == tx.now
+    } else {
+      last_saved == before.last_saved
+    }
+
+    kept_order = tx.keeps_rule("products are saved in order of time", is_in_order)
+    proved require kept_order
 
     has_history = products.all_changes(before.products, (_, old_row, new_row) => {
       product = opened(new_row else return true)

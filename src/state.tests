@@ -65,6 +65,20 @@ test "a seller changes only their own products" {
   )
 }
 
+test "no product is listed or changed at an earlier time than the last" {
+  before = State { ..market(), last_saved: start_of(5) }
+  hour = each(4, 5, 6)
+  var (sku, book) = each(("0", kite().book), ("new", Book(1000, 10, start_of(hour))))
+  book.adjust_stock(1)
+  saved = Private("ayse", Product { ..kite(), book })
+  found = complaint(before, tx_for("ayse", hour), state => state.products.put(("ayse", sku), saved))
+  expect if hour >= 5 { found is none } else { found?.contains("order of time") == true }
+}
+
+test "a seller can't alter the time at which a product was last saved" {
+  expect breaks("order of time", "ayse", state => state.last_saved += each(-1ms, 1ms))
+}
+
 test "a seller has at most 10,000 products" {
   expect is_allowed("ayse", state => for i in 1..10_000 { add_kite(edit state, "ayse", "{i}") })
   expect not is_allowed("ayse", state => for i in 1..10_001 { add_kite(edit state, "ayse", "{i}") })
