@@ -18,9 +18,18 @@ pub fn viewer_for(caller: http.SignedIn<Text>) -> Viewer {
   Viewer { reader: private_rows.read_as(caller.id) }
 }
 
-// Who a change is for, which a handler can't set.
-pub fn writer_for(tx: Tx) -> Viewer {
-  claim result.reader.owner == tx.user_id
+// Who a change to a product is for, which a handler can't set. Nobody may make one while the clock
+// is behind, since what shoppers have already seen would look as if it were still to come.
+pub fn writer_for(state: State, tx: Tx) -> Viewer {
+  claim succeeds == (state.last_saved <= tx.now)
+  claim if succeeds { result.reader.owner == tx.user_id }
+
+  if tx.now < state.last_saved {
+    fail error.with_client_message(
+      error.unavailable("the clock is behind the last change to a product", code: "clock_behind"),
+      "The server's clock is behind, so products can't be changed for now.",
+    )
+  }
 
   Viewer { reader: private_rows.read_as(tx.user_id) }
 }

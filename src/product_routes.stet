@@ -31,7 +31,7 @@ data NewProduct is Json {
 
 fn create(caller: SignedIn<Text>, request: Request, new: NewProduct) -> Response {
   database.write(request, caller, (state, tx) => {
-    viewer = access.writer_for(tx)
+    viewer = access.writer_for(state, tx)
     _ = error.check_field("category", state.categories.get(new.category), "isn't a category")
 
     // Listing it again would wipe out the prices that its deals are judged by.
@@ -125,7 +125,7 @@ pub fn change_book(
   change: fn(edit Book, Moment) fails Refusal | error.Error,
 ) -> Response {
   database.write(request, caller, (state, tx) => {
-    viewer = access.writer_for(tx)
+    viewer = access.writer_for(state, tx)
     var product = access.product(state, viewer, sku)
     product.book.forget_old(tx.now)
     change(edit product.book, tx.now) catch Refusal(refusal) { return views.refused(refusal) }

@@ -31,7 +31,8 @@ fn request_sale(
 ) -> Response {
   hour = error.check_field("starts", calendar.hour_starting(wanted.starts), "must be on the hour")
   database.write(request, caller, (state, tx) => {
-    book_sale(edit state, access.writer_for(tx), sku, hour, wanted.price, wanted.quantity, tx.now)
+    viewer = access.writer_for(state, tx)
+    book_sale(edit state, viewer, sku, hour, wanted.price, wanted.quantity, tx.now)
   })
 }
 
@@ -81,7 +82,7 @@ fn settle(
   report: Report,
 ) -> Response {
   database.write(request, caller, (state, tx) => {
-    viewer = access.writer_for(tx)
+    viewer = access.writer_for(state, tx)
     var product = access.product(state, viewer, sku)
     sale = sale_starting(product.book, starts)
     result = settled(edit product.book, sale, report.sold, tx.now) catch refusal {
