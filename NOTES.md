@@ -1,34 +1,11 @@
 # Notes
 
 ## Open questions
-- **How long is the look-back period, and how many deals are "a few"?** The spec doesn't say. They
-  start at 30 days and 4 deals an hour, and the operator can change both.
-- **What are the "category limits"?** Here they're the number of deals that a category may have in
-  one hour, and an optional least discount, in percent.
-- **May a product be featured before it has a whole look-back period of prices?** Here it may, and
-  is judged on the prices that it has had. So a seller who lists the same goods under a new SKU
-  starts a new history, which the service can't tell from a new product. They can list at 10,000
-  lira and be featured at 100 lira, as 99% off, in the next hour. A least time on the list would
-  stop that, but would also keep new products out.
-- **How many of the slots may one seller hold?** Here it's all of them, for a year ahead, at one
-  kuruş off unless the category asks for more. They can cancel until the moment that a sale begins.
-  The operator can't cancel one booking, and can only remove the seller.
-- **What should happen when the server's clock has been wrong?** Here it's always believed, which can
-  break rule 8. Once it's set back, a deal that shoppers have seen can be canceled, a price can be
-  put into the past, and a new price lasts only until the time of the one that it was meant to
-  replace. While it's months fast, changing a product forgets prices that are really recent. The
-  service could refuse changes while its clock is behind the last one, but a clock that had been a
-  year fast would then stop them for a year.
-- **Is 5,000 price changes enough for a product?** It's about 55 a day over 90 days, and fewer if
-  an old sale is left unsettled. At the quota a real price cut is refused, and sales are still judged
-  by the prices that were saved.
-- **May the operator sell?** Here they may, though they see every seller's bookings and can't be
-  removed. The alternative is to refuse them a seller's routes.
-- **What if a seller forgets their password?** There's no reset, so the operator can only remove them,
-  with their history. The operator also chooses the first password, and can sign in with it until the
-  seller changes it.
-- **Is "the first date that would work" allowed to be earlier than the one asked for?** Here it
-  isn't, since the seller may not be ready sooner.
+- **May the operator still act through a seller's account?** They can't sell as themselves. But they
+  choose each first password and can reset any, so they can sign in as a seller, even one that they
+  add. A seller only notices a reset by being signed out.
+- **Should a product that was changed under a fast clock be held back?** Once the operator accepts
+  the corrected clock, it's judged on the history that it has left. README.md says what that misses.
 
 ## Rules that must always hold
 1. A deal is cheaper than every price that its product had in the look-back period, whether that was
@@ -44,6 +21,11 @@
 9. A sale is booked under the policy and category in force.
 10. A settled sale's record has the discount that shoppers saw, and never changes.
 11. The reason that I'm given for a refusal is true, and a sale that it names is really in the way.
+12. No change to a product is saved at an earlier time than the last one, unless the operator has
+    accepted the clock since.
+13. No sale is booked for a product that's too new, or takes its seller over the day's limit, under
+    the policy in force.
+14. The operator lists no product and books no sale.
 
 ## Other rules
 - A look-back period ends as its sale begins. A price counts if it's in force at any moment of it,
@@ -52,7 +34,13 @@
 - Until a sale begins, its discount can shrink or grow with the prices and sales before it. A booking
   guarantees the hour, the price and the stock.
 - A sale keeps the look-back period and least discount that it was booked under. Lowering a limit on
-  deals cancels none, and only stops new ones.
+  deals, or raising the least time on the list, cancels none, and only stops new ones.
+- A product counts as listed at its oldest saved price. One that has forgotten its first price is
+  over 90 days old by that count too.
+- A seller's limit counts their running, ended, settled and coming sales that begin on one day in
+  Turkey, over all their products and categories. The list of free slots takes no account of it.
+- If a sale has several faults, `too_new` comes before `seller_limit`, and both come before a full
+  hour or a wrong price.
 - A sale holds its stock until its seller settles it, however long after its end that is. Settling
   takes what was sold out of stock, and frees the rest. A sale that sold nothing still lowers the bar.
 - A price change replaces one for the same moment, and leaves later planned changes in place.
@@ -62,7 +50,8 @@
 - An offered price or date isn't held, so another seller may take the slot first.
 - A product can't be deleted, listed again under its SKU or moved to another category, and a category
   can't be deleted. To close a category, set its deals per hour to 0.
-- Saving a category replaces both of its limits, so a least discount that's left out becomes 0.
+- An optional setting of the policy or of a category keeps its value if it's left out, and gets 400
+  if it's null.
 - A product's name can't be changed, and is shown to shoppers as it was sent, even if it's only
   spaces or has control characters.
 - The reply to a write that has an `idempotency-key` is stored for retries, and a product's can be
@@ -71,11 +60,18 @@
 - Only the operator adds sellers, and is the one who can end a sale that's running, by removing its
   seller. A removed seller's deals vanish at once, and a large seller's slots are freed over the
   next few seconds.
+- The operator keeps any products and sales that they already have, and can do everything with them
+  but request a sale.
 - A product forgets prices and settled sales once they're 90 days older than both now and its oldest
   unsettled sale. The results of settled sales are kept.
 - Sellers can see how many slots are taken in each hour and category, but not by whom or at what
   price. An hour that's over 90 days old is shown with none taken.
 - Turkey is taken to be at UTC+3 all year, and "now" is the server's clock.
+- While the clock is behind, a well-formed change to a product gets 503 even if it would have got 404
+  or 409. A removed seller's products are still deleted. That doesn't count as a change to a
+  product, and nor does a request that's refused or leaves the product exactly as it was.
+- Accepting the clock covers only the time that it then shows, so setting it back again stops
+  changes again. Accepting a clock that isn't behind does nothing.
 - Quotas: plans reach 366 days ahead. A seller has up to 10,000 products, and a product up to 500
   sales and 5,000 price changes that it hasn't forgotten.
 - Sizes: a look-back period is 1 to 90 days, an hour has up to 100 deals, a price is up to ten billion
