@@ -62,6 +62,7 @@ day in Turkey, as in 2027-03-10. Send an `idempotency-key` header to make a writ
 | Seller | `GET /products/:sku/results` | | Its settled sales, latest first |
 | Operator | `PUT /policy` | `look_back_days`, `deals_per_hour` | Sets the marketplace's limits |
 | Operator | `PUT /categories/:name` | `deals_per_hour`, optional `min_discount_percent` | Adds or changes a category |
+| Operator | `POST /clock` | | Accepts the server's clock as right |
 | Operator | `POST /sellers` | `name`, `password` | Adds a seller |
 | Operator | `DELETE /sellers/:name` | | Removes a seller, with their products, sales and results |
 | Operator | `GET /bookings/:date` | | The day's unsettled sales |
@@ -75,6 +76,28 @@ A refusal is a 409 with an `error` code (src/refusal.stet lists them), a `messag
 the seller's quota. A refused sale also has these, each only if there is one:
 - `highest_price`, at which the same hour and quantity would be booked.
 - `first_date`, the first hour from the one asked for in which the same price and quantity would be.
+
+## A wrong clock
+
+While the server's clock is behind the last change that was saved to any product, listing or changing
+a product, its stock, prices or sales gets 503 `clock_behind`, and saves nothing. Reads, accounts and
+the operator's routes go on. It ends when the clock catches up, or when the operator accepts the
+clock as right by `POST /clock`, as they should once a fast clock has been corrected.
+
+The service can't know the true time, so this can't catch:
+- **A clock that's set back, but not past the last change,** or one that has caught up with that
+  change and is still slow. If no product has been saved since a deal began, the deal can then be
+  canceled, and a price can be put into what is really the past.
+- **A clock that's slow or has stopped,** without ever going back. It has the same effect.
+- **A fast clock, until it's corrected.** Deals run and can be settled early, products look older
+  than they are, and a price that's set meanwhile is dated too late. If it's months fast, a product
+  that's changed loses recent prices and settled sales for good, and its discounts can then be too
+  large. Accepting the corrected clock repairs none of that.
+- **A wrong clock that the operator accepts.**
+- **A clock that's set back on data from a release without this rule,** until a product is next saved.
+
+If the clock steps back by up to a minute while the server runs, changes aren't refused. They're
+saved at the time that it had reached, so they stay in order. Reads always go by the clock as it is.
 
 ## What's proved, and what isn't
 

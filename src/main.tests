@@ -59,7 +59,7 @@ fn set_up_seller(name: Str) -> Customer {
   Customer {
     people: [seller],
     staff: [operator],
-    staff_only: ["PUT /policy", "/categories/*", "/sellers/*", "/bookings/*"],
+    staff_only: ["PUT /policy", "POST /clock", "/categories/*", "/sellers/*", "/bookings/*"],
     leavers: [(spare, spare.new_request("POST", "/logout", ""))],
   }
 }

@@ -1,4 +1,5 @@
-// The routes by which the operator sets the marketplace's policy, and sellers read it.
+// The routes by which the operator sets the marketplace's policy and vouches for its clock, and
+// sellers read the policy.
 import json { Json }
 import server/http { Request, Response, SignedIn, Staff }
 import server/verbs { Verbs }
@@ -13,6 +14,7 @@ pub fn add_routes(edit router: http.Router<Text>) {
 
   // allow(mass-assignment): the operator sets every field of a category.
   router.write("PUT /categories/:name", put_category)
+  router.write("POST /clock", accept_clock)
 }
 
 data PolicyView is Json {
@@ -45,5 +47,13 @@ fn put_category(
   database.write(request, caller, (state, _) => {
     state.categories.put(name, category)
     http.json_of(200, category)
+  })
+}
+
+// The clock was fast when a product was last saved, and is right now.
+fn accept_clock(caller: Staff<Text>, request: Request) -> Response {
+  database.write(request, caller, (state, tx) => {
+    state.last_saved = min(state.last_saved, tx.now)
+    http.empty(204)
   })
 }

@@ -1,5 +1,5 @@
-import server/scenarios { anonymous }
-import ./scenes { log_in, with_server }
+import server/scenarios { Reply, TestClient, anonymous, kill, move_clock, start }
+import ./scenes { log_in, with_market, with_server }
 
 test "an operator sets a category's limits" with scenarios {
   with_server(() => {
@@ -23,5 +23,41 @@ test "an operator changes the look-back period and the deals per hour" with scen
     shown = operator.get("/policy")
     expect shown.int_at("look_back_days") == 10 and shown.int_at("deals_per_hour") == 2
     expect shown.int_at("categories.toys.min_discount_percent") == 15
+  })
+}
+
+fn add_unit(seller: TestClient) -> Reply { seller.post("/products/kite/stock", `{"change":1}`) }
+
+test "the operator accepts a clock that was fast and has been corrected" with scenarios {
+  with_market((operator, ayse) => {
+    move_clock(24h)
+    expect add_unit(ayse).status() == 200
+    move_clock(-24h)
+    expect add_unit(ayse).status() == 503
+    expect ayse.post("/clock", "").status() == 403
+    expect add_unit(ayse).status() == 503
+    expect operator.post("/clock", "").status() == 204
+    if each(false, true) {
+      kill()
+      start([])
+    }
+
+    added = add_unit(ayse)
+    expect added.status() == 200 and added.int_at("stock") == 12
+  })
+}
+
+test "accepting the clock says nothing about any other time" with scenarios {
+  with_market((operator, ayse) => {
+    // No product is saved while it's fast, so there's nothing to be behind.
+    move_clock(24h)
+    expect operator.post("/clock", "").status() == 204
+    move_clock(-20h)
+    expect add_unit(ayse).status() == 200
+
+    move_clock(-1h)
+    expect operator.post("/clock", "").status() == 204
+    move_clock(-1h)
+    expect add_unit(ayse).status() == 503
   })
 }

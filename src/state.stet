@@ -84,7 +84,8 @@ pub type State {
   // The key is the product's, and the sale's hour.
   pub results: store.Table<(Text, Text, Hour), Private<SaleResult>> = store.Table(),
 
-  // When a product was last listed or changed.
+  // When a product was last listed or changed, or an earlier time that the operator has since
+  // accepted as right.
   pub last_saved: Moment = Moment.epoch(),
 }
 
@@ -221,6 +222,7 @@ pub State is saved_state.Stored {
       before.last_saved <= tx.now and last_saved == tx.now
     } else {
       last_saved == before.last_saved
+        or (tx.role >= operator_role and last_saved == tx.now < before.last_saved)
     }
 
     kept_order = tx.keeps_rule("products are saved in order of time", is_in_order)

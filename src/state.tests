@@ -75,8 +75,15 @@ test "no product is listed or changed at an earlier time than the last" {
   expect if hour >= 5 { found is none } else { found?.contains("order of time") == true }
 }
 
-test "a seller can't alter the time at which a product was last saved" {
-  expect breaks("order of time", "ayse", state => state.last_saved += each(-1ms, 1ms))
+test "only an operator alters the time of the last save, and only back to the clock's" {
+  before = State { ..market(), last_saved: start_of(5) }
+  (user, hour, altered) = (each("ayse", "operator"), each(3, 6), each(2, 3, 4, 6))
+  found = complaint(before, tx_for(user, hour), state => state.last_saved = start_of(altered))
+  expect if user == "operator" and hour == 3 and altered == 3 {
+    found is none
+  } else {
+    found?.contains("order of time") == true
+  }
 }
 
 test "a seller has at most 10,000 products" {
