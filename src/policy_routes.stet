@@ -3,7 +3,7 @@
 import json { Json }
 import server/http { Request, Response, SignedIn, Staff }
 import server/verbs { Verbs }
-import ./policy { Category, CategoryName, Policy }
+import ./policy { Category, CategoryName, DealCount, Percent, Policy }
 import ./state { database }
 
 pub fn add_routes(edit router: http.Router<Text>) {
@@ -11,8 +11,6 @@ pub fn add_routes(edit router: http.Router<Text>) {
 
   // allow(mass-assignment): the operator sets every field of the policy.
   router.write("PUT /policy", put_policy)
-
-  // allow(mass-assignment): the operator sets every field of a category.
   router.write("PUT /categories/:name", put_category)
   router.write("POST /clock", accept_clock)
 }
@@ -38,13 +36,23 @@ fn put_policy(caller: Staff<Text>, request: Request, policy: Policy) -> Response
   })
 }
 
+// A setting that's left out keeps its value, so that nobody turns it off by accident.
+data CategoryChange { deals_per_hour: DealCount, min_discount_percent: Percent? }
+CategoryChange is Json { null_is_none = false }
+
 fn put_category(
   caller: Staff<Text>,
   request: Request,
   name: CategoryName,
-  category: Category,
+  wanted: CategoryChange,
 ) -> Response {
   database.write(request, caller, (state, _) => {
+    kept_percent = state.categories.get(name)?.min_discount_percent else 0
+    category = Category {
+      deals_per_hour: wanted.deals_per_hour,
+      min_discount_percent: wanted.min_discount_percent else kept_percent,
+    }
+
     state.categories.put(name, category)
     http.json_of(200, category)
   })

@@ -12,6 +12,20 @@ test "an operator sets a category's limits" with scenarios {
   })
 }
 
+test "a category keeps its least discount unless another is sent" with scenarios {
+  with_market((operator, _) => {
+    _ = operator.put("/categories/toys", `{"deals_per_hour":2,"min_discount_percent":10}`)
+    saved = operator.put("/categories/toys", `{"deals_per_hour":3}`)
+    expect saved.body == `{"deals_per_hour":3,"min_discount_percent":10}`
+    cleared = operator.put("/categories/toys", `{"deals_per_hour":3,"min_discount_percent":null}`)
+    expect cleared.status() == 400
+    expect operator.get("/policy").json_at("categories.toys") == saved.body
+
+    _ = operator.put("/categories/toys", `{"deals_per_hour":3,"min_discount_percent":0}`)
+    expect operator.get("/policy").int_at("categories.toys.min_discount_percent") == 0
+  })
+}
+
 test "an operator changes the look-back period and the deals per hour" with scenarios {
   with_server(() => {
     operator = log_in("operator")
