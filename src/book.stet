@@ -3,7 +3,7 @@
 import server/store
 import ./calendar { Hour, end_of, hour_of, start_of }
 import ./deal { Sale, is_offered, is_real_deal }
-import ./policy { max_look_back_days }
+import ./policy { ListedDays, max_look_back_days }
 import ./prices { Change, Kurus, Schedule }
 import ./refusal { Refusal }
 
@@ -45,6 +45,18 @@ pub fn Book.sale_at(self, hour: Hour) -> Sale? { @sales.first_where(sale => sale
 
 pub spec fn Book.has_sale_in(self, hour: Hour) -> Bool {
   any sale in @sales { sale.hour == hour }
+}
+
+// Whether the product will have been on the list for `days` when `hour` begins. It counts as listed
+// at its oldest price, and `history.is_kept` claims that forgetting old ones makes no difference.
+pub spec fn Book.is_listed_for(self, days: ListedDays, hour: Hour) -> Bool {
+  any change in @prices.changes { start_of(hour) - change.from >= 24h * days }
+}
+
+pub fn Book.is_too_new(self, days: ListedDays, hour: Hour) -> Bool {
+  claim result == not @is_listed_for(days, hour)
+
+  @prices.current(start_of(hour) - 24h * days) is none
 }
 
 // Adds units that have come in, or with a negative `change`, removes some.

@@ -52,6 +52,11 @@ test "a sale is booked for a free hour in the coming year" {
   expect reason_against(sale_at(366 * 24 + 1, 900)) == :too_far_ahead
 }
 
+test "a product is old enough from the very moment that its days are up" {
+  expect not Book(1000, 10, opening).is_too_new(7, 7 * 24)
+  expect Book(1000, 10, opening + 1us).is_too_new(7, 7 * 24)
+}
+
 test "a product has at most 500 sales" {
   var book = Book(1000, 1000, opening)
   for hour in 1..=500 { book.add_sale(sale_at(hour, 1000 - hour), opening) }

@@ -1,5 +1,5 @@
-// Whether the marketplace can feature a sale: its product has to allow it, and its hour has to have
-// room. If it can't, this finds what the seller could have instead.
+// Whether the marketplace can feature a sale: its product and the policy have to allow it, and its
+// hour has to have room. If it can't, this finds what the seller could have instead.
 import ./book
 import ./calendar { Hour, hour_of }
 import ./deal { Sale, Terms }
@@ -21,7 +21,9 @@ pub fn terms_for(state: State, product: Product) -> Terms {
 }
 
 pub spec fn can_book(state: State, product: Product, sale: Sale, now: Moment) -> Bool {
-  product.book.can_add(sale, now) and state.has_room(product.category, sale.hour)
+  product.book.can_add(sale, now)
+    and product.book.is_listed_for(state.policy.min_listed_days, sale.hour)
+    and state.has_room(product.category, sale.hour)
 }
 
 // Whether `refusal` is a true reason why `sale` can't be booked.
@@ -33,6 +35,7 @@ pub spec fn rules_out(
   now: Moment,
 ) -> Bool {
   match (refusal.reason, refusal.sale) {
+    (:too_new, none) => not product.book.is_listed_for(state.policy.min_listed_days, sale.hour)
     (:hour_full, none) => state.featured(sale.hour) >= state.policy.deals_per_hour
     (:category_full, none) => state.categories.row(product.category) is some(limits)
       and state.featured_in(product.category, sale.hour) >= limits.deals_per_hour
@@ -48,7 +51,7 @@ pub fn refusal(state: State, product: Product, sale: Sale, now: Moment) -> Refus
 
   // Don't tell a seller to change the price if no price would get them the hour.
   if own is some(found) and found.reason is not :price_too_high | :disqualifies_sale { return own }
-  if lack_of_room(state, product.category, sale.hour) is some(reason) { return Refusal { reason } }
+  if bar_to_hour(state, product, sale.hour) is some(reason) { return Refusal { reason } }
   own
 }
 
@@ -85,7 +88,10 @@ pub fn first_hour(state: State, product: Product, sale: Sale, now: Moment) -> Ho
   none
 }
 
-fn lack_of_room(state: State, category: Str, hour: Hour) -> Reason? {
+// Why the policy keeps `product` out of `hour`, at any price.
+fn bar_to_hour(state: State, product: Product, hour: Hour) -> Reason? {
+  category = product.category
+  if product.book.is_too_new(state.policy.min_listed_days, hour) { return :too_new }
   if state.deals_in(hour) >= state.policy.deals_per_hour { return :hour_full }
   if state.category_deals_in(category, hour) >= state.category(category).deals_per_hour {
     return :category_full

@@ -3,6 +3,7 @@
 import ./book { Book }
 import ./calendar { Hour, end_of, start_of }
 import ./deal { Sale, is_lowest_recent, is_offered }
+import ./policy { ListedDays }
 import ./prices { Kurus }
 
 // Past prices stay as they were, from `oldest` on. A sale stays as it was too, except that it may
@@ -50,6 +51,17 @@ pub fn is_kept(before: Book, after: Book, now: Moment) -> Bool {
         if start_of(sale.hour) <= now and not sale.is_settled {
           is_lowest_recent(after.prices, after.sales, sale, lowest)
             == is_lowest_recent(before.prices, before.sales, sale, lowest)
+        }
+      }
+    }
+  }
+
+  // A product that was listed in the past looks no older or newer to a sale that's still to come.
+  claim if result and any change in before.prices.changes { change.from < now } {
+    every hour: Hour {
+      every days: ListedDays {
+        if now < start_of(hour) {
+          after.is_listed_for(days, hour) == before.is_listed_for(days, hour)
         }
       }
     }

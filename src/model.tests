@@ -7,6 +7,7 @@ import server/scenarios { Reply, TestClient, anonymous, kill, move_clock, start,
 import ./scenes { add_seller, log_in, with_server }
 
 const first_stock = 6
+const listing_minute = 5
 const season = 90 * 24
 
 type Seller = ayse | burak
@@ -36,6 +37,12 @@ table LookBack | days: Int {
   longest      | 90
 }
 
+table Wait | days: Int {
+  no_wait  | 0
+  a_day    | 1
+  a_season | 90
+}
+
 type Price = Int where 5 <= it <= 11
 type Units = Int where 1 <= it <= 3
 type Slots = Int where 0 <= it <= 3
@@ -55,6 +62,7 @@ type Action =
   | remove_stock(Item, Units)
   | add_stock(Item, Units)
   | set_policy(LookBack, Slots)
+  | set_wait(Wait)
   | set_category(Category, Slots, needs_a_fifth_off: Bool)
   | pass_time
   | pass_season
@@ -82,12 +90,13 @@ data Fault { error: Text, sale: Int? = none }
 
 data Model {
   // The server's clock is a few seconds past this minute, so it's kept off the half hours.
-  now: Int = 5,
+  now: Int = listing_minute,
   season_start: Int = 0,
   days: Int = 1,
   per_hour: Int = 2,
+  wait_days: Int = 0,
   limits: List<Limits> = [Limits { per_hour: 1, percent: 0 }, Limits { per_hour: 2, percent: 20 }],
-  plans: List<Plan> = Item.all.map(item => Plan { item, minute: 5, price: 10 }),
+  plans: List<Plan> = Item.all.map(item => Plan { item, minute: listing_minute, price: 10 }),
   booked: List<Booked> = [],
   stock: List<Int> = Item.all.map(_ => first_stock),
 
@@ -151,6 +160,7 @@ fn Model.faults_of(self, sale: Booked) -> List<Fault> {
   at_any_price = fault_if(sale.hour <= @hour(), "too_late")
     + fault_if(together.any(other => other.item == sale.item), "already_booked", sale.hour)
     + fault_if(sale.units > @unpromised(sale.item), "not_enough_stock")
+    + fault_if(sale.hour * 60 - listing_minute < @wait_days * 24 * 60, "too_new")
     + fault_if(together.size >= @per_hour, "hour_full")
     + fault_if(in_category >= @limits[Int(sale.item.category)].per_hour, "category_full")
 
@@ -244,8 +254,9 @@ fn check_offers(model: Model, sale: Booked, refused: Reply) {
   highest = prices.last_where(price => model.faults_of(Booked { ..sale, price }).is_empty())
   expect reply.at("highest_price").opt_int() == highest
 
-  // Nothing is planned after the season's first days, so if no hour up to here works, none does.
-  last = model.season_start + 53 + 24 * sale.days
+  // Nothing is planned after the season's first days, and every product is old enough by here. So
+  // if no hour up to it works, none does.
+  last = max(model.season_start + 53 + 24 * sale.days, 24 * model.wait_days + 2)
   hours = List<Int>.filled_by(last - sale.hour, i => sale.hour + i)
   first = hours.first_where(hour => model.faults_of(Booked { ..sale, hour }).is_empty())
   expect reply.at("first_date").opt_text() == first.map(written)
@@ -341,6 +352,12 @@ fn send_policy(model: Model, operator: TestClient) {
   }
 }
 
+// Every other change of policy leaves this setting out, and so has to keep it.
+fn send_setting(model: Model, operator: TestClient, setting: Str, value: Int) {
+  policy = json.object().put("look_back_days", model.days).put("deals_per_hour", model.per_hour)
+  expect operator.put("/policy", policy.put(setting, value).finish()).status() == 200
+}
+
 fn take_step(edit model: Model, edit clients: Clients, action: Action) {
   match action {
     :ask(item, when, price, units) => model.ask(clients, item, when, price, units)
@@ -392,6 +409,10 @@ fn take_step(edit model: Model, edit clients: Clients, action: Action) {
       model.days = look_back.days
       model.per_hour = per_hour
       send_policy(model, clients.operator)
+    }
+    :set_wait(least) => {
+      model.wait_days = least.days
+      send_setting(model, clients.operator, "min_listed_days", least.days)
     }
     :set_category(category, per_hour, needs_a_fifth_off) => {
       model.limits[Int(category)] = Limits {

@@ -3,13 +3,11 @@
 import json { Json }
 import server/http { Request, Response, SignedIn, Staff }
 import server/verbs { Verbs }
-import ./policy { Category, CategoryName, DealCount, Percent, Policy }
+import ./policy { Category, CategoryName, DealCount, ListedDays, LookBackDays, Percent, Policy }
 import ./state { database }
 
 pub fn add_routes(edit router: http.Router<Text>) {
   router.read("GET /policy", show_policy)
-
-  // allow(mass-assignment): the operator sets every field of the policy.
   router.write("PUT /policy", put_policy)
   router.write("PUT /categories/:name", put_category)
   router.write("POST /clock", accept_clock)
@@ -18,6 +16,7 @@ pub fn add_routes(edit router: http.Router<Text>) {
 data PolicyView is Json {
   look_back_days: Int,
   deals_per_hour: Int,
+  min_listed_days: Int,
   categories: Map<Text, Category>,
 }
 
@@ -25,18 +24,33 @@ fn show_policy(_: SignedIn<Text>, request: Request) -> PolicyView {
   database.read(request, state => PolicyView {
     look_back_days: state.policy.look_back_days,
     deals_per_hour: state.policy.deals_per_hour,
+    min_listed_days: state.policy.min_listed_days,
     categories: state.categories.all().to_map(),
   })
 }
 
-fn put_policy(caller: Staff<Text>, request: Request, policy: Policy) -> Response {
+// Here and in a category, a setting that's left out keeps its value, so that nobody turns it off by
+// accident.
+data PolicyChange {
+  look_back_days: LookBackDays,
+  deals_per_hour: DealCount,
+  min_listed_days: ListedDays?,
+}
+
+PolicyChange is Json { null_is_none = false }
+
+fn put_policy(caller: Staff<Text>, request: Request, wanted: PolicyChange) -> Response {
   database.write(request, caller, (state, _) => {
-    state.policy = policy
-    http.json_of(200, policy)
+    state.policy = Policy {
+      look_back_days: wanted.look_back_days,
+      deals_per_hour: wanted.deals_per_hour,
+      min_listed_days: wanted.min_listed_days else state.policy.min_listed_days,
+    }
+
+    http.json_of(200, state.policy)
   })
 }
 
-// A setting that's left out keeps its value, so that nobody turns it off by accident.
 data CategoryChange { deals_per_hour: DealCount, min_discount_percent: Percent? }
 CategoryChange is Json { null_is_none = false }
 

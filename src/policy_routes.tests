@@ -30,7 +30,7 @@ test "an operator changes the look-back period and the deals per hour" with scen
   with_server(() => {
     operator = log_in("operator")
     expect operator.get("/policy").body
-      == `{"look_back_days":30,"deals_per_hour":4,"categories":{}}`
+      == `{"look_back_days":30,"deals_per_hour":4,"min_listed_days":0,"categories":{}}`
     expect operator.put("/policy", `{"look_back_days":0,"deals_per_hour":2}`).status() == 400
     expect operator.put("/policy", `{"look_back_days":10,"deals_per_hour":2}`).status() == 200
     _ = operator.put("/categories/toys", `{"deals_per_hour":1,"min_discount_percent":15}`)

@@ -14,6 +14,7 @@ pub table Reason    | message: Str {
   oversold          | "That's more than the sale's quantity."
   price_too_high    | "The price isn't far enough below the product's lowest recent price or its regular price."
   disqualifies_sale | "That would disqualify a confirmed sale."
+  too_new           | "The product won't have been listed for long enough by then."
   hour_full         | "That hour has all of its deals."
   category_full     | "That hour has all of its deals in this product's category."
 }

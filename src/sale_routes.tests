@@ -1,6 +1,6 @@
 import tasks
 import server/scenarios
-import ./scenes { add_product, add_seller, ask, at, with_market }
+import ./scenes { add_product, add_seller, ask, at, set_policy, with_market }
 
 test "a booking's discount comes from the lowest recent price, even another sale's" with scenarios {
   with_market((_, ayse) => {
@@ -41,6 +41,40 @@ test "a new policy applies only to new sales" with scenarios {
     _ = operator.put("/categories/toys", `{"deals_per_hour":0}`)
     expect ask(ayse, "kite", "03-14T14", 1).text_at("error") == "category_full"
     expect ayse.get("/products/kite").int_at("sales.1.lowest_price") == 10_000
+  })
+}
+
+test "a product waits out its least time on the list" with scenarios {
+  with_market((operator, ayse) => {
+    expect set_policy(operator, "min_listed_days", 7).status() == 200
+    scenarios.wait(30m)
+    _ = add_product(ayse, "new-kite")
+    for hour in ["03-01T13", "03-08T12"] {
+      refused = ask(ayse, "new-kite", hour, 9_000)
+      expect refused.status() == 409 and refused.text_at("error") == "too_new"
+      expect not refused.contains("highest_price")
+        and refused.text_at("first_date") == at("03-08T13")
+    }
+
+    expect ask(ayse, "new-kite", "03-01T11", 9_000).text_at("first_date") == at("03-08T13")
+    expect ask(ayse, "new-kite", "03-08T13", 9_000).status() == 201
+    expect set_policy(operator, "min_listed_days", 30).status() == 200
+    kite = ayse.post("/products/new-kite/stock", `{"change":1}`)
+    expect kite.text_at("sales.0.starts") == at("03-08T13")
+  })
+}
+
+test "a product that has forgotten its first price is still old enough" with scenarios {
+  with_market((operator, ayse) => {
+    _ = set_policy(operator, "min_listed_days", 90)
+    for (hour, price) in [("03-02T11", 11_000), ("05-01T00", 12_000)] {
+      _ = scenes.plan_price(ayse, "kite", hour, price)
+    }
+
+    scenarios.move_clock(24h * 91)
+    back = scenes.log_in("ayse")
+    expect back.post("/products/kite/stock", `{"change":1}`).int_at("prices.0.price") == 11_000
+    expect ask(back, "kite", "05-31T13", 9_000).status() == 201
   })
 }
 

@@ -38,6 +38,12 @@ pub fn with_market(scene: fn(TestClient, TestClient)) {
   })
 }
 
+// Changes one of the policy's optional settings.
+pub fn set_policy(operator: TestClient, setting: Str, value: Int) -> Reply {
+  policy = json.object().put("look_back_days", 30).put("deals_per_hour", 4)
+  operator.put("/policy", policy.put(setting, value).finish())
+}
+
 // A time in Turkey in 2027, from its month, day and hour, as in "03-10T14".
 pub fn at(hour: Str) -> Text { "2027-{hour}:00:00+03:00" }
 

@@ -261,7 +261,8 @@ pub State is saved_state.Stored {
         was_booked = old_row is some(was) and opened(was).book.sale_at(sale.hour) is not none
         was_booked
           or (sale.terms.look_back_days == policy.look_back_days
-            and sale.terms.min_discount_percent == limits.min_discount_percent)
+            and sale.terms.min_discount_percent == limits.min_discount_percent
+            and not product.book.is_too_new(policy.min_listed_days, sale.hour))
       })
     })
 

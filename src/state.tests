@@ -153,6 +153,17 @@ test "a sale is booked under the policy and category in force" {
   }
 }
 
+test "no sale is booked for a product that's too new" {
+  var before = market(), product = kite()
+  before.policy.min_listed_days = 2
+  (hour, sku) = (each(47, 48), each("0", "new"))
+  terms = deal.Terms { look_back_days: 30, min_discount_percent: 0 }
+  product.book.add_sale(deal.Sale { hour, price: 500, quantity: 1, terms }, Moment.epoch())
+  saved = Private("ayse", product)
+  found = complaint(before, tx_for("ayse"), state => state.products.put(("ayse", sku), saved))
+  expect if hour == 48 { found is none } else { found?.contains("in force") == true }
+}
+
 const true_result = SaleResult { price: 900, lowest_price: 1000, quantity: 5, sold: 2 }
 
 // Ayşe's product has had a sale in hour 5, which she now settles as `true_result` says.
