@@ -43,7 +43,7 @@ pub fn Book.promised(self) -> Int {
 
 pub fn Book.sale_at(self, hour: Hour) -> Sale? { @sales.first_where(sale => sale.hour == hour) }
 
-pub spec fn Book.has_sale_in(self, hour: Hour) -> Bool {
+pub spec fn Book.has_sale_in(self, hour: Int) -> Bool {
   any sale in @sales { sale.hour == hour }
 }
 

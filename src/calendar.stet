@@ -29,6 +29,13 @@ pub fn hours_of(date: time.Date) -> List<Hour> {
   List<Hour>.filled_by(24, i => midnight + i)
 }
 
+// The first hour of the day in Turkey that has `hour`.
+pub fn midnight_of(hour: Hour) -> Int {
+  claim result <= hour < result + 24 and (result + 3) % 24 == 0
+
+  hour - (hour + utc_offset_minutes / 60).floor_mod(24)
+}
+
 pub fn local_text(moment: Moment) -> Text {
   time.Timestamp.of(moment).format_with_offset(utc_offset_minutes)
 }

@@ -14,8 +14,9 @@ expect hour_written("0000-01-01T00:00:00Z") is not none
 expect hour_written("9999-12-31T23:00:00Z") is not none
 
 test "a day begins at midnight in Turkey, in winter and in summer" {
-  text = each("2027-01-01", "2027-07-01")
+  text = each("1969-01-01", "2027-01-01", "2027-07-01")
   date = time.Date.read(text) else panic("it's a date")
   expect hour_text(hours_of(date)[0]) == "{text}T00:00:00+03:00"
+  expect hours_of(date).all(hour => midnight_of(hour) == hours_of(date)[0])
   expect hours_of(date).last().map(hour_text) == "{text}T23:00:00+03:00"
 }

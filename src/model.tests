@@ -45,6 +45,7 @@ table Wait | days: Int {
 
 type Price = Int where 5 <= it <= 11
 type Units = Int where 1 <= it <= 3
+type PerDay = Int where 1 <= it <= 4
 type Slots = Int where 0 <= it <= 3
 
 // Few guesses would name a sale or a price that exists, so most steps pick one that does.
@@ -63,6 +64,7 @@ type Action =
   | add_stock(Item, Units)
   | set_policy(LookBack, Slots)
   | set_wait(Wait)
+  | set_seller_limit(PerDay)
   | set_category(Category, Slots, needs_a_fifth_off: Bool)
   | pass_time
   | pass_season
@@ -95,6 +97,7 @@ data Model {
   days: Int = 1,
   per_hour: Int = 2,
   wait_days: Int = 0,
+  per_day: Int = 2_400,
   limits: List<Limits> = [Limits { per_hour: 1, percent: 0 }, Limits { per_hour: 2, percent: 20 }],
   plans: List<Plan> = Item.all.map(item => Plan { item, minute: listing_minute, price: 10 }),
   booked: List<Booked> = [],
@@ -154,13 +157,20 @@ fn fault_if(is_so: Bool, error: Str, sale: Int? = none) -> List<Fault> {
   if is_so { [Fault { error, sale }] } else { [] }
 }
 
+// The server starts at noon in Turkey.
+fn day_of(hour: Int) -> Int { (hour + 12) / 24 }
+
 fn Model.faults_of(self, sale: Booked) -> List<Fault> {
   together = @booked.filter(other => other.hour == sale.hour)
   in_category = together.count(other => other.item.category == sale.item.category)
+  same_day = @booked.count(
+    other => other.item.seller == sale.item.seller and day_of(other.hour) == day_of(sale.hour)
+  )
   at_any_price = fault_if(sale.hour <= @hour(), "too_late")
     + fault_if(together.any(other => other.item == sale.item), "already_booked", sale.hour)
     + fault_if(sale.units > @unpromised(sale.item), "not_enough_stock")
     + fault_if(sale.hour * 60 - listing_minute < @wait_days * 24 * 60, "too_new")
+    + fault_if(same_day >= @per_day, "seller_limit")
     + fault_if(together.size >= @per_hour, "hour_full")
     + fault_if(in_category >= @limits[Int(sale.item.category)].per_hour, "category_full")
 
@@ -414,6 +424,10 @@ fn take_step(edit model: Model, edit clients: Clients, action: Action) {
       model.wait_days = least.days
       send_setting(model, clients.operator, "min_listed_days", least.days)
     }
+    :set_seller_limit(per_day) => {
+      model.per_day = per_day
+      send_setting(model, clients.operator, "seller_deals_per_day", per_day)
+    }
     :set_category(category, per_hour, needs_a_fifth_off) => {
       model.limits[Int(category)] = Limits {
         per_hour,
@@ -559,7 +573,7 @@ fn play(look_back: LookBack, opening: [(Item, When, Price)], actions: [Action]) 
 
     for item in Item.all { compare_results(model, clients, item) }
     var hours = model.booked.sorted_by(sale => sale.hour).map(sale => sale.hour)
-    hours.dedup_by(hour => (hour + 12) / 24)
+    hours.dedup_by(day_of)
     for hour in hours { compare_day(model, clients, hour) }
   })
 }
@@ -634,4 +648,16 @@ test "the server agrees with the model about prices that change nothing" with sc
       :add_stock(:kite, 1),
     ],
   )
+}
+
+// Generated runs seldom ask for much after both are set.
+test "the server agrees with the model under a least time on the list and a seller's limit" (
+  least: Wait,
+  per_day: PerDay,
+  requests: [(Item, When, Price); 12],
+) with scenarios {
+  set_time_limit(3m)
+  asks = requests.map(((item, when, price)) => Action.ask(item, when, price, 1))
+  settings: List<Action> = [:set_wait(least), :set_seller_limit(per_day)]
+  play(:one_day, [], settings + asks)
 }

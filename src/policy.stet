@@ -2,6 +2,7 @@
 import json { Json }
 
 pub type DealCount = Int where 0 <= it <= 100
+pub type DailyDeals = Int where 1 <= it <= 2_400
 pub const max_look_back_days = 90
 pub type LookBackDays = Int where 1 <= it <= max_look_back_days
 
@@ -20,6 +21,7 @@ pub data Policy is Json {
   look_back_days: LookBackDays,
   deals_per_hour: DealCount,
   min_listed_days: ListedDays = 0,
+  seller_deals_per_day: DailyDeals = 2_400,
 }
 
 pub const first_policy = Policy { look_back_days: 30, deals_per_hour: 4 }

@@ -3,7 +3,9 @@
 import json { Json }
 import server/http { Request, Response, SignedIn, Staff }
 import server/verbs { Verbs }
-import ./policy { Category, CategoryName, DealCount, ListedDays, LookBackDays, Percent, Policy }
+import ./policy {
+  Category, CategoryName, DailyDeals, DealCount, ListedDays, LookBackDays, Percent, Policy,
+}
 import ./state { database }
 
 pub fn add_routes(edit router: http.Router<Text>) {
@@ -17,6 +19,7 @@ data PolicyView is Json {
   look_back_days: Int,
   deals_per_hour: Int,
   min_listed_days: Int,
+  seller_deals_per_day: Int,
   categories: Map<Text, Category>,
 }
 
@@ -25,6 +28,7 @@ fn show_policy(_: SignedIn<Text>, request: Request) -> PolicyView {
     look_back_days: state.policy.look_back_days,
     deals_per_hour: state.policy.deals_per_hour,
     min_listed_days: state.policy.min_listed_days,
+    seller_deals_per_day: state.policy.seller_deals_per_day,
     categories: state.categories.all().to_map(),
   })
 }
@@ -35,6 +39,7 @@ data PolicyChange {
   look_back_days: LookBackDays,
   deals_per_hour: DealCount,
   min_listed_days: ListedDays?,
+  seller_deals_per_day: DailyDeals?,
 }
 
 PolicyChange is Json { null_is_none = false }
@@ -45,6 +50,7 @@ fn put_policy(caller: Staff<Text>, request: Request, wanted: PolicyChange) -> Re
       look_back_days: wanted.look_back_days,
       deals_per_hour: wanted.deals_per_hour,
       min_listed_days: wanted.min_listed_days else state.policy.min_listed_days,
+      seller_deals_per_day: wanted.seller_deals_per_day else state.policy.seller_deals_per_day,
     }
 
     http.json_of(200, state.policy)

@@ -15,6 +15,7 @@ pub table Reason    | message: Str {
   price_too_high    | "The price isn't far enough below the product's lowest recent price or its regular price."
   disqualifies_sale | "That would disqualify a confirmed sale."
   too_new           | "The product won't have been listed for long enough by then."
+  seller_limit      | "You have all the sales that a seller may have on that day."
   hour_full         | "That hour has all of its deals."
   category_full     | "That hour has all of its deals in this product's category."
 }

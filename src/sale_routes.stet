@@ -47,14 +47,15 @@ pub fn book_sale(
   quantity: Quantity,
   now: Moment,
 ) -> Response {
+  seller = viewer.seller()
   var product = access.product(state, viewer, sku)
   product.book.forget_old(now)
   sale = Sale { hour, price, quantity, terms: booking.terms_for(state, product) }
-  if booking.refusal(state, product, sale, now) is some(refusal) {
+  if booking.refusal(state, seller, product, sale, now) is some(refusal) {
     return views.refused(
       refusal,
-      highest_price: booking.highest_price(state, product, sale, now),
-      first_hour: booking.first_hour(state, product, sale, now),
+      highest_price: booking.highest_price(state, seller, product, sale, now),
+      first_hour: booking.first_hour(state, seller, product, sale, now),
     )
   }
 

@@ -1,5 +1,5 @@
 import tasks
-import server/scenarios
+import server/scenarios { TestClient }
 import ./scenes { add_product, add_seller, ask, at, set_policy, with_market }
 
 test "a booking's discount comes from the lowest recent price, even another sale's" with scenarios {
@@ -75,6 +75,67 @@ test "a product that has forgotten its first price is still old enough" with sce
     back = scenes.log_in("ayse")
     expect back.post("/products/kite/stock", `{"change":1}`).int_at("prices.0.price") == 11_000
     expect ask(back, "kite", "05-31T13", 9_000).status() == 201
+  })
+}
+
+// Limits each seller's sales in a day, and gives Ayşe a ball and a novel as well as her kite.
+fn limit_sellers(operator: TestClient, ayse: TestClient, per_day: Int) {
+  expect set_policy(operator, "seller_deals_per_day", per_day).status() == 200
+  _ = operator.put("/categories/books", `{"deals_per_hour":2}`)
+  _ = add_product(ayse, "ball")
+  _ = add_product(ayse, "novel", "books")
+}
+
+test "a seller's limit is for one day in Turkey, over all their products" with scenarios {
+  with_market((operator, ayse) => {
+    limit_sellers(operator, ayse, 2)
+    expect ask(ayse, "kite", "03-10T00", 9_000).status() == 201
+    expect ask(ayse, "novel", "03-10T23", 9_000).status() == 201
+    refused = ask(ayse, "ball", "03-10T14", 9_000)
+    expect refused.status() == 409 and refused.text_at("error") == "seller_limit"
+    expect not refused.contains("highest_price") and refused.text_at("first_date") == at("03-11T00")
+    expect ayse.get("/slots/2027-03-10").int_at("hours.14.free") == 4
+
+    burak = add_seller(operator, "burak")
+    _ = add_product(burak, "ball")
+    expect ask(burak, "ball", "03-10T14", 9_000).status() == 201
+    expect ayse.delete("/products/kite/sales/{at("03-10T00")}").status() == 200
+    expect ask(ayse, "ball", "03-10T14", 9_000).status() == 201
+  })
+}
+
+test "a settled sale counts, and of two that race for a day's last, one is booked" with scenarios {
+  with_market((operator, ayse) => {
+    limit_sellers(operator, ayse, 1)
+    _ = ask(ayse, "kite", "03-01T13", 9_000)
+    scenarios.wait(2h + 5m)
+    expect ayse.post("/products/kite/sales/{at("03-01T13")}/result", `{"sold":1}`).status() == 201
+    refused = ask(ayse, "ball", "03-01T15", 9_000)
+    expect refused.text_at("error") == "seller_limit"
+      and refused.text_at("first_date") == at("03-02T00")
+
+    wanted = [("ball", "03-05T10"), ("novel", "03-05T11")]
+    replies =
+      simulate(only: [], () => tasks.map_index(2, i => ask(ayse, wanted[i].0, wanted[i].1, 9_000)))
+    expect replies.count(reply => reply.status() == 201) == 1
+    expect replies.count(reply => reply.contains("seller_limit")) == 1
+  })
+}
+
+test "a lower limit cancels nothing, and each first date keeps to it" with scenarios {
+  with_market((operator, ayse) => {
+    limit_sellers(operator, ayse, 3)
+    for i, hour in ["03-10T10", "03-10T11", "03-10T12", "03-11T23", "03-11T22"] {
+      expect ask(ayse, if i == 4 { "novel" } else { "kite" }, hour, 9_000 - i).status() == 201
+    }
+
+    expect ask(ayse, "kite", "03-10T13", 100).text_at("error") == "seller_limit"
+    _ = set_policy(operator, "seller_deals_per_day", 2)
+    expect ayse.post("/products/kite/stock", `{"change":1}`).int_at("sales.size") == 4
+    expect ask(ayse, "kite", "03-09T13", 100).text_at("first_date") == at("03-12T00")
+
+    _ = set_policy(operator, "min_listed_days", 9)
+    expect ask(ayse, "ball", "03-02T13", 9_000).text_at("first_date") == at("03-12T00")
   })
 }
 

@@ -5,7 +5,7 @@ import server/private_rows { Private }
 import server/saved_state { Tx }
 import server/store
 import ./book { Book, Stock }
-import ./calendar { Hour }
+import ./calendar { Hour, midnight_of }
 import ./deal { Quantity, Sale }
 import ./history
 import ./policy { Category, Policy, first_policy }
@@ -29,7 +29,7 @@ pub spec fn product_in(stored: Private<Product>) -> Product? {
   stored.read(private_rows.read_as(stored.owner))
 }
 
-pub spec fn is_featured(stored: Private<Product>, hour: Hour) -> Bool {
+pub spec fn is_featured(stored: Private<Product>, hour: Int) -> Bool {
   product_in(stored) is some(product) and product.book.has_sale_in(hour)
 }
 
@@ -106,6 +106,15 @@ pub spec fn State.featured_in(self, category: Str, hour: Hour) -> Int {
   @products.contents().filter((_, stored) => is_featured_in(stored, category, hour)).size()
 }
 
+pub spec fn State.featured_by(self, seller: Str, hour: Int) -> Int {
+  @products.contents().filter((key, stored) => key.0 == seller and is_featured(stored, hour)).size()
+}
+
+// The seller's sales on the day that begins at `midnight`. A product has at most one in each hour.
+pub spec fn State.featured_on(self, seller: Str, midnight: Int) -> Int {
+  range_list(0, 24).sum(i => @featured_by(seller, midnight + i))
+}
+
 pub fn State.deals_in(self, hour: Hour) -> Int {
   claim result == min(@featured(hour), 1 << 50)
 
@@ -116,6 +125,26 @@ pub fn State.category_deals_in(self, category: Str, hour: Hour) -> Int {
   claim result == min(@featured_in(category, hour), 1 << 50)
 
   @products.count_by(it => it.category_hour, (category, hour))
+}
+
+fn State.seller_deals_in(self, seller: Str, hour: Hour) -> Int {
+  claim result == min(@featured_by(seller, hour), 1 << 50)
+
+  @products.all_with_key(it => it.hour, hour).under(seller).count()
+}
+
+pub fn State.seller_deals_on(self, seller: Str, midnight: Int) -> Int {
+  claim min(result, 1 << 50) == min(@featured_on(seller, midnight), 1 << 50)
+
+  var total = 0
+  for i in 0..24 {
+    invariant min(total, 1 << 50)
+      == min(range_list(0, i).sum(j => @featured_by(seller, midnight + j)), 1 << 50)
+
+    total += @seller_deals_in(seller, midnight + i)
+  }
+
+  total
 }
 
 pub spec fn State.has_room(self, category: Str, hour: Hour) -> Bool {
@@ -191,6 +220,10 @@ fn opened<T>(stored: Private<T>) -> read T {
   stored.read(private_rows.read_as(stored.owner)) else panic("it's read as its owner")
 }
 
+fn was_booked(old_row: Private<Product>?, sale: Sale) -> Bool {
+  old_row is some(was) and opened(was).book.sale_at(sale.hour) is not none
+}
+
 // Deleting a removed seller's products doesn't count, since it doesn't depend on the time.
 fn State.saves_a_product(self, before: State) -> Bool {
   not @products.all_changes(before.products, (_, _, new_row) => new_row is none)
@@ -258,8 +291,7 @@ pub State is saved_state.Stored {
       product = opened(new_row else return true)
       limits = categories.get(product.category) else return true  // The rule above covers that.
       product.book.sales.all(sale => {
-        was_booked = old_row is some(was) and opened(was).book.sale_at(sale.hour) is not none
-        was_booked
+        was_booked(old_row, sale)
           or (sale.terms.look_back_days == policy.look_back_days
             and sale.terms.min_discount_percent == limits.min_discount_percent
             and not product.book.is_too_new(policy.min_listed_days, sale.hour))
@@ -268,6 +300,16 @@ pub State is saved_state.Stored {
 
     kept_terms = tx.keeps_rule("a sale is booked under the policy and category in force", has_terms)
     proved require kept_terms
+
+    is_within_limit = products.all_changes(before.products, ((seller, _), old_row, new_row) => {
+      opened(new_row else return true).book.sales.all(sale => {
+        was_booked(old_row, sale)
+          or after.seller_deals_on(seller, midnight_of(sale.hour)) <= policy.seller_deals_per_day
+      })
+    })
+
+    kept_limit = tx.keeps_rule("no sale takes its seller over the day's limit", is_within_limit)
+    proved require kept_limit
 
     is_recorded = products.all_changes(before.products, ((seller, sku), old_row, new_row) => {
       (was, product) = (opened(old_row else return true), opened(new_row else return true))

@@ -249,6 +249,22 @@ test "nobody is booked into a full hour" {
   expect breaks("full hour", "ayse", state => add_deals(edit state, ["books"; 5]))
 }
 
+test "no sale takes its seller over the day's limit" {
+  var before = market(), product = kite()
+  add_deals(edit before, ["books", "books"])
+  (limit, hour) = (each(1, 2, 3), each(20, 21))  // Midnight in Turkey is hour 21.
+  before.policy.seller_deals_per_day = limit
+  terms = deal.Terms { look_back_days: 30, min_discount_percent: 0 }
+  product.book.add_sale(deal.Sale { hour, price: 900, quantity: 1, terms }, Moment.epoch())
+  saved = Private("ayse", product)
+  found = complaint(before, tx_for("ayse"), state => state.products.put(("ayse", "0"), saved))
+  expect if limit == 3 or hour == 21 {
+    found is none
+  } else {
+    found?.contains("day's limit") == true
+  }
+}
+
 test "a removed seller's rows are deleted, and nobody else's are" {
   var state = State {}, tx = saved_state.fake_tx("ayse", Moment.epoch())
   result = SaleResult { price: 900, lowest_price: 1000, quantity: 1, sold: 1 }
