@@ -67,7 +67,7 @@ day in Turkey, as in 2027-03-10. Send an `idempotency-key` header to make a writ
 | Operator | `DELETE /sellers/:name` | | Removes a seller, with their products, sales and results |
 | Operator | `GET /bookings/:date` | | The day's unsettled sales |
 
-The operator can call a seller's routes too, for products of their own.
+The operator sees every booking, so gets 403 for listing a product or requesting a sale.
 
 The lists of products and results come in pages: pass `limit`, and a page's `next` as `from`.
 

@@ -6,7 +6,7 @@ import server/members { Members }
 import server/private_rows { Private, Reader }
 import server/saved_state { Tx }
 import ./calendar { Hour, hour_of }
-import ./state { Product, SaleResult, State, product_in, saving_takes_own_slots }
+import ./state { Product, SaleResult, State, operator_role, product_in, saving_takes_own_slots }
 import ./views { DealView }
 
 // The seller who is asking. The field is private, so that handlers can't read a row themselves.
@@ -32,6 +32,13 @@ pub fn writer_for(state: State, tx: Tx) -> Viewer {
   }
 
   Viewer { reader: private_rows.read_as(tx.user_id) }
+}
+
+// The same, for listing a product or requesting a sale. The operator sees every booking, so may
+// not.
+pub fn seller_for(state: State, tx: Tx) -> Viewer {
+  if tx.role >= operator_role { fail error.forbidden("The operator can't sell.") }
+  writer_for(state, tx)
 }
 
 pub fn Viewer.seller(self) -> Str { @reader.owner }

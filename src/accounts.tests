@@ -1,6 +1,9 @@
 import json
 import time
+import server/rules
+import server/saved_state
 import server/scenarios { anonymous, as_user }
+import ./main
 import ./scenes { with_server }
 
 test "only an operator adds a seller, who can't then act as one" with scenarios {
@@ -11,6 +14,55 @@ test "only an operator adds a seller, who can't then act as one" with scenarios 
     expect ayse.post("/sellers", login).status() == 403
     expect ayse.put("/categories/toys", `{"deals_per_hour":9}`).status() == 403
     expect ayse.get("/policy").status() == 200
+  })
+}
+
+test "the operator can't sell" with scenarios {
+  scenes.with_market((operator, _) => {
+    expect scenes.add_product(operator, "kite").status() == 403
+    expect scenes.ask(operator, "kite", "03-10T14", 9_000).status() == 403
+    expect operator.get("/products").int_at("items.size") == 0
+  })
+}
+
+// An earlier release let an operator sell. This makes such data, once Ayşe has been added.
+fn promote_ayse() {
+  with saved_state.Store = database.open() {
+    ayse = database.members().by_name("ayse") else return
+    database.change(rules.no_caller(), (_, tx) => {
+      members.set_role(edit tx, ayse.id, state.operator_role, members.allowed_by_app(), database)
+    })
+  }
+}
+
+fn promote_and_serve() -> u8 {
+  promote_ayse() catch _ { return 1 }
+  main.main()
+}
+
+test "an operator who has products can do all else with them" with scenarios {
+  scenarios.run(promote_and_serve, settings: scenes.settings, () => {
+    _ = scenes.log_in("operator").put("/categories/toys", `{"deals_per_hour":2}`)
+    ayse = scenes.add_seller(scenes.log_in("operator"), "ayse")
+    _ = scenes.add_product(ayse, "kite")
+    _ = scenes.ask(ayse, "kite", "03-01T13", 9_000)
+    _ = scenes.ask(ayse, "kite", "03-10T14", 8_000)
+    scenarios.kill()
+    scenarios.start([])
+    scenarios.wait(2h)
+
+    promoted = scenes.log_in("ayse")
+    expect scenes.ask(promoted, "kite", "03-20T14", 7_000).status() == 403
+    expect promoted.get("/products/kite").int_at("sales.size") == 2
+    replies = [
+      promoted.post("/products/kite/stock", `{"change":1}`),
+      scenes.plan_price(promoted, "kite", "06-01T00", 11_000),
+      promoted.delete("/products/kite/prices/{scenes.at("06-01T00")}"),
+      promoted.delete("/products/kite/sales/{scenes.at("03-10T14")}"),
+      promoted.post("/products/kite/sales/{scenes.at("03-01T13")}/result", `{"sold":1}`),
+    ]
+
+    expect replies.map(reply => reply.status()) == [200, 200, 200, 200, 201]
   })
 }
 

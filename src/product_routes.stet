@@ -31,7 +31,7 @@ data NewProduct is Json {
 
 fn create(caller: SignedIn<Text>, request: Request, new: NewProduct) -> Response {
   database.write(request, caller, (state, tx) => {
-    viewer = access.writer_for(state, tx)
+    viewer = access.seller_for(state, tx)
     _ = error.check_field("category", state.categories.get(new.category), "isn't a category")
 
     // Listing it again would wipe out the prices that its deals are judged by.

@@ -31,7 +31,7 @@ fn request_sale(
 ) -> Response {
   hour = error.check_field("starts", calendar.hour_starting(wanted.starts), "must be on the hour")
   database.write(request, caller, (state, tx) => {
-    viewer = access.writer_for(state, tx)
+    viewer = access.seller_for(state, tx)
     book_sale(edit state, viewer, sku, hour, wanted.price, wanted.quantity, tx.now)
   })
 }

@@ -4,10 +4,9 @@ import json
 import server/scenarios { Reply, TestClient, anonymous, as_user }
 import ./main
 
-pub fn with_server(scene: fn()) {
-  settings = ["OPERATOR_NAME=operator", "OPERATOR_PASSWORD=operator password"]
-  scenarios.run(main.main, settings: settings, scene)
-}
+pub const settings = ["OPERATOR_NAME=operator", "OPERATOR_PASSWORD=operator password"]
+
+pub fn with_server(scene: fn()) { scenarios.run(main.main, settings: settings, scene) }
 
 pub fn log_in(name: Str) -> TestClient {
   as_user(name)

@@ -250,6 +250,15 @@ pub State is saved_state.Stored {
     kept_only_own = tx.keeps_rule("a seller changes only their own products", only_own)
     proved require kept_only_own
 
+    only_sellers = tx.role < operator_role
+      or products.all_changes(before.products, (_, old_row, new_row) => {
+        product = opened(new_row else return true)
+        old_row is not none and product.book.sales.all(sale => was_booked(old_row, sale))
+      })
+
+    kept_sellers = tx.keeps_rule("an operator lists no product and books no sale", only_sellers)
+    proved require kept_sellers
+
     // The rules below take `tx.now` to divide the past from the future, so it mustn't go back.
     is_in_order = if after.saves_a_product(before) {
       before.last_saved <= tx.now and last_saved == tx.now

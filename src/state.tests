@@ -86,6 +86,19 @@ test "only an operator alters the time of the last save, and only back to the cl
   }
 }
 
+test "an operator lists no product and books no sale" {
+  expect breaks("operator lists no", "operator", state => add_kite(edit state, "operator", "0"))
+
+  var before = market(), product = kite()
+  add_kite(edit before, "operator", "0")
+  terms = deal.Terms { look_back_days: 30, min_discount_percent: 0 }
+  product.book.add_sale(deal.Sale { hour: 5, price: 900, quantity: 1, terms }, Moment.epoch())
+  saved = Private("operator", product)
+  found =
+    complaint(before, tx_for("operator"), state => state.products.put(("operator", "0"), saved))
+  expect found?.contains("books no sale") == true
+}
+
 test "a seller has at most 10,000 products" {
   expect is_allowed("ayse", state => for i in 1..10_000 { add_kite(edit state, "ayse", "{i}") })
   expect not is_allowed("ayse", state => for i in 1..10_001 { add_kite(edit state, "ayse", "{i}") })
