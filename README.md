@@ -64,6 +64,7 @@ day in Turkey, as in 2027-03-10. Send an `idempotency-key` header to make a writ
 | Operator | `PUT /categories/:name` | `deals_per_hour`, optional `min_discount_percent` | Adds or changes a category |
 | Operator | `POST /clock` | | Accepts the server's clock as right |
 | Operator | `POST /sellers` | `name`, `password` | Adds a seller |
+| Operator | `PUT /sellers/:name/password` | `password` | Replaces a seller's password, and ends their sessions |
 | Operator | `DELETE /sellers/:name` | | Removes a seller, with their products, sales and results |
 | Operator | `GET /bookings/:date` | | The day's unsettled sales |
 

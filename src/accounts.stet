@@ -18,6 +18,7 @@ pub fn add_routes(edit router: http.Router<Text>) {
   // These hash a password, so they get a longer time limit.
   router.with(members.slow, group => {
     group.write("POST /sellers", add_seller)
+    group.write("PUT /sellers/:name/password", reset_password)
     group.write("POST /login", log_in)
     group.write("PUT /password", change_password)
   })
@@ -31,6 +32,23 @@ fn add_seller(caller: Staff<Text>, request: Request, new: NewSeller) -> Response
   database.write(request, caller, (_, tx) => {
     seller = members.add_account(edit tx, new.name, password, database)
     http.json_of(201, SellerView { id: seller.id, name: seller.name })
+  })
+}
+
+data PasswordReset is Json { password: Text }
+
+// It ends the seller's sessions. Staff can only do this to a lower role, so not to themselves.
+fn reset_password(
+  caller: Staff<Text>,
+  request: Request,
+  name: Str,
+  reset: PasswordReset,
+) -> Response {
+  password = members.hash_password(reset.password, database)
+  database.write(request, caller, (_, tx) => {
+    seller = error.found(tx.members.any_by_name(name))
+    members.set_password(edit tx, seller.id, password, members.as_staff(caller), database)
+    http.empty(204)
   })
 }
 

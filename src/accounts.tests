@@ -77,6 +77,36 @@ test "a seller replaces the password that the operator gave them" with scenarios
   })
 }
 
+const new_password = `{"password":"a fresh start"}`
+
+test "the operator replaces a forgotten password, and the seller keeps their history"
+    with scenarios {
+  scenes.with_market((operator, ayse) => {
+    _ = scenes.ask(ayse, "kite", "03-10T14", 9_000)
+    kite = ayse.get("/products/kite")
+    expect operator.put("/sellers/ayse/password", new_password).status() == 204
+    expect ayse.get("/products/kite").status() == 401
+    expect anonymous().post("/login", `{"name":"ayse","password":"ayse password"}`).status() == 401
+
+    login = anonymous().post("/login", `{"name":"ayse","password":"a fresh start"}`)
+    expect as_user("ayse").with_login(login).get("/products/kite").body == kite.body
+  })
+}
+
+test "a reset needs the operator, a seller and a good password" with scenarios {
+  scenes.with_market((operator, ayse) => {
+    burak = scenes.add_seller(operator, "burak")
+    expect burak.put("/sellers/ayse/password", new_password).status() == 403
+    expect operator.put("/sellers/nobody/password", new_password).status() == 404
+    expect operator.put("/sellers/operator/password", new_password).status() == 403
+    for weak in [`{"password":"short"}`, `{"password":"password"}`] {
+      expect operator.put("/sellers/ayse/password", weak).status() == 400
+    }
+
+    expect ayse.get("/policy").status() == 200 and operator.get("/policy").status() == 200
+  })
+}
+
 test "removing a seller ends their session and frees their slots" with scenarios {
   scenes.with_market((operator, ayse) => {
     _ = scenes.ask(ayse, "kite", "03-10T14", 9_000)
