@@ -6,7 +6,7 @@ import ./calendar { Hour, start_of }
 import ./deal { Quantity }
 import ./prices { Kurus }
 import ./sale_routes { book_sale }
-import ./state { State }
+import ./state { State, own_rows_decide_days }
 
 type Outcome<T> = replied(T) | refused(error.Error)
 
@@ -62,6 +62,7 @@ pub fn request_shows_no_secret(
   claim result
 
   spec were_alike = look_alike(a, b, viewer.seller(), now)
+  proof own_rows_decide_days(a, b, viewer.seller())
   in_a = outcome(() => book_sale(edit a, viewer, sku, hour, price, quantity, now))
   in_b = outcome(() => book_sale(edit b, viewer, sku, hour, price, quantity, now))
   proof_only(if were_alike { identical(in_a, in_b) })

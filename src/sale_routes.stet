@@ -11,7 +11,7 @@ import ./calendar { Hour }
 import ./deal { Quantity, Sale }
 import ./prices { Kurus }
 import ./product_routes { change_book }
-import ./state { database, SaleResult, Sku, State }
+import ./state { database, SaleResult, Sku, State, booking_adds_one }
 import ./views { Page, PageWanted, ResultView }
 
 pub fn add_routes(edit router: http.Router<Text>) {
@@ -61,6 +61,7 @@ pub fn book_sale(
 
   product.book.add_sale(sale, now) catch _ { panic("nothing stood in the sale's way") }
   access.save_product(edit state, viewer, sku, product)
+  proof booking_adds_one(old state, state, (seller, sku), hour, calendar.midnight_of(hour))
   http.json_of(201, views.sale_view(product.book, sale))
 }
 

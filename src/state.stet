@@ -127,19 +127,30 @@ pub fn State.category_deals_in(self, category: Str, hour: Hour) -> Int {
   @products.count_by(it => it.category_hour, (category, hour))
 }
 
+// An hour has at most 100 deals to look through.
 fn State.seller_deals_in(self, seller: Str, hour: Hour) -> Int {
-  claim result == min(@featured_by(seller, hour), 1 << 50)
+  claim result == @featured_by(seller, hour)
 
-  @products.all_with_key(it => it.hour, hour).under(seller).count()
+  keys = @products.all_with_key(it => it.hour, hour).keys()
+  spec own = keys.filter(key => key.0 == seller)
+  spec wanted =
+    @products.contents().filter((key, stored) => key.0 == seller and is_featured(stored, hour))
+  prove keys.all_distinct(key => key)
+  prove own.all_distinct(key => key)
+  prove wanted.keys().all_distinct(key => key)
+  prove every key in own { wanted.keys().has(key) }
+  prove every key in wanted.keys() { own.has(key) }
+  prove is_permutation(own, wanted.keys())
+  prove own.size == wanted.keys().size
+  keys.count(key => key.0 == seller)
 }
 
 pub fn State.seller_deals_on(self, seller: Str, midnight: Int) -> Int {
-  claim min(result, 1 << 50) == min(@featured_on(seller, midnight), 1 << 50)
+  claim result == @featured_on(seller, midnight)
 
   var total = 0
   for i in 0..24 {
-    invariant min(total, 1 << 50)
-      == min(range_list(0, i).sum(j => @featured_by(seller, midnight + j)), 1 << 50)
+    invariant total == range_list(0, i).sum(j => @featured_by(seller, midnight + j))
 
     total += @seller_deals_in(seller, midnight + i)
   }

@@ -41,3 +41,98 @@ pub proof fn saving_takes_own_slots(
         .without(key)
   }
 }
+
+// Saving a product whose only new sale is in `hour` adds at most one to its seller's day.
+pub proof fn booking_adds_one(
+  before: State,
+  after: State,
+  key: (Text, Text),
+  hour: Hour,
+  midnight: Int,
+) {
+  require after.products.differs_only_at(before.products, key)
+  require after.products.row(key) is some(stored)
+    and before.products.row(key) is some(was)
+    and every other: Int {
+      if other != hour and is_featured(stored, other) { is_featured(was, other) }
+    }
+
+  require midnight <= hour < midnight + 24
+  claim after.featured_on(key.0, midnight) <= before.featured_on(key.0, midnight) + 1
+
+  prove every other: Int {
+    after.featured_by(key.0, other)
+      <= before.featured_by(key.0, other) + (if other == hour { 1 } else { 0 })
+  } by {
+    prove after.products.contents()
+        .filter((each, stored) => each.0 == key.0 and is_featured(stored, other))
+        .without(key)
+      == before.products.contents()
+        .filter((each, stored) => each.0 == key.0 and is_featured(stored, other))
+        .without(key)
+  }
+
+  sum_le(
+    range_list(0, 24),
+    i => after.featured_by(key.0, midnight + i),
+    i => before.featured_by(key.0, midnight + i) + (if midnight + i == hour { 1 } else { 0 }),
+  )
+  sum_differs_at(
+    range_list(0, 24),
+    hour - midnight,
+    i => before.featured_by(key.0, midnight + i),
+    i => before.featured_by(key.0, midnight + i) + (if midnight + i == hour { 1 } else { 0 }),
+  )
+}
+
+pub spec fn have_same_products(a: State, b: State, seller: Str) -> Bool {
+  every sku: Text {
+    identical(a.products.row((seller, sku)), b.products.row((seller, sku)))
+  }
+}
+
+proof fn own_rows_decide_hour(a: State, b: State, seller: Str, hour: Int) {
+  require have_same_products(a, b, seller)
+  claim a.featured_by(seller, hour) == b.featured_by(seller, hour)
+
+  spec in_a =
+    a.products.contents().filter((key, stored) => key.0 == seller and is_featured(stored, hour))
+  spec in_b =
+    b.products.contents().filter((key, stored) => key.0 == seller and is_featured(stored, hour))
+  prove every key: (Text, Text) {
+    if key.0 == seller { identical(a.products.row(key), b.products.row(key)) }
+  } by {
+    prove identical(a.products.row((seller, key.1)), b.products.row((seller, key.1)))
+  }
+
+  prove every key: (Text, Text) { in_a.has(key) == in_b.has(key) }
+  pigeonhole(in_a.keys(), key => key, in_b.keys())
+  pigeonhole(in_b.keys(), key => key, in_a.keys())
+}
+
+// A seller's sales on a day depend on no rows but their own.
+pub proof fn own_rows_decide_days(a: State, b: State, seller: Str) {
+  claim if have_same_products(a, b, seller) {
+    every midnight: Int {
+      a.featured_on(seller, midnight) == b.featured_on(seller, midnight)
+    }
+  }
+
+  if have_same_products(a, b, seller) {
+    prove every midnight: Int {
+      a.featured_on(seller, midnight) == b.featured_on(seller, midnight)
+    } by {
+      prove every i in range_list(0, 24) {
+        a.featured_by(seller, midnight + i) == b.featured_by(seller, midnight + i)
+      } by {
+        own_rows_decide_hour(a, b, seller, midnight + i)
+      }
+
+      sum_same(
+        range_list(0, 24),
+        i => a.featured_by(seller, midnight + i),
+        i => b.featured_by(seller, midnight + i),
+      )
+    }
+  }
+}
