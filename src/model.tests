@@ -68,6 +68,7 @@ type Action =
   | set_category(Category, Slots, needs_a_fifth_off: Bool)
   | pass_time
   | pass_season
+  | set_clock_back(Item, Target, is_accepted: Bool)
   | crash
 
 type Actions = List<Action> where it.size <= 40
@@ -352,6 +353,37 @@ fn Model.pass_season(edit self, edit clients: Clients) {
   clients = Clients()
 }
 
+// Saves `item`, and then has the clock two hours behind for a while. Nothing changes meanwhile,
+// unless the operator accepts it.
+fn Model.set_clock_back(
+  edit self,
+  clients: Clients,
+  item: Item,
+  target: Target,
+  is_accepted: Bool,
+) {
+  @adjust_stock(clients, item, 1)
+  move_clock(-2h)
+  @now -= 120
+  (other, hour) = @sale_target(target)
+  (seller, path) = (clients.of(other), "/products/{other.sku}")
+  for refused in [
+    seller.delete("{path}/sales/{written(hour)}"),
+    seller.post("{path}/prices", `{"price":11}`),
+    seller.post("{path}/stock", `{"change":1}`),
+  ] {
+    expect refused.status() == 503 and refused.text_at("error") == "clock_behind"
+  }
+
+  if is_accepted {
+    expect clients.operator.post("/clock", "").status() == 204
+    @adjust_stock(clients, other, 1)
+  }
+
+  move_clock(2h)
+  @now += 120
+}
+
 fn send_policy(model: Model, operator: TestClient) {
   policy = json.object().put("look_back_days", model.days).put("deals_per_hour", model.per_hour)
   expect operator.put("/policy", policy.finish()).status() == 200
@@ -446,6 +478,8 @@ fn take_step(edit model: Model, edit clients: Clients, action: Action) {
       }
     }
     :pass_season => model.pass_season(edit clients)
+    :set_clock_back(item, target, is_accepted) =>
+      model.set_clock_back(clients, item, target, is_accepted)
     :crash => {
       kill()
       start([])
