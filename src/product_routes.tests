@@ -115,7 +115,9 @@ test "while the clock is behind, no route saves a product, and the others go on"
     expect scenarios.stored_rows("products") == saved
     expect scenes.log_in("ayse").get("/products").status() == 200
     expect operator.put("/categories/books", `{"deals_per_hour":2}`).status() == 200
+    expect scenes.set_policy(operator, "min_listed_days", 1).status() == 200
     _ = add_seller(operator, "cem")
+    expect operator.put("/sellers/cem/password", `{"password":"a fresh start"}`).status() == 204
 
     // Removing the seller who made the last change doesn't make the clock right.
     expect operator.delete("/sellers/burak").status() == 204
