@@ -57,6 +57,7 @@
 - The reply to a write that has an `idempotency-key` is stored for retries, and a product's can be
   350 KB. Once half of the server's memory is in use, a large reply isn't stored, and its retry gets
   409 `already_done`, which means that the write was made.
+- A password reset that's retried with its `idempotency-key` gets `already_done` too.
 - Only the operator adds sellers, and is the one who can end a sale that's running, by removing its
   seller. A removed seller's deals vanish at once, and a large seller's slots are freed over the
   next few seconds.

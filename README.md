@@ -13,14 +13,19 @@ date that would work. NOTES.md has the choices that were made where SPEC.md is s
 It listens on `HOST` and `PORT` (127.0.0.1:8080), and keeps its data in the folder `DATA` (data/).
 The two settings above create the operator, the first time that it starts.
 
-In another shell, the operator adds a category and a seller:
+In another shell, the operator sets the policy, and adds a category and a seller:
 
     api() { curl -s "127.0.0.1:8080$1" -H "Authorization: Bearer $TOKEN" "${@:2}"; echo; }
     log_in() { TOKEN=$(curl -s 127.0.0.1:8080/login --json "$1" | sed 's/.*"token":"\([^"]*\).*/\1/'); }
 
     log_in '{"name": "operator", "password": "a long secret"}'
+    api /policy -X PUT --json '{"look_back_days": 30, "deals_per_hour": 4, "min_listed_days": 3, "seller_deals_per_day": 6}'
     api /categories/toys -X PUT --json '{"deals_per_hour": 2}'
     api /sellers --json '{"name": "ayse", "password": "another secret"}'
+
+A sale now has to begin at least 3 days after its product was listed, or it gets `too_new`, and a
+seller's seventh on one day in Turkey gets `seller_limit`. Those settings go from 0 to 90 and from 1
+to 2,400. They start at 0 and 2,400, which hold nobody back.
 
 The seller lists a kite at 100 lira, and books it at 80 lira next week:
 
@@ -60,13 +65,16 @@ day in Turkey, as in 2027-03-10. Send an `idempotency-key` header to make a writ
 | Seller | `DELETE /products/:sku/sales/:starts` | | Cancels a sale that hasn't begun |
 | Seller | `POST /products/:sku/sales/:starts/result` | `sold` | Settles a sale that has ended |
 | Seller | `GET /products/:sku/results` | | Its settled sales, latest first |
-| Operator | `PUT /policy` | `look_back_days`, `deals_per_hour` | Sets the marketplace's limits |
+| Operator | `PUT /policy` | `look_back_days`, `deals_per_hour`, optional `min_listed_days` and `seller_deals_per_day` | Sets the marketplace's limits |
 | Operator | `PUT /categories/:name` | `deals_per_hour`, optional `min_discount_percent` | Adds or changes a category |
 | Operator | `POST /clock` | | Accepts the server's clock as right |
 | Operator | `POST /sellers` | `name`, `password` | Adds a seller |
 | Operator | `PUT /sellers/:name/password` | `password` | Replaces a seller's password, and ends their sessions |
 | Operator | `DELETE /sellers/:name` | | Removes a seller, with their products, sales and results |
 | Operator | `GET /bookings/:date` | | The day's unsettled sales |
+
+An optional setting of the policy or a category keeps its value if it's left out. A new category's
+least discount is then 0.
 
 The operator sees every booking, so gets 403 for listing a product or requesting a sale.
 
@@ -109,7 +117,8 @@ Proved, for every history of prices and sales:
 - A sale's advertised discount is exactly the lowest price in that period less its own. It's never
   zero, and its percentage is never rounded up.
 - A product refuses a sale or a price change only if it breaks one of those rules, is out of time,
-  repeats an hour, or is over a quota. A sale is also refused if its hour has no room.
+  repeats an hour, or is over a quota. A sale is also refused if its hour has no room, its product
+  is too new, or its seller is at the day's limit.
 - Forgetting a product's old history leaves no past price that merely repeats the one before it, so
   those don't use up its quota.
 - The reason that's given for refusing a sale, a price, a cancellation, a result or a change of stock
@@ -120,6 +129,14 @@ Proved, for every history of prices and sales:
 Proved of the saved data, for every route and job. `State.rules` also checks each change as it runs:
 - No change takes an hour over the marketplace's or a category's limit. The count is proved to be
   that of the products with a sale in the hour.
+- No sale is booked for a product that's too new, or takes its seller over the day's limit, under
+  the policy in force. The count is proved to be that of the seller's saved sales in the day's 24
+  hours, settled or not. Once a product's listing is in the past, no change to it alters which
+  coming hours it's too new for.
+- No product is listed or changed at an earlier time than the last one was, unless an operator has
+  since moved that time back to what their clock showed. That only `POST /clock` does so is only
+  tested.
+- An operator lists no product and books no sale.
 - A sale is booked for an hour that's still to come, under the look-back period and the least
   discount that are in force. Its price, quantity and terms never change.
 - No change loses, alters or makes up a past price that an unsettled or future sale could look back
@@ -138,13 +155,13 @@ Proved about privacy:
   lists of running deals and of bookings. That no route shows a rival's SKUs, or which of them has
   which hour, is only tested.
 - The product that a seller looks up, and the reply to their request for a sale, depend on nothing
-  of a rival's but the number of slots that are taken in each hour and category.
+  of a rival's but the number of slots that are taken in each hour and category. The exception is
+  `clock_behind`, which goes by the last change to anyone's product, and so shows when that was.
 
 Where the proofs stop:
 - They only know the prices that a seller has sent under that SKU, since it was listed.
-- "Past", "begun" and "90 days old" go by the server's clock. If it's set back, what was past can be
-  changed again. If it's months fast, a product that's changed meanwhile loses recent prices for
-  good, and its discounts can then be too large.
+- "Past", "begun", "too new" and "90 days old" go by the server's clock. "A wrong clock", above, says
+  when that can mislead them.
 - They trust the store and its indexes, and that sign-in finds the right seller. They don't rule out
   a panic, which fails its request and saves nothing, and say nothing of how long a reply takes.
 
@@ -154,7 +171,10 @@ categories, and a seller has at most 10,000 products.
 Only tested:
 - That the routes pass the right request and time to the proved code, accept what it accepts, and
   send its answers. The whole server is compared with a plain model for that, with two sellers, a
-  changing policy, prices that change within an hour, and history that grows old and is forgotten.
+  changing policy, prices that change within an hour, history that grows old and is forgotten, and a
+  clock that's set back.
+- That `clock_behind` outlasts a restart, that settings which are left out are kept, and resetting a
+  password.
 - The lists of running deals, bookings, free slots and results, which the model also covers. Reading
   and writing times, and that only operators see coming deals.
 - That no other reply tells a rival or a shopper about a planned price, a coming sale's product,
@@ -162,5 +182,6 @@ Only tested:
   secret.
 - Requests that race, retries, crashes and disk faults.
 - Size. For a product at its quotas, the longest search for a date takes about a tenth of a second,
-  during which other writes wait. A removed seller's rows are deleted in small batches, so other
-  writes go on. By hand, it took 6 seconds to free the slots of 10,000 products and 800,000 sales.
+  during which other writes wait. By hand, a search through 120 nearly full days at a seller's limit
+  took 17 ms. A removed seller's rows are deleted in small batches, so other writes go on. By hand,
+  it took 6 seconds to free the slots of 10,000 products and 800,000 sales.

@@ -1,5 +1,6 @@
 // Proves that what a seller is told about a product depends on nothing of a rival's, apart from how
-// many slots are taken. Nothing calls this code.
+// many slots are taken. That leaves out `clock_behind`, which a route answers before it gets this
+// far. Nothing calls this code.
 import error
 import ./access { Viewer }
 import ./calendar { Hour, start_of }
