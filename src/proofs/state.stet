@@ -101,8 +101,6 @@ proof fn own_rows_decide_hour(a: State, b: State, seller: Str, hour: Int) {
     b.products.contents().filter((key, stored) => key.0 == seller and is_featured(stored, hour))
   prove every key: (Text, Text) {
     if key.0 == seller { identical(a.products.row(key), b.products.row(key)) }
-  } by {
-    prove identical(a.products.row((seller, key.1)), b.products.row((seller, key.1)))
   }
 
   prove every key: (Text, Text) { in_a.has(key) == in_b.has(key) }
