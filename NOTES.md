@@ -1,11 +1,7 @@
 # Notes
 
 ## Open questions
-- **May the operator still act through a seller's account?** They can't sell as themselves. But they
-  choose each first password and can reset any, so they can sign in as a seller, even one that they
-  add. A seller only notices a reset by being signed out.
-- **Should a product that was changed under a fast clock be held back?** Once the operator accepts
-  the corrected clock, it's judged on the history that it has left. README.md says what that misses.
+None.
 
 ## Rules that must always hold
 1. A deal is cheaper than every price that its product had in the look-back period, whether that was
@@ -13,19 +9,28 @@
 2. An advertised discount is exactly the lowest of those prices less the deal's price, in whole kuruş.
 3. Once my sale is confirmed, no later sale, price change or change of policy disqualifies it.
 4. The same stock is never promised twice.
-5. Nobody is booked into an hour that's full, for the marketplace or for the category.
-6. A price or a date that I'm offered instead really works, and no higher price or earlier date does.
+5. Nobody is booked or moved into an hour that's full, for the marketplace or for the category.
+6. A price or a date that I'm offered instead really works, and no higher price does, nor any earlier
+   date at the hours of the day that I asked for.
 7. No other seller can see my plans or change my products.
 8. A price that shoppers have been offered is never rewritten, or lost while a sale could look back
    at it.
-9. A sale is booked under the policy and category in force.
+9. A sale is booked, moved or raised in price under the policy and category in force. Otherwise it
+   keeps its look-back period and least discount.
 10. A settled sale's record has the discount that shoppers saw, and never changes.
 11. The reason that I'm given for a refusal is true, and a sale that it names is really in the way.
 12. No change to a product is saved at an earlier time than the last one, unless the operator has
     accepted the clock since.
-13. No sale is booked for a product that's too new, or takes its seller over the day's limit, under
-    the policy in force.
-14. The operator lists no product and books no sale.
+13. No sale is booked or moved if its product is too new, or if that takes its seller over the day's
+    limit, under the policy in force.
+14. The operator lists no product, and books or changes no sale.
+15. A change leaves me with exactly the sale that I asked for, or exactly the one that I had. Nothing
+    else alters a sale's hour, price, quantity or terms.
+16. Once a sale has begun, only its quantity can change, and only upward until it ends.
+17. A dry run saves nothing, and answers as the real request would.
+18. Every rule for a booking, and for a refusal's reason and offers, holds for a change too, as if the
+    old sale were gone. The exceptions are that a sale that stays in its hour keeps its slot, that
+    it may keep its terms (9), and that one that has begun follows 16 and gets no offers.
 
 ## Other rules
 - A look-back period ends as its sale begins. A price counts if it's in force at any moment of it,
@@ -33,8 +38,14 @@
 - To undercut a price is to be at least one kuruş below it.
 - Until a sale begins, its discount can shrink or grow with the prices and sales before it. A booking
   guarantees the hour, the price and the stock.
-- A sale keeps the look-back period and least discount that it was booked under. Lowering a limit on
-  deals, or raising the least time on the list, cancels none, and only stops new ones.
+- Lowering a limit on deals, or raising the least time on the list, cancels no sale, and only stops
+  new ones and moves.
+- A change goes by its values, and not by which were sent. So a `starts` that's the sale's own hour
+  isn't a move, and a change that alters nothing is accepted until the sale ends.
+- A price has risen if it's above the sale's present one, even if the sale was booked at more.
+- Moving a coming sale to an hour that has begun gets `too_late` with offers, as a request does.
+- A settled sale has ended, so a change to it gets `too_late` even if the clock has been set back.
+- A dry run doesn't use up its `idempotency-key`. A null `dry_run` or `hours` gets 400.
 - A product counts as listed at its oldest saved price. One that has forgotten its first price is
   over 90 days old by that count too.
 - A seller's limit counts their running, ended, settled and coming sales that begin on one day in
@@ -62,7 +73,8 @@
   seller. A removed seller's deals vanish at once, and a large seller's slots are freed over the
   next few seconds.
 - The operator keeps any products and sales that they already have, and can do everything with them
-  but request a sale.
+  but request or change a sale.
+- The operator is trusted with passwords, though that lets them sign in as any seller.
 - A product forgets prices and settled sales once they're 90 days older than both now and its oldest
   unsettled sale. The results of settled sales are kept.
 - Sellers can see how many slots are taken in each hour and category, but not by whom or at what
@@ -70,9 +82,12 @@
 - Turkey is taken to be at UTC+3 all year, and "now" is the server's clock.
 - While the clock is behind, a well-formed change to a product gets 503 even if it would have got 404
   or 409. A removed seller's products are still deleted. That doesn't count as a change to a
-  product, and nor does a request that's refused or leaves the product exactly as it was.
+  product, and nor does a dry run, or a request that's refused or leaves the product exactly as it
+  was.
 - Accepting the clock covers only the time that it then shows, so setting it back again stops
   changes again. Accepting a clock that isn't behind does nothing.
+- A product that was changed under a fast clock isn't held back. It's judged on the history that it
+  has left.
 - Quotas: plans reach 366 days ahead. A seller has up to 10,000 products, and a product up to 500
   sales and 5,000 price changes that it hasn't forgotten.
 - Sizes: a look-back period is 1 to 90 days, an hour has up to 100 deals, a price is up to ten billion
