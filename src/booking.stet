@@ -1,7 +1,7 @@
 // Whether the marketplace can feature a sale: its product and the policy have to allow it, and its
 // hour has to have room. If it can't, this finds what the seller could have instead.
 import ./book
-import ./calendar { Hour, hour_of, midnight_of }
+import ./calendar { Hour, HoursOfDay, hour_of, hour_of_day, midnight_of }
 import ./deal { Sale, Terms }
 import ./prices { Kurus }
 import ./refusal { Reason, Refusal }
@@ -87,14 +87,26 @@ pub fn highest_price(
   if refusal(state, seller, product, Sale { ..sale, price }, now) is none { price } else { none }
 }
 
-// The first hour, from the one asked for, in which the same price and quantity would be booked.
-pub fn first_hour(state: State, seller: Str, product: Product, sale: Sale, now: Moment) -> Hour? {
+// The first hour, from the one asked for and at one of `hours`, in which the same price and
+// quantity would be booked.
+pub fn first_hour(
+  state: State,
+  seller: Str,
+  product: Product,
+  sale: Sale,
+  hours: HoursOfDay,
+  now: Moment,
+) -> Hour? {
   claim if result is some(hour) {
-    hour >= sale.hour and can_book(state, seller, product, Sale { ..sale, hour }, now)
+    hour >= sale.hour
+      and hours.has(hour_of_day(hour))
+      and can_book(state, seller, product, Sale { ..sale, hour }, now)
   }
 
   claim every hour: Hour {
-    if hour >= sale.hour and can_book(state, seller, product, Sale { ..sale, hour }, now) {
+    if hour >= sale.hour
+        and hours.has(hour_of_day(hour))
+        and can_book(state, seller, product, Sale { ..sale, hour }, now) {
       result is some(first) and first <= hour
     }
   }
@@ -106,7 +118,8 @@ pub fn first_hour(state: State, seller: Str, product: Product, sale: Sale, now: 
       state.featured_on(seller, midnight) >= state.policy.seller_deals_per_day
     }
 
-    is_candidate = midnight_of(hour) != full_day
+    is_candidate = hours.has(hour_of_day(hour))
+      and midnight_of(hour) != full_day
       and not product.book.is_too_new(state.policy.min_listed_days, hour)
       and product.book.refusal(Sale { ..sale, hour }, now) is none
       and lack_of_room(state, product.category, hour) is none

@@ -36,6 +36,20 @@ pub fn midnight_of(hour: Hour) -> Int {
   hour - (hour + utc_offset_minutes / 60).floor_mod(24)
 }
 
+pub type HourOfDay = Int where 0 <= it <= 23
+
+pub type HoursOfDay = List<HourOfDay>
+  where 1 <= it.size <= 24 and Set.of(it).size == it.size, "must be 1 to 24 different hours"
+
+pub const all_day: HoursOfDay = List<HourOfDay>.filled_by(24, i => i)
+
+// What a clock in Turkey shows as `hour` begins.
+pub fn hour_of_day(hour: Hour) -> HourOfDay {
+  claim result == (hour + 3).floor_mod(24)
+
+  hour - midnight_of(hour)
+}
+
 pub fn local_text(moment: Moment) -> Text {
   time.Timestamp.of(moment).format_with_offset(utc_offset_minutes)
 }

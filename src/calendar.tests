@@ -18,5 +18,6 @@ test "a day begins at midnight in Turkey, in winter and in summer" {
   date = time.Date.read(text) else panic("it's a date")
   expect hour_text(hours_of(date)[0]) == "{text}T00:00:00+03:00"
   expect hours_of(date).all(hour => midnight_of(hour) == hours_of(date)[0])
+  expect hours_of(date).map(hour_of_day) == all_day
   expect hours_of(date).last().map(hour_text) == "{text}T23:00:00+03:00"
 }

@@ -3,7 +3,7 @@
 // far. Nothing calls this code.
 import error
 import ./access { Viewer }
-import ./calendar { Hour, start_of }
+import ./calendar { Hour, HoursOfDay, start_of }
 import ./deal { Quantity }
 import ./prices { Kurus }
 import ./sale_routes { book_sale }
@@ -58,13 +58,14 @@ pub fn request_shows_no_secret(
   hour: Hour,
   price: Kurus,
   quantity: Quantity,
+  hours: HoursOfDay,
   now: Moment,
 ) -> ProofOnly<Bool> fails nothing {
   claim result
 
   spec were_alike = look_alike(a, b, viewer.seller(), now)
   proof own_rows_decide_days(a, b, viewer.seller())
-  in_a = outcome(() => book_sale(edit a, viewer, sku, hour, price, quantity, now))
-  in_b = outcome(() => book_sale(edit b, viewer, sku, hour, price, quantity, now))
+  in_a = outcome(() => book_sale(edit a, viewer, sku, hour, price, quantity, hours, now))
+  in_b = outcome(() => book_sale(edit b, viewer, sku, hour, price, quantity, hours, now))
   proof_only(if were_alike { identical(in_a, in_b) })
 }

@@ -7,7 +7,7 @@ import server/verbs { Verbs }
 import ./access { Viewer }
 import ./book { Book, Stock }
 import ./booking
-import ./calendar { Hour }
+import ./calendar { Hour, HoursOfDay }
 import ./deal { Quantity, Sale }
 import ./prices { Kurus }
 import ./product_routes { change_book }
@@ -21,7 +21,12 @@ pub fn add_routes(edit router: http.Router<Text>) {
   router.read("GET /products/:sku/results", list_results)
 }
 
-data SaleRequest is Json { starts: time.Timestamp, price: Kurus, quantity: Quantity }
+data SaleRequest is Json {
+  starts: time.Timestamp,
+  price: Kurus,
+  quantity: Quantity,
+  hours: HoursOfDay = calendar.all_day,
+}
 
 fn request_sale(
   caller: SignedIn<Text>,
@@ -32,7 +37,7 @@ fn request_sale(
   hour = error.check_field("starts", calendar.hour_starting(wanted.starts), "must be on the hour")
   database.write(request, caller, (state, tx) => {
     viewer = access.seller_for(state, tx)
-    book_sale(edit state, viewer, sku, hour, wanted.price, wanted.quantity, tx.now)
+    book_sale(edit state, viewer, sku, hour, wanted.price, wanted.quantity, wanted.hours, tx.now)
   })
 }
 
@@ -45,6 +50,7 @@ pub fn book_sale(
   hour: Hour,
   price: Kurus,
   quantity: Quantity,
+  hours: HoursOfDay,
   now: Moment,
 ) -> Response {
   seller = viewer.seller()
@@ -55,7 +61,7 @@ pub fn book_sale(
     return views.refused(
       refusal,
       highest_price: booking.highest_price(state, seller, product, sale, now),
-      first_hour: booking.first_hour(state, seller, product, sale, now),
+      first_hour: booking.first_hour(state, seller, product, sale, hours, now),
     )
   }
 

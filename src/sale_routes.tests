@@ -1,5 +1,6 @@
+import json
 import tasks
-import server/scenarios { TestClient }
+import server/scenarios { Reply, TestClient }
 import ./scenes { add_product, add_seller, ask, at, set_policy, with_market }
 
 test "a booking's discount comes from the lowest recent price, even another sale's" with scenarios {
@@ -197,6 +198,36 @@ test "the first date gets past later sales and full hours" with scenarios {
 
     full = ask(ayse, "kite", "03-20T15", 7_000)
     expect not full.contains("highest_price") and full.text_at("first_date") == at("03-20T16")
+  })
+}
+
+fn ask_with_hours(seller: TestClient, hour: Str, price: Int, hours: Str) -> Reply {
+  seller.post(
+    "/products/kite/sales",
+    "\{\"starts\":\"{at(hour)}\",\"price\":{price},\"quantity\":1,\"hours\":{hours}}",
+  )
+}
+
+test "the first date is at one of the seller's hours, which don't limit the request"
+    with scenarios {
+  with_market((_, ayse) => {
+    expect ask_with_hours(ayse, "03-10T22", 8_000, "[9]").text_at("starts") == at("03-10T22")
+    for (hours, first) in [("[20,19]", "04-10T19"), ("[0]", "04-10T00"), ("[0,23]", "04-09T23")] {
+      refused = ask_with_hours(ayse, "03-20T14", 9_000, hours)
+      expect refused.text_at("first_date") == at(first) and refused.int_at("highest_price") == 7_999
+    }
+
+    expect ask(ayse, "kite", "03-20T14", 9_000).text_at("first_date") == at("04-09T23")
+  })
+}
+
+test "hours are 1 to 24 different hours of the day" with scenarios {
+  with_market((_, ayse) => {
+    for hours in ["[]", "[24]", "[-1]", "[19,20,19]", "[19.5]", `["19"]`, "[null]", "19", "null"] {
+      expect ask_with_hours(ayse, "03-10T14", 9_000, hours).status() == 400
+    }
+
+    expect ask_with_hours(ayse, "03-10T14", 9_000, json.encode(calendar.all_day)).status() == 201
   })
 }
 
