@@ -41,6 +41,8 @@ pub fn Book.promised(self) -> Int {
   @sales.sum(sale => sale.promised())
 }
 
+pub fn Book.available(self) -> Int { @stock - @promised() }
+
 pub fn Book.sale_at(self, hour: Hour) -> Sale? { @sales.first_where(sale => sale.hour == hour) }
 
 pub spec fn Book.has_sale_in(self, hour: Int) -> Bool {

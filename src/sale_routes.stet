@@ -62,6 +62,7 @@ pub fn book_sale(
       refusal,
       highest_price: booking.highest_price(state, seller, product, sale, now),
       first_hour: booking.first_hour(state, seller, product, sale, hours, now),
+      available: product.book.available(),
     )
   }
 

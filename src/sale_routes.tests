@@ -250,6 +250,17 @@ test "nothing is offered if no price or date would do" with scenarios {
   })
 }
 
+test "a sale that lacks stock is told how much there is, and no other refusal is" with scenarios {
+  with_market((_, ayse) => {
+    _ = ask(ayse, "kite", "03-10T20", 8_000, 3)
+    expect ask(ayse, "kite", "03-24T20", 6_000, 8).int_at("available") == 7
+    expect not ask(ayse, "kite", "03-24T20", 9_000, 7).contains("available")
+    expect ask(ayse, "kite", "03-24T20", 6_000, 7).status() == 201
+    expect ask(ayse, "kite", "03-25T20", 5_000).int_at("available") == 0
+    expect not ayse.post("/products/kite/stock", `{"change":-1}`).contains("available")
+  })
+}
+
 test "an hour that has passed gets the next one" with scenarios {
   with_market((_, ayse) => {
     long_ago = `{"starts":"0000-01-01T00:00:00Z","price":9000,"quantity":1}`

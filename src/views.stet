@@ -122,12 +122,15 @@ data RefusalView is Json {
   conflicting_sale: Text?,
   highest_price: Int?,
   first_date: Text?,
+  available: Int?,
 }
 
+// `available` is the stock that a sale could have. It's only shown if that's what was lacking.
 pub fn refused(
   refusal: Refusal,
   highest_price: Kurus? = none,
   first_hour: Hour? = none,
+  available: Int? = none,
 ) -> http.Response {
   view = RefusalView {
     error: refusal.reason.name,
@@ -135,6 +138,7 @@ pub fn refused(
     conflicting_sale: refusal.sale.map(hour_text),
     highest_price,
     first_date: first_hour.map(hour_text),
+    available: if refusal.reason is :not_enough_stock { available } else { none },
   }
 
   http.json(409, json.encode(view))
