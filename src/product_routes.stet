@@ -97,8 +97,15 @@ fn change_price(
   sku: Sku,
   wanted: PriceChange,
 ) -> Response {
-  change_book(caller, request, sku, (book, now) => {
-    book.change_price(Change { from: wanted.from?.moment() else now, price: wanted.price }, now)
+  database.write(request, caller, (state, tx) => {
+    viewer = access.writer_for(state, tx)
+    var product = access.product(state, viewer, sku)
+    product.book.forget_old(tx.now)
+    before = copy product.book
+    change = Change { from: wanted.from?.moment() else tx.now, price: wanted.price }
+    product.book.change_price(change, tx.now) catch refusal { return views.refused(refusal) }
+    access.save_product(edit state, viewer, sku, product)
+    views.accepted(200, product_view(sku, product, tx.now), before, product.book)
   })
 }
 

@@ -1,6 +1,6 @@
 import tasks
 import server/scenarios { kill, start }
-import ./scenes { add_product, add_seller, ask, at, plan_price, with_market }
+import ./scenes { add_product, add_seller, affects, ask, at, plan_price, with_market }
 
 test "a product is listed once, in a category that exists, and survives a crash" with scenarios {
   with_market((_, ayse) => {
@@ -36,7 +36,23 @@ test "a price cut shrinks a later sale's discount, until it would leave none" wi
     refused = plan_price(ayse, "kite", "03-15T00", 8_000)
     expect refused.status() == 409 and refused.text_at("conflicting_sale") == at("03-20T14")
     expect plan_price(ayse, "kite", "03-01T11", 20_000).text_at("error") == "too_late"
-    expect ayse.get("/products/kite").body == cut.body
+    expect cut.body
+      == ayse.get("/products/kite").body.trim_suffix("}")
+        + `,"affects":`
+        + cut.json_at("affects")
+        + "}"
+  })
+}
+
+test "a price lists the sales whose discount it alters, up or down, in order" with scenarios {
+  with_market((_, ayse) => {
+    for hour in ["06-10T20", "03-10T20", "04-20T20"] { _ = ask(ayse, "kite", hour, 8_000) }
+    expect affects(plan_price(ayse, "kite", "03-15T00", 12_000))
+      == [(at("04-20T20"), 2_000, 4_000), (at("06-10T20"), 2_000, 4_000)]
+    expect affects(ayse.post("/products/kite/prices", `{"price":8100,"from":null}`))
+      == [(at("03-10T20"), 2_000, 100)]
+    expect plan_price(ayse, "kite", "07-01T00", 100).json_at("affects") == "[]"
+    expect not ayse.post("/products/kite/stock", `{"change":1}`).contains("affects")
   })
 }
 

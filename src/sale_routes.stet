@@ -66,10 +66,11 @@ pub fn book_sale(
     )
   }
 
+  before = copy product.book
   product.book.add_sale(sale, now) catch _ { panic("nothing stood in the sale's way") }
   access.save_product(edit state, viewer, sku, product)
   proof booking_adds_one(old state, state, (seller, sku), hour, calendar.midnight_of(hour))
-  http.json_of(201, views.sale_view(product.book, sale))
+  views.accepted(201, views.sale_view(product.book, sale), before, product.book)
 }
 
 fn cancel(caller: SignedIn<Text>, request: Request, sku: Sku, starts: time.Timestamp) -> Response {

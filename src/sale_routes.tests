@@ -1,7 +1,7 @@
 import json
 import tasks
 import server/scenarios { Reply, TestClient }
-import ./scenes { add_product, add_seller, ask, at, set_policy, with_market }
+import ./scenes { add_product, add_seller, affects, ask, at, set_policy, with_market }
 
 test "a booking's discount comes from the lowest recent price, even another sale's" with scenarios {
   with_market((_, ayse) => {
@@ -15,6 +15,14 @@ test "a booking's discount comes from the lowest recent price, even another sale
     expect kite.int_at("promised") == 5 and kite.int_at("sales.1.lowest_price") == 9_000
     expect kite.int_at("sales.1.discount") == 2_000
       and kite.int_at("sales.1.discount_percent") == 22
+  })
+}
+
+test "a booking lists the other sales whose discount it alters" with scenarios {
+  with_market((_, ayse) => {
+    expect ask(ayse, "kite", "03-20T14", 7_000).json_at("affects") == "[]"
+    expect affects(ask(ayse, "kite", "03-10T14", 9_000)) == [(at("03-20T14"), 3_000, 2_000)]
+    expect affects(ask(ayse, "kite", "03-05T14", 9_500)) == [(at("03-10T14"), 1_000, 500)]
   })
 }
 

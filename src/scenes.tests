@@ -57,3 +57,15 @@ pub fn plan_price(seller: TestClient, sku: Str, hour: Str, price: Int) -> Reply 
     json.object().put("from", at(hour)).put("price", price).finish(),
   )
 }
+
+// Each sale that the reply lists as affected: its start, and its discount before and after.
+pub fn affects(reply: Reply) -> List<(Text, Int, Int)> {
+  List<(Text, Int, Int)>.filled_by(
+    reply.int_at("affects.size"),
+    i => (
+      reply.text_at("affects.{i}.starts"),
+      reply.int_at("affects.{i}.discount_before"),
+      reply.int_at("affects.{i}.discount"),
+    ),
+  )
+}

@@ -5,6 +5,7 @@ import server/http
 import ./book { Book }
 import ./calendar { Hour, end_of, hour_text, local_text }
 import ./deal { Sale, is_lowest_recent }
+import ./effects
 import ./prices { Kurus }
 import ./refusal { Refusal }
 import ./state { Product, SaleResult }
@@ -114,6 +115,27 @@ pub fn result_view(hour: Hour, settled: SaleResult) -> ResultView {
     quantity,
     sold,
   }
+}
+
+data EffectView is Json { starts: Text, discount_before: Int, discount: Int }
+
+data AcceptedView<T> { view: format.Flat<T>, affects: List<EffectView> }
+AcceptedView<T: Json> is Json
+
+// The reply to a request that turns a product's book from `before` into `after`.
+pub fn accepted<T: Json>(
+  status: http.Success,
+  take view: T,
+  before: Book,
+  after: Book,
+) -> http.Response {
+  affects = effects.between(before, after).map(effect => EffectView {
+    starts: hour_text(effect.hour),
+    discount_before: effect.discount_before,
+    discount: effect.discount,
+  })
+
+  http.json_of(status, AcceptedView { view: format.Flat(view), affects })
 }
 
 data RefusalView is Json {
