@@ -59,13 +59,16 @@ pub fn request_shows_no_secret(
   price: Kurus,
   quantity: Quantity,
   hours: HoursOfDay,
+  is_dry_run: Bool,
   now: Moment,
 ) -> ProofOnly<Bool> fails nothing {
   claim result
 
   spec were_alike = look_alike(a, b, viewer.seller(), now)
   proof own_rows_decide_days(a, b, viewer.seller())
-  in_a = outcome(() => book_sale(edit a, viewer, sku, hour, price, quantity, hours, now))
-  in_b = outcome(() => book_sale(edit b, viewer, sku, hour, price, quantity, hours, now))
+  in_a =
+    outcome(() => book_sale(edit a, viewer, sku, hour, price, quantity, hours, is_dry_run, now))
+  in_b =
+    outcome(() => book_sale(edit b, viewer, sku, hour, price, quantity, hours, is_dry_run, now))
   proof_only(if were_alike { identical(in_a, in_b) })
 }

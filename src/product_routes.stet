@@ -89,7 +89,7 @@ fn adjust_stock(
   change_book(caller, request, sku, (book, _) => book.adjust_stock(wanted.change))
 }
 
-data PriceChange is Json { price: Kurus, from: time.Timestamp? }
+data PriceChange is Json { price: Kurus, from: time.Timestamp?, dry_run: Bool = false }
 
 fn change_price(
   caller: SignedIn<Text>,
@@ -98,6 +98,7 @@ fn change_price(
   wanted: PriceChange,
 ) -> Response {
   database.write(request, caller, (state, tx) => {
+    if wanted.dry_run { tx.dry_run() }
     viewer = access.writer_for(state, tx)
     var product = access.product(state, viewer, sku)
     product.book.forget_old(tx.now)
@@ -105,7 +106,7 @@ fn change_price(
     change = Change { from: wanted.from?.moment() else tx.now, price: wanted.price }
     product.book.change_price(change, tx.now) catch refusal { return views.refused(refusal) }
     access.save_product(edit state, viewer, sku, product)
-    views.accepted(200, product_view(sku, product, tx.now), before, product.book)
+    views.accepted(200, product_view(sku, product, tx.now), before, product.book, wanted.dry_run)
   })
 }
 

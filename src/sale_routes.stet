@@ -26,6 +26,7 @@ data SaleRequest is Json {
   price: Kurus,
   quantity: Quantity,
   hours: HoursOfDay = calendar.all_day,
+  dry_run: Bool = false,
 }
 
 fn request_sale(
@@ -36,8 +37,19 @@ fn request_sale(
 ) -> Response {
   hour = error.check_field("starts", calendar.hour_starting(wanted.starts), "must be on the hour")
   database.write(request, caller, (state, tx) => {
+    if wanted.dry_run { tx.dry_run() }
     viewer = access.seller_for(state, tx)
-    book_sale(edit state, viewer, sku, hour, wanted.price, wanted.quantity, wanted.hours, tx.now)
+    book_sale(
+      edit state,
+      viewer,
+      sku,
+      hour,
+      wanted.price,
+      wanted.quantity,
+      wanted.hours,
+      wanted.dry_run,
+      tx.now,
+    )
   })
 }
 
@@ -51,6 +63,7 @@ pub fn book_sale(
   price: Kurus,
   quantity: Quantity,
   hours: HoursOfDay,
+  is_dry_run: Bool,
   now: Moment,
 ) -> Response {
   seller = viewer.seller()
@@ -70,7 +83,7 @@ pub fn book_sale(
   product.book.add_sale(sale, now) catch _ { panic("nothing stood in the sale's way") }
   access.save_product(edit state, viewer, sku, product)
   proof booking_adds_one(old state, state, (seller, sku), hour, calendar.midnight_of(hour))
-  views.accepted(201, views.sale_view(product.book, sale), before, product.book)
+  views.accepted(201, views.sale_view(product.book, sale), before, product.book, is_dry_run)
 }
 
 fn cancel(caller: SignedIn<Text>, request: Request, sku: Sku, starts: time.Timestamp) -> Response {

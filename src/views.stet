@@ -119,7 +119,7 @@ pub fn result_view(hour: Hour, settled: SaleResult) -> ResultView {
 
 data EffectView is Json { starts: Text, discount_before: Int, discount: Int }
 
-data AcceptedView<T> { view: format.Flat<T>, affects: List<EffectView> }
+data AcceptedView<T> { view: format.Flat<T>, affects: List<EffectView>, dry_run: Bool? }
 AcceptedView<T: Json> is Json
 
 // The reply to a request that turns a product's book from `before` into `after`.
@@ -128,6 +128,7 @@ pub fn accepted<T: Json>(
   take view: T,
   before: Book,
   after: Book,
+  is_dry_run: Bool,
 ) -> http.Response {
   affects = effects.between(before, after).map(effect => EffectView {
     starts: hour_text(effect.hour),
@@ -135,7 +136,12 @@ pub fn accepted<T: Json>(
     discount: effect.discount,
   })
 
-  http.json_of(status, AcceptedView { view: format.Flat(view), affects })
+  dry_run: Bool? = if is_dry_run { true } else { none }
+  http.json_of(if is_dry_run { 200 } else { status }, AcceptedView {
+    view: format.Flat(view),
+    affects,
+    dry_run,
+  })
 }
 
 data RefusalView is Json {

@@ -1,0 +1,105 @@
+import json
+import server/scenarios { Reply, TestClient }
+import ./scenes { affects, ask, at, with_market }
+
+// `body` is a JSON object with at least one field.
+fn with_field(body: Str, name: Str, value: Str) -> Text {
+  "{body[..body.size - 1]},\"{name}\":{value}}"
+}
+
+fn try_out(seller: TestClient, path: Str, body: Str) -> Reply {
+  seller.post("/products/kite/{path}", with_field(body, "dry_run", "true"))
+}
+
+fn sale(hour: Str, price: Int, quantity: Int = 1) -> Text {
+  json.object().put("starts", at(hour)).put("price", price).put("quantity", quantity).finish()
+}
+
+fn price_from(hour: Str, price: Int) -> Text {
+  json.object().put("from", at(hour)).put("price", price).finish()
+}
+
+// A request for each route that would be accepted, if the kite has a sale at 20:00 on 10 March.
+fn each_accepted() -> (Text, Text) {
+  each(("prices", price_from("03-02T00", 8_100)), ("sales", sale("03-05T20", 8_001)))
+}
+
+test "a dry run shows what a request would do to a booked sale, and saves nothing" with scenarios {
+  with_market((_, ayse) => {
+    _ = ask(ayse, "kite", "03-10T20", 8_000)
+    pages = ["/products/kite", "/slots/2027-03-05", "/slots/2027-03-10"]
+    before = pages.map(page => ayse.get(page).body)
+
+    cut = try_out(ayse, "prices", `{"price":8100}`)
+    expect cut.status() == 200 and affects(cut) == [(at("03-10T20"), 2_000, 100)]
+    refused = try_out(ayse, "prices", `{"price":8000}`)
+    expect refused.status() == 409 and refused.text_at("error") == "disqualifies_sale"
+    earlier = try_out(ayse, "sales", sale("03-05T20", 8_001))
+    expect earlier.status() == 200 and earlier.int_at("discount") == 1_999
+    expect affects(earlier) == [(at("03-10T20"), 2_000, 1)]
+
+    expect pages.map(page => ayse.get(page).body) == before
+  })
+}
+
+test "a dry run gets the real request's body, and leaves its idempotency key free" with scenarios {
+  with_market((_, ayse) => {
+    _ = ask(ayse, "kite", "03-10T20", 8_000)
+    (path, body) = each_accepted()
+    keyed = ayse.with_header("idempotency-key", "once")
+    saved = scenarios.stored_rows("products")
+    tried = try_out(keyed, path, body)
+    expect tried.status() == 200 and scenarios.stored_rows("products") == saved
+
+    real = keyed.post("/products/kite/{path}", with_field(body, "dry_run", "false"))
+    expect real.status() == if path == "sales" { 201 } else { 200 }
+    expect tried.body == with_field(real.body, "dry_run", "true")
+    expect scenarios.stored_rows("products") != saved
+  })
+}
+
+test "a dry run gets the real request's refusal" with scenarios {
+  with_market((operator, ayse) => {
+    _ = ask(ayse, "kite", "03-10T20", 8_000)
+    requests: List<(Text, Text)> = [
+      ("prices", price_from("03-02T00", 8_000)),
+      ("sales", sale("03-11T20", 9_000)),
+      ("sales", sale("03-11T20", 7_000, 10)),
+    ]
+
+    for (path, body) in requests {
+      for caller in [ayse, operator] {
+        (tried, real) = (try_out(caller, path, body), caller.post("/products/kite/{path}", body))
+        expect real.status() >= 400 and tried.status() == real.status() and tried.body == real.body
+      }
+    }
+  })
+}
+
+test "a dry run doesn't count as a change, and is refused while the clock is behind"
+    with scenarios {
+  with_market((_, ayse) => {
+    _ = ask(ayse, "kite", "03-10T20", 8_000)
+    (path, body) = each_accepted()
+    scenarios.wait(3h)
+    expect try_out(ayse, path, body).status() == 200
+    scenarios.move_clock(-1h)
+    expect ayse.post("/products/kite/stock", `{"change":1}`).status() == 200
+
+    scenarios.move_clock(-1h)
+    refused = try_out(ayse, path, body)
+    expect refused.status() == 503 and refused.text_at("error") == "clock_behind"
+  })
+}
+
+test "a dry_run that isn't true or false is refused, and not taken as real" with scenarios {
+  with_market((_, ayse) => {
+    _ = ask(ayse, "kite", "03-10T20", 8_000)
+    (path, body) = each_accepted()
+    for value in ["null", "1", `"true"`] {
+      expect ayse.post("/products/kite/{path}", with_field(body, "dry_run", value)).status() == 400
+    }
+
+    expect ayse.post("/products/kite/stock", `{"change":1,"dry_run":true}`).status() == 400
+  })
+}
