@@ -142,6 +142,74 @@ pub fn Book.add_sale(edit self, sale: Sale, now: Moment) {
   @sales.push(sale)
 }
 
+// The book as it would be if `sale` were gone, which is what a change to it is judged against.
+pub fn Book.without(self, sale: Sale) -> Book {
+  claim every other: Sale {
+    result.sales.has(other) == (@sales.has(other) and other != sale)
+  }
+
+  claim if @sales.has(sale) {
+    result.sales.size == @sales.size - 1 and result.promised() == @promised() - sale.promised()
+  }
+
+  claim result.prices == @prices and result.stock == @stock
+
+  Book { stock: @stock, prices: @prices, sales: @sales.filter(other => other != sale) }
+}
+
+fn Book.position(self, sale: Sale) -> Int {
+  @sales.find(sale) else panic("the sale is in this book")
+}
+
+// Whether `sale` can take the place of `was`. One that's running only needs the stock.
+pub spec fn Book.can_change(self, was: Sale, sale: Sale, now: Moment) -> Bool {
+  if was.is_coming(now) { return @without(was).can_add(sale, now) }
+  was.only_adds_units(sale, now) and @promised() - was.quantity + sale.quantity <= @stock
+}
+
+pub fn Book.change_sale(edit self, was: Sale, sale: Sale, now: Moment) {
+  proved require @sales.has(was)
+  claim succeeds == (old self).can_change(was, sale, now)
+
+  // The seller has exactly the sale that they asked for, or exactly the one that they had.
+  claim if fails { self == old self }
+  claim if succeeds {
+    every each: Sale {
+      @sales.has(each) == (each == sale or ((old @sales).has(each) and each != was))
+    }
+  }
+
+  claim if sale == was { self == old self }
+  claim @prices == old @prices and @stock == old @stock
+  claim @has_same_past(old self, now)
+  claim if fails Refusal(refusal) {
+    if was.is_coming(now) {
+      @without(was).rules_out_sale(refusal, sale, now)
+    } else {
+      refusal.sale is none and match refusal.reason {
+        :too_late => not was.only_adds_units(sale, now)
+        :not_enough_stock =>
+          was.only_adds_units(sale, now) and @promised() - was.quantity + sale.quantity > @stock
+        else => false
+      }
+    }
+  }
+
+  others = @without(was)
+  if was.is_coming(now) {
+    if others.refusal(sale, now) is some(refusal) { fail refusal }
+  } else {
+    is_running = not was.is_settled and now < end_of(was.hour)
+    if not is_running or sale != Sale { ..was, quantity: max(was.quantity, sale.quantity) } {
+      fail Refusal { reason: :too_late }
+    }
+
+    if sale.quantity > others.available() { fail Refusal { reason: :not_enough_stock } }
+  }
+
+  @sales[@position(was)] = sale
+}
+
 pub spec fn Book.keeps_sales_with(self, prices: Schedule) -> Bool {
   every sale in @sales { is_real_deal(prices, @sales, sale) }
 }
@@ -264,8 +332,7 @@ pub fn Book.settle(edit self, sale: Sale, sold: Stock, now: Moment) {
   if now < end_of(sale.hour) { fail Refusal { reason: :not_over } }
   if sale.is_settled { fail Refusal { reason: :already_settled } }
   if sold > sale.quantity { fail Refusal { reason: :oversold } }
-  at = @sales.find(sale) else panic("the sale is in this book")
-  @sales[at].is_settled = true
+  @sales[@position(sale)].is_settled = true
   @stock -= sold
 }
 

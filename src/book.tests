@@ -61,6 +61,67 @@ test "a product has at most 500 sales" {
   var book = Book(1000, 1000, opening)
   for hour in 1..=500 { book.add_sale(sale_at(hour, 1000 - hour), opening) }
   expect book.refusal(sale_at(900, 1), opening)?.reason == :too_many_sales
+  book.change_sale(book.sales[0], sale_at(900, 1), opening)
+}
+
+test "a sale's old price, units and hour don't count against its change" {
+  var book = with_one_sale()
+  changed = each(sale_at(100, 999, 10), sale_at(101, 999, 10), sale_at(99, 1, 10))
+  book.change_sale(book.sales[0], changed, opening)
+  expect book.sales == [changed]
+}
+
+test "a change that's refused leaves the book as it was" {
+  var book = with_one_sale()
+  book.add_sale(sale_at(110, 700), opening)
+  before = copy book
+  (changed, refused) = each(
+    (sale_at(100, 700), Refusal { reason: :disqualifies_sale, sale: 110 }),
+    (sale_at(110, 600), Refusal { reason: :already_booked, sale: 110 }),
+    (sale_at(111, 800), Refusal { reason: :price_too_high }),
+    (sale_at(100, 800, 10), Refusal { reason: :not_enough_stock }),
+    (sale_at(0, 800), Refusal { reason: :too_late }),
+  )
+
+  book.change_sale(book.sales[0], changed, opening) catch refusal {
+    expect refusal == refused and book == before
+    return
+  }
+
+  panic("the change was accepted")
+}
+
+test "a running sale can only gain units, and an ended one can't change" {
+  var book = with_one_sale()
+  now = each(start_of(100), start_of(101) - 1us)
+  for changed in [sale_at(100, 800, 5), sale_at(100, 799, 7), sale_at(105, 800, 6)] {
+    expect book.change_sale(book.sales[0], changed, now) fails Refusal { reason: :too_late, .. }
+  }
+
+  expect book.change_sale(book.sales[0], sale_at(100, 800, 11), now) fails Refusal {
+    reason: :not_enough_stock,
+    ..,
+  }
+
+  for quantity in [6, 10] {
+    book.change_sale(book.sales[0], sale_at(100, 800, quantity), now)
+  }
+
+  expect book.promised() == 10
+  expect book.change_sale(book.sales[0], book.sales[0], start_of(101)) fails Refusal {
+    reason: :too_late,
+    ..,
+  }
+}
+
+test "a settled sale can't be changed, even if the clock is set back" {
+  var book = with_one_sale()
+  book.settle(book.sales[0], 0, start_of(101))
+  expect book.change_sale(
+    book.sales[0],
+    sale_at(100, 800, 7),
+    each(opening, start_of(100)),
+  ) fails Refusal { reason: :too_late, .. }
 }
 
 test "a price change is refused if it would disqualify a sale" {

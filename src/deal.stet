@@ -5,7 +5,8 @@ import ./prices { Kurus, Schedule }
 
 pub type Quantity = Int where 1 <= it <= 1_000_000_000
 
-// A sale keeps the terms that it was booked under, so a new policy can't disqualify it.
+// A sale keeps its terms unless its seller moves it or raises its price, so a new policy can't
+// disqualify it.
 pub data Terms { look_back_days: LookBackDays, min_discount_percent: Percent }
 
 // A sale is settled once its seller has reported what it sold. It then holds no stock, but its
@@ -22,6 +23,9 @@ pub fn Sale.promised(self) -> Int {
   if @is_settled { 0 } else { @quantity }
 }
 
+// A settled sale has ended, even if the clock has since been set back.
+pub fn Sale.is_coming(self, now: Moment) -> Bool { now < start_of(@hour) and not @is_settled }
+
 // The rule in the spec's words. The code below doesn't use these, and is proved to agree with them.
 
 // Whether a shopper could be charged `price` at `moment`. The regular price counts during a sale
@@ -32,6 +36,14 @@ pub spec fn is_offered(prices: Schedule, sales: [Sale], moment: Moment, price: K
 }
 
 pub spec fn Sale.is_on(self, moment: Moment) -> Bool { start_of(@hour) <= moment < end_of(@hour) }
+
+// Whether this sale is running, and `changed` is the same deal with at least as many units.
+pub spec fn Sale.only_adds_units(self, changed: Sale, now: Moment) -> Bool {
+  @is_on(now)
+    and not @is_settled
+    and changed.quantity >= @quantity
+    and changed == Sale { ..self, quantity: changed.quantity }
+}
 
 pub spec fn Sale.looks_back_at(self, moment: Moment) -> Bool {
   moment < start_of(@hour) and start_of(@hour) - moment <= 24h * @terms.look_back_days

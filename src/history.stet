@@ -7,8 +7,8 @@ import ./policy { ListedDays }
 import ./prices { Kurus }
 
 // Past prices stay as they were, from `oldest` on. A sale stays as it was too, except that it may
-// be canceled before it begins, settled after it ends, and then forgotten. A new one is still to
-// come.
+// be changed or canceled before it begins, gain units while it runs, be settled after it ends, and
+// then be forgotten. A new one is still to come.
 pub spec fn follows(before: Book, after: Book, oldest: Hour, now: Moment) -> Bool {
   same_prices = every moment: Moment {
     if start_of(oldest) <= moment < now {
@@ -18,6 +18,9 @@ pub spec fn follows(before: Book, after: Book, oldest: Hour, now: Moment) -> Boo
 
   same_sales = every sale in before.sales {
     after.sales.has(sale)
+      or (sale.is_coming(now)
+        and any kept in after.sales { kept.hour == sale.hour and not kept.is_settled })
+      or (any kept in after.sales { sale.only_adds_units(kept, now) })
       or (end_of(sale.hour) <= now and after.sales.has(Sale { ..sale, is_settled: true }))
       or (not after.has_sale_in(sale.hour)
         and if sale.is_settled { sale.hour < oldest } else { now < start_of(sale.hour) })
@@ -25,7 +28,7 @@ pub spec fn follows(before: Book, after: Book, oldest: Hour, now: Moment) -> Boo
 
   same_prices
     and same_sales
-    and every sale in after.sales { before.has_sale_in(sale.hour) or is_coming(sale, now) }
+    and every sale in after.sales { before.has_sale_in(sale.hour) or sale.is_coming(now) }
 }
 
 // Whether `after` could be what `before` has become by a change that's made `now`.
@@ -70,17 +73,24 @@ pub fn is_kept(before: Book, after: Book, now: Moment) -> Bool {
   oldest = before.oldest_needed(now)
   after.prices.agrees_with(before.prices, start_of(oldest), now)
     and before.sales.all(sale => match after.sale_at(sale.hour) {
-      some(kept) =>
-        kept == sale or (kept == Sale { ..sale, is_settled: true } and end_of(sale.hour) <= now)
+      some(kept) => kept == sale or may_become(sale, kept, now)
       none => if sale.is_settled { sale.hour < oldest } else { now < start_of(sale.hour) }
     })
-    and after.sales.all(sale => before.sale_at(sale.hour) is not none or is_coming(sale, now))
+    and after.sales.all(sale => before.sale_at(sale.hour) is not none or sale.is_coming(now))
 }
 
 // Whether `book` has no past, as a product's mustn't when it's listed.
 pub fn is_blank(book: Book, now: Moment) -> Bool {
   book.prices.changes.all(change => change.from >= now)
-    and book.sales.all(sale => is_coming(sale, now))
+    and book.sales.all(sale => sale.is_coming(now))
 }
 
-fn is_coming(sale: Sale, now: Moment) -> Bool { now < start_of(sale.hour) and not sale.is_settled }
+fn may_become(sale: Sale, kept: Sale, now: Moment) -> Bool {
+  if sale.is_settled { return false }
+  if now < start_of(sale.hour) { return not kept.is_settled }
+  if now < end_of(sale.hour) {
+    return kept.quantity > sale.quantity and kept == Sale { ..sale, quantity: kept.quantity }
+  }
+
+  kept == Sale { ..sale, is_settled: true }
+}

@@ -32,14 +32,27 @@ test "a sale can be added or canceled until it begins" {
   expect not is_kept(before, after, start_of(each(100, 9_000)))
 }
 
-test "a confirmed sale's price, quantity and terms never change" {
+test "a sale's price and terms are fixed once it begins" {
   altered = each(
     sale_at(100, 900),
-    Sale { ..sale_at(100), quantity: 2 },
+    sale_at(100, 700),
+    Sale { ..sale_at(100, 700), quantity: 2 },
     Sale { ..sale_at(100), terms: Terms { look_back_days: 2, min_discount_percent: 0 } },
   )
 
-  expect not is_kept(with_sales([sale_at(100)]), with_sales([altered]), start_of(1))
+  (before, after) = (with_sales([sale_at(100)]), with_sales([altered]))
+  expect is_kept(before, after, start_of(100) - 1us)
+  expect not is_kept(before, after, start_of(each(100, 101)))
+}
+
+test "a sale's quantity can fall until it begins, and rise until it ends" {
+  (fewer, more) = (with_sales([sale_at(100)]), with_sales([Sale { ..sale_at(100), quantity: 2 }]))
+  expect is_kept(more, fewer, start_of(100) - 1us) and not is_kept(more, fewer, start_of(100))
+  expect is_kept(fewer, more, start_of(101) - 1us) and not is_kept(fewer, more, start_of(101))
+
+  settled = with_sales([Sale { ..sale_at(100), quantity: 2, is_settled: true }])
+  before = each(fewer, with_settled_sale())
+  expect not is_kept(before, settled, start_of(each(1, 100, 101)))
 }
 
 test "a sale is settled once it has ended, and stays so" {

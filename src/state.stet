@@ -231,8 +231,13 @@ fn opened<T>(stored: Private<T>) -> read T {
   stored.read(private_rows.read_as(stored.owner)) else panic("it's read as its owner")
 }
 
+// The sale that the product had in this hour before the change.
+fn booked_at(old_row: Private<Product>?, hour: Hour) -> Sale? {
+  opened(try old_row).book.sale_at(hour)
+}
+
 fn was_booked(old_row: Private<Product>?, sale: Sale) -> Bool {
-  old_row is some(was) and opened(was).book.sale_at(sale.hour) is not none
+  booked_at(old_row, sale.hour) is not none
 }
 
 // Deleting a removed seller's products doesn't count, since it doesn't depend on the time.
@@ -264,10 +269,14 @@ pub State is saved_state.Stored {
     only_sellers = tx.role < operator_role
       or products.all_changes(before.products, (_, old_row, new_row) => {
         product = opened(new_row else return true)
-        old_row is not none and product.book.sales.all(sale => was_booked(old_row, sale))
+        old_row is not none and product.book.sales.all(sale => {
+          booked_at(old_row, sale.hour) is some(was)
+            and was == Sale { ..sale, is_settled: was.is_settled }
+        })
       })
 
-    kept_sellers = tx.keeps_rule("an operator lists no product and books no sale", only_sellers)
+    kept_sellers =
+      tx.keeps_rule("an operator lists no product, and books or changes no sale", only_sellers)
     proved require kept_sellers
 
     // The rules below take `tx.now` to divide the past from the future, so it mustn't go back.
@@ -311,14 +320,19 @@ pub State is saved_state.Stored {
       product = opened(new_row else return true)
       limits = categories.get(product.category) else return true  // The rule above covers that.
       product.book.sales.all(sale => {
-        was_booked(old_row, sale)
-          or (sale.terms.look_back_days == policy.look_back_days
-            and sale.terms.min_discount_percent == limits.min_discount_percent
-            and not product.book.is_too_new(policy.min_listed_days, sale.hour))
+        is_in_force = sale.terms.look_back_days == policy.look_back_days
+          and sale.terms.min_discount_percent == limits.min_discount_percent
+        match booked_at(old_row, sale.hour) {
+          some(was) => if sale.price > was.price { is_in_force } else { sale.terms == was.terms }
+          none => is_in_force and not product.book.is_too_new(policy.min_listed_days, sale.hour)
+        }
       })
     })
 
-    kept_terms = tx.keeps_rule("a sale is booked under the policy and category in force", has_terms)
+    kept_terms = tx.keeps_rule(
+      "a sale is booked, moved or raised in price under the terms in force, and else keeps its own",
+      has_terms,
+    )
     proved require kept_terms
 
     is_within_limit = products.all_changes(before.products, ((seller, _), old_row, new_row) => {

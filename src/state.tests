@@ -96,7 +96,41 @@ test "an operator lists no product and books no sale" {
   saved = Private("operator", product)
   found =
     complaint(before, tx_for("operator"), state => state.products.put(("operator", "0"), saved))
-  expect found?.contains("books no sale") == true
+  expect found?.contains("books or changes no sale") == true
+}
+
+const booked = Sale {
+  hour: 5,
+  price: 500,
+  quantity: 2,
+  terms: deal.Terms { look_back_days: 7, min_discount_percent: 0 },
+}
+
+// The user's product has the sale `booked`, under an older policy, and they change it to `sale`.
+fn complaint_of_changing(user_id: Str, sale: Sale) -> Text? {
+  var before = market(), product = kite()
+  product.book.add_sale(booked, Moment.epoch())
+  before.products.put((user_id, "0"), Private(user_id, product))
+  product.book.change_sale(booked, sale, Moment.epoch())
+  complaint(
+    before,
+    tx_for(user_id),
+    state => state.products.put((user_id, "0"), Private(user_id, product)),
+  )
+}
+
+test "an operator changes no sale" {
+  sale = each(Sale { ..booked, price: 499 }, Sale { ..booked, quantity: 3 })
+  expect complaint_of_changing("ayse", sale) is none
+  expect complaint_of_changing("operator", sale)?.contains("changes no sale") == true
+}
+
+test "a sale takes the terms in force if it moves or its price rises, and else keeps its own" {
+  (hour, price, days) = (each(5, 6), each(499, 500, 501), each(7, 8, 30))
+  terms = deal.Terms { look_back_days: days, min_discount_percent: 0 }
+  found = complaint_of_changing("ayse", Sale { ..booked, hour, price, terms })
+  right_days = if hour == 6 or price == 501 { 30 } else { 7 }
+  expect if days == right_days { found is none } else { found?.contains("in force") == true }
 }
 
 test "a seller has at most 10,000 products" {
