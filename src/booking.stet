@@ -1,8 +1,8 @@
 // Whether the marketplace can feature a sale: its product and the policy have to allow it, and its
 // hour has to have room. If it can't, this finds what the seller could have instead.
-import ./book
+import ./book { Book }
 import ./calendar { Hour, HoursOfDay, hour_of, hour_of_day, midnight_of }
-import ./deal { Sale, Terms }
+import ./deal { Quantity, Sale, Terms, is_real_deal }
 import ./prices { Kurus }
 import ./refusal { Reason, Refusal }
 import ./state { Product, State }
@@ -20,71 +20,106 @@ pub fn terms_for(state: State, product: Product) -> Terms {
   }
 }
 
-pub spec fn can_book(state: State, seller: Str, product: Product, sale: Sale, now: Moment) -> Bool {
-  product.book.can_add(sale, now)
-    and product.book.is_listed_for(state.policy.min_listed_days, sale.hour)
-    and state.featured_on(seller, midnight_of(sale.hour)) < state.policy.seller_deals_per_day
-    and state.has_room(product.category, sale.hour)
+// A request for a sale, or for a change to one. `terms` are those in force. The functions below
+// take the product as it would be without the sale that's replaced, and the state as it is.
+pub data Bid { hour: Hour, price: Kurus, quantity: Quantity, terms: Terms, replaces: Sale? = none }
+
+pub fn Bid.keeps_slot(self) -> Bool { @replaces?.hour == @hour }
+
+// The sale that the seller gets if the bid is accepted.
+pub fn Bid.sale(self) -> Sale {
+  terms = if @replaces is some(was) and @hour == was.hour and @price <= was.price {
+    was.terms
+  } else {
+    @terms
+  }
+
+  Sale { hour: @hour, price: @price, quantity: @quantity, terms }
 }
 
-// Whether `refusal` is a true reason why `sale` can't be booked.
+// The highest price that would make the sale a real deal. A rise in price can bring other terms.
+fn Bid.ceiling(self, book: Book) -> Kurus? {
+  claim every price: Kurus {
+    if is_real_deal(book.prices, book.sales, Bid { ..self, price }.sale()) {
+      result is some(highest) and price <= highest
+    }
+  }
+
+  claim if result is some(price) {
+    is_real_deal(book.prices, book.sales, Bid { ..self, price }.sale())
+  }
+
+  in_force = deal.ceiling(book.prices, book.sales, Bid { ..self, replaces: none }.sale())
+  was = @replaces else return in_force
+  if not @keeps_slot() or (in_force is some(highest) and highest > was.price) { return in_force }
+  min(was.price, try deal.ceiling(book.prices, book.sales, was))
+}
+
+// The seller's sales on the bid's day, apart from the one that it replaces.
+pub spec fn others_that_day(state: State, seller: Str, bid: Bid) -> Int {
+  midnight = midnight_of(bid.hour)
+  state.featured_on(seller, midnight)
+    - if bid.replaces is some(was) and midnight <= was.hour < midnight + 24 { 1 } else { 0 }
+}
+
+pub spec fn can_book(state: State, seller: Str, product: Product, bid: Bid, now: Moment) -> Bool {
+  can_have_slot = product.book.is_listed_for(state.policy.min_listed_days, bid.hour)
+    and others_that_day(state, seller, bid) < state.policy.seller_deals_per_day
+    and state.has_room(product.category, bid.hour)
+  product.book.can_add(bid.sale(), now) and (bid.keeps_slot() or can_have_slot)
+}
+
+// Whether `refusal` is a true reason why `bid` can't be booked.
 pub spec fn rules_out(
   state: State,
   seller: Str,
   product: Product,
   refusal: Refusal,
-  sale: Sale,
+  bid: Bid,
   now: Moment,
 ) -> Bool {
+  if bid.keeps_slot() { return product.book.rules_out_sale(refusal, bid.sale(), now) }
   match (refusal.reason, refusal.sale) {
-    (:too_new, none) => not product.book.is_listed_for(state.policy.min_listed_days, sale.hour)
+    (:too_new, none) => not product.book.is_listed_for(state.policy.min_listed_days, bid.hour)
     (:seller_limit, none) =>
-      state.featured_on(seller, midnight_of(sale.hour)) >= state.policy.seller_deals_per_day
-    (:hour_full, none) => state.featured(sale.hour) >= state.policy.deals_per_hour
+      others_that_day(state, seller, bid) >= state.policy.seller_deals_per_day
+    (:hour_full, none) => state.featured(bid.hour) >= state.policy.deals_per_hour
     (:category_full, none) => state.categories.row(product.category) is some(limits)
-      and state.featured_in(product.category, sale.hour) >= limits.deals_per_hour
-    else => product.book.rules_out_sale(refusal, sale, now)
+      and state.featured_in(product.category, bid.hour) >= limits.deals_per_hour
+    else => product.book.rules_out_sale(refusal, bid.sale(), now)
   }
 }
 
-pub fn refusal(state: State, seller: Str, product: Product, sale: Sale, now: Moment) -> Refusal? {
-  claim (result is none) == can_book(state, seller, product, sale, now)
-  claim if result is some(found) { rules_out(state, seller, product, found, sale, now) }
+pub fn refusal(state: State, seller: Str, product: Product, bid: Bid, now: Moment) -> Refusal? {
+  claim (result is none) == can_book(state, seller, product, bid, now)
+  claim if result is some(found) { rules_out(state, seller, product, found, bid, now) }
 
-  own = product.book.refusal(sale, now)
+  own = product.book.refusal(bid.sale(), now)
+  if bid.keeps_slot() { return own }
 
   // Don't tell a seller to change the price if no price would get them the hour.
   if own is some(found) and found.reason is not :price_too_high | :disqualifies_sale { return own }
-  if product.book.is_too_new(state.policy.min_listed_days, sale.hour) {
+  if product.book.is_too_new(state.policy.min_listed_days, bid.hour) {
     return Refusal { reason: :too_new }
   }
 
-  if is_at_limit(state, seller, midnight_of(sale.hour)) { return Refusal { reason: :seller_limit } }
-  if lack_of_room(state, product.category, sale.hour) is some(reason) { return Refusal { reason } }
+  if is_at_limit(state, seller, bid) { return Refusal { reason: :seller_limit } }
+  if lack_of_room(state, product.category, bid.hour) is some(reason) { return Refusal { reason } }
   own
 }
 
 // The highest price at which the same hour and quantity would be booked.
-pub fn highest_price(
-  state: State,
-  seller: Str,
-  product: Product,
-  sale: Sale,
-  now: Moment,
-) -> Kurus? {
-  claim if result is some(price) {
-    can_book(state, seller, product, Sale { ..sale, price }, now)
-  }
-
+pub fn highest_price(state: State, seller: Str, product: Product, bid: Bid, now: Moment) -> Kurus? {
+  claim if result is some(price) { can_book(state, seller, product, Bid { ..bid, price }, now) }
   claim every price: Kurus {
-    if can_book(state, seller, product, Sale { ..sale, price }, now) {
+    if can_book(state, seller, product, Bid { ..bid, price }, now) {
       result is some(highest) and price <= highest
     }
   }
 
   // A lower price would only be harder on the later sales, so just the ceiling is worth trying.
-  price = try deal.ceiling(product.book.prices, product.book.sales, sale)
-  if refusal(state, seller, product, Sale { ..sale, price }, now) is none { price } else { none }
+  price = try bid.ceiling(product.book)
+  if refusal(state, seller, product, Bid { ..bid, price }, now) is none { price } else { none }
 }
 
 // The first hour, from the one asked for and at one of `hours`, in which the same price and
@@ -93,46 +128,54 @@ pub fn first_hour(
   state: State,
   seller: Str,
   product: Product,
-  sale: Sale,
+  bid: Bid,
   hours: HoursOfDay,
   now: Moment,
 ) -> Hour? {
   claim if result is some(hour) {
-    hour >= sale.hour
+    hour >= bid.hour
       and hours.has(hour_of_day(hour))
-      and can_book(state, seller, product, Sale { ..sale, hour }, now)
+      and can_book(state, seller, product, Bid { ..bid, hour }, now)
   }
 
   claim every hour: Hour {
-    if hour >= sale.hour
+    if hour >= bid.hour
         and hours.has(hour_of_day(hour))
-        and can_book(state, seller, product, Sale { ..sale, hour }, now) {
+        and can_book(state, seller, product, Bid { ..bid, hour }, now) {
       result is some(first) and first <= hour
     }
   }
 
   // Counting a day's sales is slow, so it's left until last, and done only once for each day.
-  var full_day: Int? = none
-  for hour in max(sale.hour, hour_of(now))..=hour_of(now + book.horizon) {
-    invariant if full_day is some(midnight) {
-      state.featured_on(seller, midnight) >= state.policy.seller_deals_per_day
+  var full_hour: Hour? = none
+  for hour in max(bid.hour, hour_of(now))..=hour_of(now + book.horizon) {
+    invariant if full_hour is some(full) {
+      others_that_day(state, seller, Bid { ..bid, hour: full }) >= state.policy.seller_deals_per_day
     }
 
-    is_candidate = hours.has(hour_of_day(hour))
-      and midnight_of(hour) != full_day
+    moved = Bid { ..bid, hour }
+    if not hours.has(hour_of_day(hour)) { continue }
+    if moved.keeps_slot() {
+      if product.book.refusal(moved.sale(), now) is none { return hour }
+      continue
+    }
+
+    is_candidate = midnight_of(hour) != full_hour.map(midnight_of)
       and not product.book.is_too_new(state.policy.min_listed_days, hour)
-      and product.book.refusal(Sale { ..sale, hour }, now) is none
+      and product.book.refusal(moved.sale(), now) is none
       and lack_of_room(state, product.category, hour) is none
     if not is_candidate { continue }
-    if not is_at_limit(state, seller, midnight_of(hour)) { return hour }
-    full_day = midnight_of(hour)
+    if not is_at_limit(state, seller, moved) { return hour }
+    full_hour = hour
   }
 
   none
 }
 
-fn is_at_limit(state: State, seller: Str, midnight: Int) -> Bool {
-  state.seller_deals_on(seller, midnight) >= state.policy.seller_deals_per_day
+fn is_at_limit(state: State, seller: Str, bid: Bid) -> Bool {
+  midnight = midnight_of(bid.hour)
+  replaced = if bid.replaces is some(was) and midnight_of(was.hour) == midnight { 1 } else { 0 }
+  state.seller_deals_on(seller, midnight) - replaced >= state.policy.seller_deals_per_day
 }
 
 fn lack_of_room(state: State, category: Str, hour: Hour) -> Reason? {

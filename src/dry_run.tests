@@ -19,9 +19,15 @@ fn price_from(hour: Str, price: Int) -> Text {
   json.object().put("from", at(hour)).put("price", price).finish()
 }
 
+fn change_path() -> Text { "sales/{at("03-10T20")}/change" }
+
 // A request for each route that would be accepted, if the kite has a sale at 20:00 on 10 March.
 fn each_accepted() -> (Text, Text) {
-  each(("prices", price_from("03-02T00", 8_100)), ("sales", sale("03-05T20", 8_001)))
+  each(
+    ("prices", price_from("03-02T00", 8_100)),
+    ("sales", sale("03-05T20", 8_001)),
+    (change_path(), sale("03-10T21", 7_000, 2)),
+  )
 }
 
 test "a dry run shows what a request would do to a booked sale, and saves nothing" with scenarios {
@@ -37,6 +43,8 @@ test "a dry run shows what a request would do to a booked sale, and saves nothin
     earlier = try_out(ayse, "sales", sale("03-05T20", 8_001))
     expect earlier.status() == 200 and earlier.int_at("discount") == 1_999
     expect affects(earlier) == [(at("03-10T20"), 2_000, 1)]
+    moved = try_out(ayse, change_path(), `{"starts":"2027-03-10T21:00:00+03:00"}`)
+    expect moved.status() == 200 and moved.text_at("starts") == at("03-10T21")
 
     expect pages.map(page => ayse.get(page).body) == before
   })
@@ -65,6 +73,7 @@ test "a dry run gets the real request's refusal" with scenarios {
       ("prices", price_from("03-02T00", 8_000)),
       ("sales", sale("03-11T20", 9_000)),
       ("sales", sale("03-11T20", 7_000, 10)),
+      (change_path(), `{"price":10000}`),
     ]
 
     for (path, body) in requests {

@@ -36,6 +36,11 @@ claim never uses access.running_deals except [deal_routes.list_running]
 // A confirmed sale is never dropped to make way for something else. Only its seller calls it off.
 claim never uses book.Book.cancel_sale except [sale_routes.cancel]
 
+// Nor is it altered, unless its seller asks for that.
+claim never uses book.Book.change_sale except [sale_routes.change]
+claim never uses book.Book.without except [sale_routes.change]
+claim never uses book.Book.new except [product_routes.create]
+
 fn add_routes(edit router: http.Router<Text>) {
   accounts.add_routes(edit router)
   policy_routes.add_routes(edit router)

@@ -45,6 +45,8 @@ fn set_up_seller(name: Str) -> Customer {
 
   expect seller.delete("/products/{sku}/prices/{at("04-02T00")}").status() == 200
   for hour in ["03-10T14", "05-10T14"] { expect ask(seller, sku, hour, 8_000, 3).status() == 201 }
+  expect seller.post("/products/{sku}/sales/{at("03-10T14")}/change", `{"quantity":2}`).status()
+    == 200
   expect seller.delete("/products/{sku}/sales/{at("05-10T14")}").status() == 200
 
   soon = ask(seller, sku, "03-01T00", 9_000).text_at("first_date")

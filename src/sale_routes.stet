@@ -6,16 +6,17 @@ import server/http { Request, Response, SignedIn }
 import server/verbs { Verbs }
 import ./access { Viewer }
 import ./book { Book, Stock }
-import ./booking
+import ./booking { Bid }
 import ./calendar { Hour, HoursOfDay }
 import ./deal { Quantity, Sale }
 import ./prices { Kurus }
 import ./product_routes { change_book }
-import ./state { database, SaleResult, Sku, State, booking_adds_one }
+import ./state { database, Product, SaleResult, Sku, State, booking_adds_one }
 import ./views { Page, PageWanted, ResultView }
 
 pub fn add_routes(edit router: http.Router<Text>) {
   router.write("POST /products/:sku/sales", request_sale)
+  router.write("POST /products/:sku/sales/:starts/change", change)
   router.write("DELETE /products/:sku/sales/:starts", cancel)
   router.write("POST /products/:sku/sales/:starts/result", settle)
   router.read("GET /products/:sku/results", list_results)
@@ -35,7 +36,7 @@ fn request_sale(
   sku: Sku,
   wanted: SaleRequest,
 ) -> Response {
-  hour = error.check_field("starts", calendar.hour_starting(wanted.starts), "must be on the hour")
+  hour = hour_wanted(wanted.starts)
   database.write(request, caller, (state, tx) => {
     if wanted.dry_run { tx.dry_run() }
     viewer = access.seller_for(state, tx)
@@ -69,21 +70,108 @@ pub fn book_sale(
   seller = viewer.seller()
   var product = access.product(state, viewer, sku)
   product.book.forget_old(now)
-  sale = Sale { hour, price, quantity, terms: booking.terms_for(state, product) }
-  if booking.refusal(state, seller, product, sale, now) is some(refusal) {
-    return views.refused(
-      refusal,
-      highest_price: booking.highest_price(state, seller, product, sale, now),
-      first_hour: booking.first_hour(state, seller, product, sale, hours, now),
-      available: product.book.available(),
-    )
-  }
+  bid = Bid { hour, price, quantity, terms: booking.terms_for(state, product) }
+  if refusal_with_offers(state, seller, product, bid, hours, now) is some(reply) { return reply }
 
+  sale = bid.sale()
   before = copy product.book
   product.book.add_sale(sale, now) catch _ { panic("nothing stood in the sale's way") }
   access.save_product(edit state, viewer, sku, product)
   proof booking_adds_one(old state, state, (seller, sku), hour, calendar.midnight_of(hour))
   views.accepted(201, views.sale_view(product.book, sale), before, product.book, is_dry_run)
+}
+
+fn refusal_with_offers(
+  state: State,
+  seller: Str,
+  product: Product,
+  bid: Bid,
+  hours: HoursOfDay,
+  now: Moment,
+) -> Response? {
+  views.refused(
+    try booking.refusal(state, seller, product, bid, now),
+    highest_price: booking.highest_price(state, seller, product, bid, now),
+    first_hour: booking.first_hour(state, seller, product, bid, hours, now),
+    available: product.book.available(),
+  )
+}
+
+data ChangeRequest {
+  starts: time.Timestamp?,
+  price: Kurus?,
+  quantity: Quantity?,
+  hours: HoursOfDay = calendar.all_day,
+  dry_run: Bool = false,
+}
+
+ChangeRequest is Json { null_is_none = false }
+
+// What's none stays as it is.
+pub data SaleChange { hour: Hour?, price: Kurus?, quantity: Quantity? }
+
+fn change(
+  caller: SignedIn<Text>,
+  request: Request,
+  sku: Sku,
+  starts: time.Timestamp,
+  wanted: ChangeRequest,
+) -> Response {
+  if wanted.starts is none and wanted.price is none and wanted.quantity is none {
+    fail error.bad_request("Send at least one of starts, price and quantity.")
+  }
+
+  asked = SaleChange {
+    hour: wanted.starts.map(hour_wanted),
+    price: wanted.price,
+    quantity: wanted.quantity,
+  }
+
+  database.write(request, caller, (state, tx) => {
+    if wanted.dry_run { tx.dry_run() }
+    viewer = access.seller_for(state, tx)
+    change_sale(edit state, viewer, sku, starts, asked, wanted.hours, wanted.dry_run, tx.now)
+  })
+}
+
+// Changes the sale or refuses to, and returns the reply.
+pub fn change_sale(
+  edit state: State,
+  viewer: Viewer,
+  sku: Str,
+  starts: time.Timestamp,
+  asked: SaleChange,
+  hours: HoursOfDay,
+  is_dry_run: Bool,
+  now: Moment,
+) -> Response {
+  seller = viewer.seller()
+  var product = access.product(state, viewer, sku)
+  product.book.forget_old(now)
+  was = sale_starting(product.book, starts)
+  bid = Bid {
+    hour: asked.hour else was.hour,
+    price: asked.price else was.price,
+    quantity: asked.quantity else was.quantity,
+    terms: booking.terms_for(state, product),
+    replaces: was,
+  }
+
+  // A sale that has begun can't move or change its price, so there's nothing to offer it.
+  rest = Product { ..product, book: product.book.without(was) }
+  if was.is_coming(now)
+      and refusal_with_offers(state, seller, rest, bid, hours, now) is some(reply) {
+    return reply
+  }
+
+  sale = bid.sale()
+  before = copy product.book
+  product.book.change_sale(was, sale, now) catch refusal {
+    return views.refused(refusal, available: rest.book.available())
+  }
+
+  access.save_product(edit state, viewer, sku, product)
+  views.accepted(200, views.sale_view(product.book, sale), before, product.book, is_dry_run)
 }
 
 fn cancel(caller: SignedIn<Text>, request: Request, sku: Sku, starts: time.Timestamp) -> Response {
@@ -146,6 +234,10 @@ fn list_results(
 
     Page { items: page.items, next: page.next }
   })
+}
+
+fn hour_wanted(starts: time.Timestamp) -> Hour {
+  error.check_field("starts", calendar.hour_starting(starts), "must be on the hour")
 }
 
 fn sale_starting(book: Book, starts: time.Timestamp) -> Sale {

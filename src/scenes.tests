@@ -69,3 +69,12 @@ pub fn affects(reply: Reply) -> List<(Text, Int, Int)> {
     ),
   )
 }
+
+// Changes the kite's sale in `hour`.
+pub fn change(seller: TestClient, hour: Str, body: Str) -> Reply {
+  seller.post("/products/kite/sales/{at(hour)}/change", body)
+}
+
+pub fn move(seller: TestClient, hour: Str, to: Str) -> Reply {
+  change(seller, hour, json.object().put("starts", at(to)).finish())
+}
