@@ -1,11 +1,6 @@
 import json
 import server/scenarios { Reply, TestClient }
-import ./scenes { affects, ask, at, with_market }
-
-// `body` is a JSON object with at least one field.
-fn with_field(body: Str, name: Str, value: Str) -> Text {
-  "{body[..body.size - 1]},\"{name}\":{value}}"
-}
+import ./scenes { affects, ask, at, with_field, with_market }
 
 fn try_out(seller: TestClient, path: Str, body: Str) -> Reply {
   seller.post("/products/kite/{path}", with_field(body, "dry_run", "true"))

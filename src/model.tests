@@ -1,10 +1,10 @@
 // Compares the server with a slow, plain model that's written from the spec and NOTES.md, and
 // shares none of its code. The model counts minutes and hours from the hour in which the server
 // starts. It judges every sale by the whole of its product's history, however old that is.
-import json
+import json { Json }
 import time
 import server/scenarios { Reply, TestClient, anonymous, kill, move_clock, start, wait }
-import ./scenes { add_seller, log_in, with_server }
+import ./scenes { add_seller, affects, log_in, with_field, with_server }
 
 const first_stock = 6
 const listing_minute = 5
@@ -43,6 +43,15 @@ table Wait | days: Int {
   a_season | 90
 }
 
+// The hours of the day that sellers ask to be offered. Each `When` is at 13, 14 or 15.
+type Hours = any_hour | only_14 | midnight_or_13
+
+table listed(hours: Hours) -> List<Int>? {
+  :any_hour       => none
+  :only_14        => [14]
+  :midnight_or_13 => [13, 0]
+}
+
 type Price = Int where 5 <= it <= 11
 type Units = Int where 1 <= it <= 3
 type PerDay = Int where 1 <= it <= 4
@@ -54,6 +63,8 @@ type Target = known(Pick) | guess(Item, When)
 
 type Action =
   | ask(Item, When, Price, Units)
+  | change(Target, When?, Price?, Units?)
+  | set_hours(Hours)
   | cancel(Target)
   | plan(Item, When, Price, is_half_past: Bool)
   | reprice_now(Item, Price)
@@ -99,6 +110,7 @@ data Model {
   per_hour: Int = 2,
   wait_days: Int = 0,
   per_day: Int = 2_400,
+  hours: Hours = :any_hour,
   limits: List<Limits> = [Limits { per_hour: 1, percent: 0 }, Limits { per_hour: 2, percent: 20 }],
   plans: List<Plan> = Item.all.map(item => Plan { item, minute: listing_minute, price: 10 }),
   booked: List<Booked> = [],
@@ -161,24 +173,50 @@ fn fault_if(is_so: Bool, error: Str, sale: Int? = none) -> List<Fault> {
 // The server starts at noon in Turkey.
 fn day_of(hour: Int) -> Int { (hour + 12) / 24 }
 
-fn Model.faults_of(self, sale: Booked) -> List<Fault> {
+fn Model.faults_of(self, sale: Booked, keeps_slot: Bool = false) -> List<Fault> {
   together = @booked.filter(other => other.hour == sale.hour)
   in_category = together.count(other => other.item.category == sale.item.category)
   same_day = @booked.count(
     other => other.item.seller == sale.item.seller and day_of(other.hour) == day_of(sale.hour)
   )
-  at_any_price = fault_if(sale.hour <= @hour(), "too_late")
-    + fault_if(together.any(other => other.item == sale.item), "already_booked", sale.hour)
-    + fault_if(sale.units > @unpromised(sale.item), "not_enough_stock")
-    + fault_if(sale.hour * 60 - listing_minute < @wait_days * 24 * 60, "too_new")
+  of_slot = fault_if(sale.hour * 60 - listing_minute < @wait_days * 24 * 60, "too_new")
     + fault_if(same_day >= @per_day, "seller_limit")
     + fault_if(together.size >= @per_hour, "hour_full")
     + fault_if(in_category >= @limits[Int(sale.item.category)].per_hour, "category_full")
+  var at_any_price = fault_if(sale.hour <= @hour(), "too_late")
+    + fault_if(together.any(other => other.item == sale.item), "already_booked", sale.hour)
+    + fault_if(sale.units > @unpromised(sale.item), "not_enough_stock")
+  if not keeps_slot { at_any_price += of_slot }
 
   // A seller isn't told to change the price if that wouldn't help.
   if not at_any_price.is_empty() { return at_any_price }
   with_sale = Model { ..self, booked: @booked + [sale] }
   fault_if(not @is_real(sale), "price_too_high") + with_sale.spoiled(@sales(sale.item))
+}
+
+fn Model.without(self, was: Booked) -> Model {
+  Model { ..self, booked: @booked.filter(sale => sale != was) }
+}
+
+// What `was` becomes, if its seller asks for `asked`, which has the terms in force.
+fn changed(was: Booked, asked: Booked) -> Booked {
+  if asked.hour != was.hour or asked.price > was.price { return asked }
+  Booked { ..was, price: asked.price, units: asked.units }
+}
+
+fn Model.is_too_late(self, was: Booked, asked: Booked) -> Bool {
+  is_fixed = asked.hour != was.hour or asked.price != was.price or asked.units < was.units
+  was.hour < @hour() or (was.hour == @hour() and is_fixed)
+}
+
+fn Model.faults_of_change(self, was: Booked, asked: Booked) -> List<Fault> {
+  if @is_too_late(was, asked) { return fault_if(true, "too_late") }
+  rest = @without(was)
+  if was.hour == @hour() {
+    return fault_if(asked.units > rest.unpromised(was.item), "not_enough_stock")
+  }
+
+  rest.faults_of(changed(was, asked), keeps_slot: asked.hour == was.hour)
 }
 
 // The hour before which a change would make the item forget its history.
@@ -259,18 +297,55 @@ fn check_outcome(reply: Reply, faults: [Fault], success: Int = 200) -> Bool {
   false
 }
 
-fn check_offers(model: Model, sale: Booked, refused: Reply) {
+// `rest` is the model without any sale that's being replaced.
+fn check_offers(rest: Model, sale: Booked, refused: Reply, works: fn(Booked) -> Bool) {
   reply = json.parse(refused.body)
   prices = List<Int>.filled_by(12, i => i + 1)
-  highest = prices.last_where(price => model.faults_of(Booked { ..sale, price }).is_empty())
+  highest = prices.last_where(price => works(Booked { ..sale, price }))
   expect reply.at("highest_price").opt_int() == highest
 
-  // Nothing is planned after the season's first days, and every product is old enough by here. So
-  // if no hour up to it works, none does.
-  last = max(model.season_start + 53 + 24 * sale.days, 24 * model.wait_days + 2)
+  // Nothing is planned after the season's first days, and every product is old enough a day before
+  // this. So if no hour up to it works, none does.
+  last = max(rest.season_start + 53 + 24 * sale.days, 24 * rest.wait_days + 2) + 24
   hours = List<Int>.filled_by(last - sale.hour, i => sale.hour + i)
-  first = hours.first_where(hour => model.faults_of(Booked { ..sale, hour }).is_empty())
+  wanted = listed(rest.hours)
+  first = hours.first_where(
+    hour => wanted?.has((hour + 12) % 24) != false and works(Booked { ..sale, hour })
+  )
   expect reply.at("first_date").opt_text() == first.map(written)
+
+  lacks_stock = refused.text_at("error") == "not_enough_stock"
+  expect reply.at("available").opt_int()
+    == if lacks_stock { rest.unpromised(sale.item) } else { none }
+}
+
+// `others` are the product's unsettled sales, apart from the one that the request was for.
+fn check_affects(before: Model, after: Model, others: [Booked], accepted: Reply) {
+  discounts = others.map(
+    sale => (written(sale.hour), before.lowest(sale) - sale.price, after.lowest(sale) - sale.price)
+  )
+  expect affects(accepted) == discounts.filter(each => each.1 != each.2)
+}
+
+// Sends a dry run and then the real request, which have to agree, and returns the real one's reply.
+fn Clients.try_and_post(self, item: Item, path: Str, body: Str) -> Reply {
+  (seller, product) = (@of(item), "/products/{item.sku}")
+  before = seller.get(product).body
+  tried = seller.post("{product}/{path}", with_field(body, "dry_run", "true"))
+  expect seller.get(product).body == before
+
+  real = seller.post("{product}/{path}", body)
+  if real.status() < 300 {
+    expect tried.status() == 200 and tried.body == with_field(real.body, "dry_run", "true")
+  } else {
+    expect tried.status() == real.status() and tried.body == real.body
+  }
+
+  real
+}
+
+fn Model.with_hours(self, body: Str) -> Text {
+  with_field(body, "hours", json.encode(listed(@hours) else return body))
 }
 
 // Becomes `next`, unless that has a fault.
@@ -283,12 +358,63 @@ fn Model.ask(edit self, clients: Clients, item: Item, when: When, price: Int, un
   percent = @limits[Int(item.category)].percent
   sale = Booked { item, hour, price, units, days: @days, percent }
   wanted = json.object().put("starts", written(hour)).put("price", price).put("quantity", units)
-  reply = clients.of(item).post("/products/{item.sku}/sales", wanted.finish())
+  reply = clients.try_and_post(item, "sales", @with_hours(wanted.finish()))
+  before = copy self
   @move_to(Model { ..@tidied(item), booked: @booked + [sale] }, reply, @faults_of(sale), 201)
   if reply.status() == 409 {
-    check_offers(self, sale, reply)
+    check_offers(self, sale, reply, other => @faults_of(other).is_empty())
   } else {
     check_sale(self, sale, reply, "")
+    check_affects(before, self, before.open_sales(item), reply)
+  }
+
+  compare_day(self, clients, hour)
+}
+
+data ChangeBody is Json { starts: Text?, price: Int?, quantity: Int? }
+
+fn Model.change(
+  edit self,
+  clients: Clients,
+  target: Target,
+  when: When?,
+  price: Int?,
+  units: Int?,
+) {
+  (item, hour) = @sale_target(target)
+  new_hour = when.map(it => @season_start + it.hour)
+  if (new_hour, price, units) == (none, none, none) { return }  // changes.tests has its 400.
+  body = json.encode(ChangeBody { starts: new_hour.map(written), price, quantity: units })
+  reply = clients.try_and_post(item, "sales/{written(hour)}/change", @with_hours(body))
+  if @find(item, hour) is none or hour < @forgets_before(item) {
+    expect reply.status() == 404
+    return
+  }
+
+  before = copy self
+  was = before.booked[@find(item, hour) else panic("it was found")]
+  asked = Booked {
+    item,
+    hour: new_hour else hour,
+    price: price else was.price,
+    units: units else was.units,
+    days: @days,
+    percent: @limits[Int(item.category)].percent,
+  }
+
+  (sale, rest) = (changed(was, asked), before.without(was))
+  @move_to(
+    Model { ..@tidied(item), booked: rest.booked + [sale] },
+    reply,
+    @faults_of_change(was, asked),
+  )
+  if reply.status() == 200 {
+    check_sale(self, sale, reply, "")
+    check_affects(before, self, rest.open_sales(item), reply)
+  } else if @is_too_late(was, asked) {
+    expect ["highest_price", "first_date", "available"].all(offer => not reply.contains(offer))
+  } else {
+    check_offers(rest, asked, reply, other => @faults_of_change(was, other).is_empty())
   }
 
   compare_day(self, clients, hour)
@@ -330,6 +456,7 @@ fn Model.replan(edit self, item: Item, minute: Int, price: Int?, reply: Reply) {
   next.plans.retain(plan => plan.item != item or plan.minute != minute)
   if price is some(new) { next.plans.push(Plan { item, minute, price: new }) }
   faults = if minute < @now { fault_if(true, "too_late") } else { next.spoiled(@sales(item)) }
+  if faults.is_empty() and price is not none { check_affects(self, next, @open_sales(item), reply) }
   @move_to(next, reply, faults)
 }
 
@@ -369,6 +496,7 @@ fn Model.set_clock_back(
   (seller, path) = (clients.of(other), "/products/{other.sku}")
   for refused in [
     seller.delete("{path}/sales/{written(hour)}"),
+    seller.post("{path}/sales/{written(hour)}/change", `{"quantity":1}`),
     seller.post("{path}/prices", `{"price":11}`),
     seller.post("{path}/stock", `{"change":1}`),
   ] {
@@ -403,6 +531,8 @@ fn send_setting(model: Model, operator: TestClient, setting: Str, value: Int) {
 fn take_step(edit model: Model, edit clients: Clients, action: Action) {
   match action {
     :ask(item, when, price, units) => model.ask(clients, item, when, price, units)
+    :change(target, when, price, units) => model.change(clients, target, when, price, units)
+    :set_hours(hours) => model.hours = hours
     :cancel(target) => {
       (item, hour) = model.sale_target(target)
       model.cancel(clients, item, hour)
@@ -410,12 +540,7 @@ fn take_step(edit model: Model, edit clients: Clients, action: Action) {
     :plan(item, when, price, is_half_past) => {
       minute = (model.season_start + when.hour) * 60 + if is_half_past { 30 } else { 0 }
       change = json.object().put("from", minute_text(minute)).put("price", price).finish()
-      model.replan(
-        item,
-        minute,
-        price,
-        clients.of(item).post("/products/{item.sku}/prices", change),
-      )
+      model.replan(item, minute, price, clients.try_and_post(item, "prices", change))
     }
     :reprice_now(item, price) => {
       model.wait_until(model.now + if model.now % 30 < 25 { 1 } else { 10 })
@@ -694,4 +819,52 @@ test "the server agrees with the model under a least time on the list and a sell
   asks = requests.map(((item, when, price)) => Action.ask(item, when, price, 1))
   settings: List<Action> = [:set_wait(least), :set_seller_limit(per_day)]
   play(:one_day, [], settings + asks)
+}
+
+type Setting =
+  | policy(LookBack, Slots)
+  | wait(Wait)
+  | seller_limit(PerDay)
+  | category(Category, Slots, Bool)
+  | hours(Hours)
+  | pass_time
+
+fn Setting.action(self) -> Action {
+  match self {
+    :policy(look_back, slots) => :set_policy(look_back, slots)
+    :wait(least) => :set_wait(least)
+    :seller_limit(per_day) => :set_seller_limit(per_day)
+    :category(category, slots, needs_a_fifth_off) =>
+      :set_category(category, slots, needs_a_fifth_off)
+    :hours(hours) => :set_hours(hours)
+    :pass_time => :pass_time
+  }
+}
+
+// Generated runs seldom change a sale after the terms and limits that it was booked under have
+// gone.
+test "the server agrees with the model as sales are changed under a changing policy" (
+  rounds: [(Setting, [(Pick, When?, Price?, Units?); 3]); 6],
+) with scenarios {
+  set_time_limit(3m)
+  var actions = List<Action>()
+  for (setting, changes) in rounds {
+    actions.push(setting.action())
+    for (pick, when, price, units) in changes {
+      actions.push(:change(:known(pick), when, price, units))
+    }
+  }
+
+  play(
+    :one_day,
+    [
+      (:kite, :first, 9),
+      (:kite, :day, 7),
+      (:kite, :later, 9),
+      (:novel, :day_on, 8),
+      (:atlas, :day, 8),
+      (:rival_kite, :second, 9),
+    ],
+    actions,
+  )
 }

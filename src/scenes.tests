@@ -78,3 +78,8 @@ pub fn change(seller: TestClient, hour: Str, body: Str) -> Reply {
 pub fn move(seller: TestClient, hour: Str, to: Str) -> Reply {
   change(seller, hour, json.object().put("starts", at(to)).finish())
 }
+
+// `body` is a JSON object with at least one field, and `value` is JSON.
+pub fn with_field(body: Str, name: Str, value: Str) -> Text {
+  "{body[..body.size - 1]},\"{name}\":{value}}"
+}
