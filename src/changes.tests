@@ -1,5 +1,6 @@
 // Changing a sale, through the real server.
 import json
+import tasks
 import server/scenarios { Reply, TestClient, anonymous }
 import ./scenes { add_product, add_seller, affects, ask, at, change, move, set_policy, with_market }
 
@@ -191,5 +192,73 @@ test "a change has to be well formed, by the sale's seller and while the clock i
     }
 
     expect sales(ayse) == [(at("03-10T20"), 8_000, 1), (at("03-17T20"), 7_000, 1)]
+  })
+}
+
+test "of a move and a rival's request that race for a slot, one is accepted, and no sale is lost"
+    with scenarios {
+  with_market((operator, ayse) => {
+    _ = ask(ayse, "kite", "03-10T20", 8_000)
+    burak = add_rival(operator, "03-10T21")
+    _ = add_product(burak, "yoyo")
+    replies = simulate(only: [], () => tasks.map_index(2, i => {
+      if i == 0 {
+        move(ayse, "03-10T20", "03-10T21")
+      } else {
+        ask(burak, "yoyo", "03-10T21", 9_000)
+      }
+    }))
+
+    statuses = replies.map(reply => reply.status())
+    expect statuses == [200, 409] or statuses == [409, 201]
+    expect sales(ayse) == [(at(if statuses[0] == 200 { "03-10T21" } else { "03-10T20" }), 8_000, 1)]
+  })
+}
+
+test "a rival can't take a sale's hour while its price is cut, or a move is tried" with scenarios {
+  with_market((operator, ayse) => {
+    _ = ask(ayse, "kite", "03-10T20", 8_000)
+    burak = add_rival(operator, "03-10T20")
+    _ = add_product(burak, "yoyo")
+    statuses = simulate(only: [], () => tasks.map_index(4, i => {
+      reply = match i {
+        0 => change(ayse, "03-10T20", `{"price":7000}`)
+        1 => change(ayse, "03-10T20", `{"quantity":5}`)
+        2 => change(ayse, "03-10T20", `{"starts":"2027-03-10T21:00:00+03:00","dry_run":true}`)
+        else => ask(burak, "yoyo", "03-10T20", 9_000)
+      }
+
+      reply.status()
+    }))
+
+    expect statuses == [200, 200, 200, 409] and sales(ayse) == [(at("03-10T20"), 7_000, 5)]
+  })
+}
+
+test "whatever fails, a change leaves the old sale or the new one, and can be retried"
+    with scenarios {
+  with_market((_, ayse) => {
+    _ = ask(ayse, "kite", "03-10T20", 8_000)
+    keyed = ayse.with_header("idempotency-key", "move")
+    body = `{"starts":"2027-03-10T21:00:00+03:00","price":7000,"quantity":2}`
+    reply = simulate(() => change(keyed, "03-10T20", body))
+    if sales(ayse) != [(at("03-10T21"), 7_000, 2)] {
+      expect sales(ayse) == [(at("03-10T20"), 8_000, 1)] and reply.end is not :status(200)
+    }
+
+    expect change(keyed, "03-10T20", body).status() == 200
+    expect sales(ayse) == [(at("03-10T21"), 7_000, 2)]
+    slots = ayse.get("/slots/2027-03-10")
+    expect slots.int_at("hours.20.free") == 4 and slots.int_at("hours.21.free") == 3
+  })
+}
+
+test "a change that alters nothing doesn't count as the last change to a product" with scenarios {
+  with_market((_, ayse) => {
+    book_two_sales(ayse)
+    scenarios.wait(3h)
+    expect change(ayse, "03-10T20", `{"price":8000}`).status() == 200
+    scenarios.move_clock(-1h)
+    expect change(ayse, "03-10T20", `{"price":7999}`).status() == 200
   })
 }

@@ -113,6 +113,24 @@ test "nobody else can tell a coming sale's product, price or quantity" with scen
   })
 }
 
+test "nobody else can tell that a sale was changed in its hour, or that a move was tried"
+    with scenarios {
+  set_time_limit(2m)
+  two_worlds.run(with_server, worlds => {
+    (ayse, burak) = (set_up_seller("ayse").people[0], set_up_seller("burak").people[0])
+    path = "/products/ayse-kite/sales/{at("03-10T14")}/change"
+    _ = worlds.secretly_either(
+      owner: ayse,
+      outsiders: [burak, anonymous()],
+      () => ayse.post(path, `{"price":7500,"quantity":4}`),
+      () => ayse.post(path, `{"starts":"2027-03-10T15:00:00+03:00","dry_run":true}`),
+    )
+
+    probe(burak, "03-10T15")
+    worlds.also_get(["/slots/2027-03-10", "/bookings/2027-03-10"])
+  })
+}
+
 test "nobody else can tell a seller's stock, or what a sale sold" with scenarios {
   set_time_limit(2m)
   two_worlds.run(with_server, worlds => {

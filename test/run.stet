@@ -1,5 +1,6 @@
 // Runs the built server on a product that's at both of its quotas, and on the longest search for a
-// date, and checks that it all survives a kill. PROGRAM is the server, and URL is its address.
+// date, for a request and for a change, and checks that it all survives a kill. PROGRAM is the
+// server, and URL is its address.
 import exec
 import json
 import settings
@@ -71,6 +72,25 @@ fn main() {
   Console.print("The longest search took {Clock.monotonic() - asked}.")
   if refused.json().at("highest_price").int() != 8_999 { panic("the highest price is wrong") }
   if refused.json().at("first_date").opt_text() is not none { panic("no date should work") }
+
+  // A change is searched for in the same way.
+  change_path: Url = "/products/kite/sales/{time.format(soon + 17h)}/change"
+  changing = Clock.monotonic()
+  rise = web.Request { method: "POST", body: :json(`{"price":9000}`) }
+  :response(kept) = seller.send(change_path, rise) else panic("there was no reply")
+  Console.print("The longest search for a change took {Clock.monotonic() - changing}.")
+  if kept.json().at("highest_price").int() != 8_999 { panic("the change's highest price is wrong") }
+  if kept.json().at("first_date").opt_text() is not none { panic("no date should suit the change") }
+
+  // The product is at its quota, so this takes the place of a price that's planned.
+  plan = json.object().put("from", time.format(soon + 2h)).put("price", 8_999).put("dry_run", true)
+  trying = Clock.monotonic()
+  tried = seller.post("/products/kite/prices", :json(plan.finish()))
+  Console.print("A dry run took {Clock.monotonic() - trying}.")
+  if tried.json().at("affects").item(0).at("discount").int() != 1 { panic("the dry run is wrong") }
+
+  cut = seller.post(change_path, :json(`{"price":8997}`))
+  if cut.json().at("affects").item(0).at("discount").int() != 1 { panic("the change is wrong") }
 
   saved = seller.get("/products/kite")
   if saved.json().at("promised").int() != sales { panic("a sale is missing") }
