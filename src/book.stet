@@ -43,7 +43,13 @@ pub fn Book.promised(self) -> Int {
 
 pub fn Book.available(self) -> Int { @stock - @promised() }
 
-pub fn Book.sale_at(self, hour: Hour) -> Sale? { @sales.first_where(sale => sale.hour == hour) }
+pub fn Book.sale_at(self, hour: Hour) -> Sale? {
+  claim if result is some(found) { found.hour == hour and @sales.has(found) }
+  claim every sale in @sales { sale.hour != hour or result == sale }
+  claim (result is not none) == @has_sale_in(hour)
+
+  @sales.first_where(sale => sale.hour == hour)
+}
 
 pub spec fn Book.has_sale_in(self, hour: Int) -> Bool {
   any sale in @sales { sale.hour == hour }
@@ -149,7 +155,9 @@ pub fn Book.without(self, sale: Sale) -> Book {
   }
 
   claim if @sales.has(sale) {
-    result.sales.size == @sales.size - 1 and result.promised() == @promised() - sale.promised()
+    result.sales.size == @sales.size - 1
+      and result.sales.sum(each => each.promised())
+        == @sales.sum(each => each.promised()) - sale.promised()
   }
 
   claim result.prices == @prices and result.stock == @stock
@@ -164,7 +172,7 @@ fn Book.position(self, sale: Sale) -> Int {
 // Whether `sale` can take the place of `was`. One that's running only needs the stock.
 pub spec fn Book.can_change(self, was: Sale, sale: Sale, now: Moment) -> Bool {
   if was.is_coming(now) { return @without(was).can_add(sale, now) }
-  was.only_adds_units(sale, now) and @promised() - was.quantity + sale.quantity <= @stock
+  was.only_adds_units(sale, now) and @without(was).promised() + sale.quantity <= @stock
 }
 
 pub fn Book.change_sale(edit self, was: Sale, sale: Sale, now: Moment) {
@@ -189,7 +197,7 @@ pub fn Book.change_sale(edit self, was: Sale, sale: Sale, now: Moment) {
       refusal.sale is none and match refusal.reason {
         :too_late => not was.only_adds_units(sale, now)
         :not_enough_stock =>
-          was.only_adds_units(sale, now) and @promised() - was.quantity + sale.quantity > @stock
+          was.only_adds_units(sale, now) and @without(was).promised() + sale.quantity > @stock
         else => false
       }
     }
@@ -208,6 +216,22 @@ pub fn Book.change_sale(edit self, was: Sale, sale: Sale, now: Moment) {
   }
 
   @sales[@position(was)] = sale
+  prove every each: Sale { @sales.has(each) == (each == sale or others.sales.has(each)) }
+  spec judged = if was.is_coming(now) { others.sales + [sale] } else { (old @sales)[..] }
+  prove every moment: Moment {
+    every price: Kurus {
+      is_offered(@prices, @sales, moment, price) == is_offered(@prices, judged, moment, price)
+    }
+  }
+
+  prove is_real_deal(@prices, judged, sale) by {
+    prove was.is_coming(now) or is_real_deal(@prices, judged, was)
+  }
+
+  prove every each in others.sales { is_real_deal(@prices, judged, each) }
+  prove every each in @sales { is_real_deal(@prices, @sales, each) } by {
+    prove is_real_deal(@prices, judged, each)
+  }
 }
 
 pub spec fn Book.keeps_sales_with(self, prices: Schedule) -> Bool {

@@ -2,12 +2,14 @@
 // many slots are taken. That leaves out `clock_behind`, which a route answers before it gets this
 // far. Nothing calls this code.
 import error
+import time
 import ./access { Viewer }
+import ./booking { Bid, can_book }
 import ./calendar { Hour, HoursOfDay, start_of }
 import ./deal { Quantity }
 import ./prices { Kurus }
-import ./sale_routes { book_sale }
-import ./state { State, own_rows_decide_days }
+import ./sale_routes { SaleChange, book_sale, change_sale, refusal_with_offers }
+import ./state { Product, State, own_rows_decide_days }
 
 type Outcome<T> = replied(T) | refused(error.Error)
 
@@ -49,6 +51,30 @@ pub fn lookup_shows_no_secret(
   proof_only(if look_alike(a, b, viewer.seller(), now) { identical(in_a, in_b) })
 }
 
+// Any bid gets the same refusal and offers in both.
+proof fn judged_alike(a: State, b: State, seller: Str, hours: HoursOfDay, now: Moment) {
+  claim if look_alike(a, b, seller, now) {
+    every product: Product {
+      every bid: Bid {
+        if refusal_with_offers(a, seller, product, bid, hours, now) returns in_a {
+          if refusal_with_offers(b, seller, product, bid, hours, now) returns in_b {
+            identical(in_a, in_b)
+          }
+        }
+      }
+    }
+  }
+
+  own_rows_decide_days(a, b, seller)
+  prove if look_alike(a, b, seller, now) {
+    every product: Product {
+      every bid: Bid {
+        can_book(a, seller, product, bid, now) == can_book(b, seller, product, bid, now)
+      }
+    }
+  }
+}
+
 // This covers the booking, and a refusal with its highest price and first date.
 pub fn request_shows_no_secret(
   edit a: State,
@@ -65,10 +91,31 @@ pub fn request_shows_no_secret(
   claim result
 
   spec were_alike = look_alike(a, b, viewer.seller(), now)
-  proof own_rows_decide_days(a, b, viewer.seller())
+  proof judged_alike(a, b, viewer.seller(), hours, now)
   in_a =
     outcome(() => book_sale(edit a, viewer, sku, hour, price, quantity, hours, is_dry_run, now))
   in_b =
     outcome(() => book_sale(edit b, viewer, sku, hour, price, quantity, hours, is_dry_run, now))
+  proof_only(if were_alike { identical(in_a, in_b) })
+}
+
+// The same for a change to a sale.
+pub fn change_shows_no_secret(
+  edit a: State,
+  edit b: State,
+  viewer: Viewer,
+  sku: Str,
+  starts: time.Timestamp,
+  asked: SaleChange,
+  hours: HoursOfDay,
+  is_dry_run: Bool,
+  now: Moment,
+) -> ProofOnly<Bool> fails nothing {
+  claim result
+
+  spec were_alike = look_alike(a, b, viewer.seller(), now)
+  proof judged_alike(a, b, viewer.seller(), hours, now)
+  in_a = outcome(() => change_sale(edit a, viewer, sku, starts, asked, hours, is_dry_run, now))
+  in_b = outcome(() => change_sale(edit b, viewer, sku, starts, asked, hours, is_dry_run, now))
   proof_only(if were_alike { identical(in_a, in_b) })
 }

@@ -77,11 +77,12 @@ pub fn book_sale(
   before = copy product.book
   product.book.add_sale(sale, now) catch _ { panic("nothing stood in the sale's way") }
   access.save_product(edit state, viewer, sku, product)
-  proof booking_adds_one(old state, state, (seller, sku), hour, calendar.midnight_of(hour))
+  proof booking_adds_one(old state, state, (seller, sku), hour, calendar.midnight_of(hour), none)
   views.accepted(201, views.sale_view(product.book, sale), before, product.book, is_dry_run)
 }
 
-fn refusal_with_offers(
+// Returns none if the bid would be accepted.
+pub fn refusal_with_offers(
   state: State,
   seller: Str,
   product: Product,
@@ -147,6 +148,7 @@ pub fn change_sale(
 ) -> Response {
   seller = viewer.seller()
   var product = access.product(state, viewer, sku)
+  spec saved = product.book
   product.book.forget_old(now)
   was = sale_starting(product.book, starts)
   bid = Bid {
@@ -170,7 +172,18 @@ pub fn change_sale(
     return views.refused(refusal, available: rest.book.available())
   }
 
+  prove saved.sales.has(was)
+  prove every each in saved.sales { each.hour != sale.hour or each == was }
+  prove every each in product.book.sales { each == sale or saved.sales.has(each) }
   access.save_product(edit state, viewer, sku, product)
+  proof booking_adds_one(
+    old state,
+    state,
+    (seller, sku),
+    sale.hour,
+    calendar.midnight_of(sale.hour),
+    was.hour,
+  )
   views.accepted(200, views.sale_view(product.book, sale), before, product.book, is_dry_run)
 }
 

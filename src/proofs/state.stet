@@ -42,47 +42,98 @@ pub proof fn saving_takes_own_slots(
   }
 }
 
-// Saving a product whose only new sale is in `hour` adds at most one to its seller's day.
+// Saving a product whose only new sale is in `hour` adds at most one to its seller's day, and none
+// if it gives up a sale on that day, in the hour `freed`.
 pub proof fn booking_adds_one(
   before: State,
   after: State,
   key: (Text, Text),
   hour: Hour,
   midnight: Int,
+  freed: Hour?,
 ) {
   require after.products.differs_only_at(before.products, key)
   require after.products.row(key) is some(stored)
     and before.products.row(key) is some(was)
-    and every other: Int {
+    and (every other: Int {
       if other != hour and is_featured(stored, other) { is_featured(was, other) }
+    })
+    and if freed is some(left) {
+      is_featured(was, left) and (left == hour or not is_featured(stored, left))
     }
 
   require midnight <= hour < midnight + 24
-  claim after.featured_on(key.0, midnight) <= before.featured_on(key.0, midnight) + 1
+  claim after.featured_on(key.0, midnight)
+    <= before.featured_on(key.0, midnight)
+      + if freed is some(left) and midnight <= left < midnight + 24 { 0 } else { 1 }
 
-  prove every other: Int {
-    after.featured_by(key.0, other)
-      <= before.featured_by(key.0, other) + (if other == hour { 1 } else { 0 })
+  spec left: Int = freed else midnight - 1
+  prove every i in range_list(0, 24) {
+    after.featured_by(key.0, midnight + i) + one_if(midnight + i == left)
+      <= before.featured_by(key.0, midnight + i) + one_if(midnight + i == hour)
   } by {
-    prove after.products.contents()
-        .filter((each, stored) => each.0 == key.0 and is_featured(stored, other))
-        .without(key)
-      == before.products.contents()
-        .filter((each, stored) => each.0 == key.0 and is_featured(stored, other))
-        .without(key)
+    saving_counts_once(before, after, key, key.0, midnight + i)
   }
 
   sum_le(
     range_list(0, 24),
-    i => after.featured_by(key.0, midnight + i),
-    i => before.featured_by(key.0, midnight + i) + (if midnight + i == hour { 1 } else { 0 }),
+    i => after.featured_by(key.0, midnight + i) + one_if(midnight + i == left),
+    i => before.featured_by(key.0, midnight + i) + one_if(midnight + i == hour),
   )
-  sum_differs_at(
-    range_list(0, 24),
-    hour - midnight,
-    i => before.featured_by(key.0, midnight + i),
-    i => before.featured_by(key.0, midnight + i) + (if midnight + i == hour { 1 } else { 0 }),
-  )
+  one_more_that_day(after, key.0, midnight, left)
+  one_more_that_day(before, key.0, midnight, hour)
+}
+
+spec fn one_if(is_so: Bool) -> Int {
+  if is_so { 1 } else { 0 }
+}
+
+proof fn saving_counts_once(
+  before: State,
+  after: State,
+  key: (Text, Text),
+  seller: Str,
+  hour: Int,
+) {
+  require after.products.differs_only_at(before.products, key) and key.0 == seller
+  claim if after.products.row(key) is some(stored) and before.products.row(key) is some(was) {
+    after.featured_by(seller, hour) - before.featured_by(seller, hour)
+      == one_if(is_featured(stored, hour)) - one_if(is_featured(was, hour))
+  }
+
+  spec in_after = after.products.contents()
+    .filter((each, stored) => each.0 == seller and is_featured(stored, hour))
+  spec in_before = before.products.contents()
+    .filter((each, stored) => each.0 == seller and is_featured(stored, hour))
+  prove in_after.without(key) == in_before.without(key)
+  prove in_after.without(key).size() == in_before.without(key).size()
+  prove after.featured_by(seller, hour) == in_after.without(key).size() + one_if(in_after.has(key))
+  prove before.featured_by(seller, hour)
+    == in_before.without(key).size() + one_if(in_before.has(key))
+  prove in_after.has(key) == (after.products.row(key) is some(stored) and is_featured(stored, hour))
+  prove in_before.has(key)
+    == (before.products.row(key) is some(stored) and is_featured(stored, hour))
+}
+
+proof fn one_more_that_day(state: State, seller: Str, midnight: Int, hour: Int) {
+  claim range_list(0, 24)
+      .sum(i => state.featured_by(seller, midnight + i) + one_if(midnight + i == hour))
+    == state.featured_on(seller, midnight) + one_if(midnight <= hour < midnight + 24)
+
+  if midnight <= hour < midnight + 24 {
+    sum_differs_at(
+      range_list(0, 24),
+      hour - midnight,
+      i => state.featured_by(seller, midnight + i),
+      i => state.featured_by(seller, midnight + i) + one_if(midnight + i == hour),
+    )
+  } else {
+    sum_same(
+      range_list(0, 24),
+      i => state.featured_by(seller, midnight + i),
+      i => state.featured_by(seller, midnight + i) + one_if(midnight + i == hour),
+    )
+  }
 }
 
 pub spec fn have_same_products(a: State, b: State, seller: Str) -> Bool {
