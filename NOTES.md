@@ -45,7 +45,9 @@ None.
 - A price has risen if it's above the sale's present one, even if the sale was booked at more.
 - Moving a coming sale to an hour that has begun gets `too_late` with offers, as a request does.
 - A settled sale has ended, so a change to it gets `too_late` even if the clock has been set back.
-- A dry run doesn't use up its `idempotency-key`. A null `dry_run` or `hours` gets 400.
+- A dry run doesn't use up its `idempotency-key`. It writes nothing, so it may get 200 where the real
+  request would then find the disk full or broken.
+- A null `dry_run` or `hours` gets 400, and so does either one on a route that doesn't take it.
 - A product counts as listed at its oldest saved price. One that has forgotten its first price is
   over 90 days old by that count too.
 - A seller's limit counts their running, ended, settled and coming sales that begin on one day in

@@ -107,3 +107,11 @@ test "a dry_run that isn't true or false is refused, and not taken as real" with
     expect ayse.post("/products/kite/stock", `{"change":1,"dry_run":true}`).status() == 400
   })
 }
+
+test "a dry run writes nothing, so it can't tell that the disk has filled up" with scenarios {
+  with_market((_, ayse) => {
+    scenarios.set_disk_fault(:full)
+    expect try_out(ayse, "sales", sale("03-10T20", 8_000)).status() == 200
+    expect ayse.post("/products/kite/sales", sale("03-10T20", 8_000)).status() == 507
+  })
+}

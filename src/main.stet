@@ -14,6 +14,7 @@ import ./access
 import ./accounts
 import ./book
 import ./deal_routes
+import ./exactness
 import ./policy_routes
 import ./privacy
 import ./product_routes

@@ -3,6 +3,7 @@ import error
 import json { Json }
 import time
 import server/http { Request, Response, SignedIn }
+import server/saved_state { Tx }
 import server/verbs { Verbs }
 import ./access
 import ./book { Book, Stock }
@@ -98,6 +99,8 @@ fn change_price(
   wanted: PriceChange,
 ) -> Response {
   database.write(request, caller, (state, tx) => {
+    claim before access.save_product(_, _, _, _) { wanted.dry_run == (Tx.dry_run called) }
+
     if wanted.dry_run { tx.dry_run() }
     viewer = access.writer_for(state, tx)
     var product = access.product(state, viewer, sku)

@@ -3,6 +3,7 @@ import error
 import json { Json }
 import time
 import server/http { Request, Response, SignedIn }
+import server/saved_state { Tx }
 import server/verbs { Verbs }
 import ./access { Viewer }
 import ./book { Book, Stock }
@@ -38,6 +39,8 @@ fn request_sale(
 ) -> Response {
   hour = hour_wanted(wanted.starts)
   database.write(request, caller, (state, tx) => {
+    claim before access.save_product(_, _, _, _) { wanted.dry_run == (Tx.dry_run called) }
+
     if wanted.dry_run { tx.dry_run() }
     viewer = access.seller_for(state, tx)
     book_sale(
@@ -129,13 +132,15 @@ fn change(
   }
 
   database.write(request, caller, (state, tx) => {
+    claim before access.save_product(_, _, _, _) { wanted.dry_run == (Tx.dry_run called) }
+
     if wanted.dry_run { tx.dry_run() }
     viewer = access.seller_for(state, tx)
     change_sale(edit state, viewer, sku, starts, asked, wanted.hours, wanted.dry_run, tx.now)
   })
 }
 
-// Changes the sale or refuses to, and returns the reply.
+// Changes the sale or refuses to, and returns the reply. exactness.stet proves what that leaves.
 pub fn change_sale(
   edit state: State,
   viewer: Viewer,
