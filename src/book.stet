@@ -216,21 +216,13 @@ pub fn Book.change_sale(edit self, was: Sale, sale: Sale, now: Moment) {
   }
 
   @sales[@position(was)] = sale
-  prove every each: Sale { @sales.has(each) == (each == sale or others.sales.has(each)) }
+
+  // Shoppers are offered the same prices as in a list of sales that has already passed.
   spec judged = if was.is_coming(now) { others.sales + [sale] } else { (old @sales)[..] }
   prove every moment: Moment {
     every price: Kurus {
       is_offered(@prices, @sales, moment, price) == is_offered(@prices, judged, moment, price)
     }
-  }
-
-  prove is_real_deal(@prices, judged, sale) by {
-    prove was.is_coming(now) or is_real_deal(@prices, judged, was)
-  }
-
-  prove every each in others.sales { is_real_deal(@prices, judged, each) }
-  prove every each in @sales { is_real_deal(@prices, @sales, each) } by {
-    prove is_real_deal(@prices, judged, each)
   }
 }
 

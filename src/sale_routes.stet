@@ -177,6 +177,7 @@ pub fn change_sale(
     return views.refused(refusal, available: rest.book.available())
   }
 
+  // `State.rules` compares with the saved book, which still has its old history.
   prove saved.sales.has(was)
   prove every each in saved.sales { each.hour != sale.hour or each == was }
   prove every each in product.book.sales { each == sale or saved.sales.has(each) }

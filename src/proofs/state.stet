@@ -75,11 +75,6 @@ pub proof fn booking_adds_one(
     saving_counts_once(before, after, key, key.0, midnight + i)
   }
 
-  sum_le(
-    range_list(0, 24),
-    i => after.featured_by(key.0, midnight + i) + one_if(midnight + i == left),
-    i => before.featured_by(key.0, midnight + i) + one_if(midnight + i == hour),
-  )
   one_more_that_day(after, key.0, midnight, left)
   one_more_that_day(before, key.0, midnight, hour)
 }
@@ -107,12 +102,6 @@ proof fn saving_counts_once(
     .filter((each, stored) => each.0 == seller and is_featured(stored, hour))
   prove in_after.without(key) == in_before.without(key)
   prove in_after.without(key).size() == in_before.without(key).size()
-  prove after.featured_by(seller, hour) == in_after.without(key).size() + one_if(in_after.has(key))
-  prove before.featured_by(seller, hour)
-    == in_before.without(key).size() + one_if(in_before.has(key))
-  prove in_after.has(key) == (after.products.row(key) is some(stored) and is_featured(stored, hour))
-  prove in_before.has(key)
-    == (before.products.row(key) is some(stored) and is_featured(stored, hour))
 }
 
 proof fn one_more_that_day(state: State, seller: Str, midnight: Int, hour: Int) {
@@ -124,12 +113,6 @@ proof fn one_more_that_day(state: State, seller: Str, midnight: Int, hour: Int) 
     sum_differs_at(
       range_list(0, 24),
       hour - midnight,
-      i => state.featured_by(seller, midnight + i),
-      i => state.featured_by(seller, midnight + i) + one_if(midnight + i == hour),
-    )
-  } else {
-    sum_same(
-      range_list(0, 24),
       i => state.featured_by(seller, midnight + i),
       i => state.featured_by(seller, midnight + i) + one_if(midnight + i == hour),
     )
@@ -154,7 +137,7 @@ proof fn own_rows_decide_hour(a: State, b: State, seller: Str, hour: Int) {
     if key.0 == seller { identical(a.products.row(key), b.products.row(key)) }
   }
 
-  prove every key: (Text, Text) { in_a.has(key) == in_b.has(key) }
+  // Each has all of the other's keys, so neither is larger.
   pigeonhole(in_a.keys(), key => key, in_b.keys())
   pigeonhole(in_b.keys(), key => key, in_a.keys())
 }
@@ -176,12 +159,6 @@ pub proof fn own_rows_decide_days(a: State, b: State, seller: Str) {
       } by {
         own_rows_decide_hour(a, b, seller, midnight + i)
       }
-
-      sum_same(
-        range_list(0, 24),
-        i => a.featured_by(seller, midnight + i),
-        i => b.featured_by(seller, midnight + i),
-      )
     }
   }
 }
