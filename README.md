@@ -3,7 +3,8 @@
 An HTTP service that books marketplace sellers into one-hour featured sales. A sale has to undercut
 the lowest price that its product has in the look-back period before it, counting planned price
 changes and other booked sales. A request gets a booking, or else the highest price and the first
-date that would work. NOTES.md has the choices that were made where SPEC.md is silent.
+date that would work. A booked sale can be changed without giving it up. NOTES.md has the choices
+that were made where SPEC.md is silent.
 
 ## Running it
 
@@ -41,6 +42,13 @@ would disqualify the sale.
     api /products/kite/sales --json '{"starts": "'$(in_days 14)'", "price": 9000, "quantity": 20}'
     api /products/kite/prices --json '{"price": 7500}'
 
+A regular price of 81 lira would be accepted, but a dry run shows that it `affects` the sale, whose
+discount would fall from 2000 to 100. It saves nothing, so the seller can cut the sale's price
+instead. The sale keeps its hour, and now has a discount of 3000.
+
+    api /products/kite/prices --json '{"price": 8100, "dry_run": true}'
+    api /products/kite/sales/$(in_days 7)/change --json '{"price": 7000}'
+
 ## Routes
 
 Money is in whole kuruş. Times are RFC 3339, in any offset, and come back in Turkey's. A date is a
@@ -59,9 +67,10 @@ day in Turkey, as in 2027-03-10. Send an `idempotency-key` header to make a writ
 | Seller | `GET /products` | | Their products |
 | Seller | `GET /products/:sku` | | Its prices, stock and unsettled sales |
 | Seller | `POST /products/:sku/stock` | `change` | Adds units, or removes them if it's negative |
-| Seller | `POST /products/:sku/prices` | `price`, optional `from` | Sets the regular price, now or later |
+| Seller | `POST /products/:sku/prices` | `price`, optional `from` and `dry_run` | Sets the regular price, now or later |
 | Seller | `DELETE /products/:sku/prices/:from` | | Withdraws a planned price |
-| Seller | `POST /products/:sku/sales` | `starts`, `price`, `quantity` | Requests the hour from `starts` |
+| Seller | `POST /products/:sku/sales` | `starts`, `price`, `quantity`, optional `hours` and `dry_run` | Requests the hour from `starts` |
+| Seller | `POST /products/:sku/sales/:starts/change` | At least one of `starts`, `price` and `quantity`, optional `hours` and `dry_run` | Changes a sale, or leaves it as it was |
 | Seller | `DELETE /products/:sku/sales/:starts` | | Cancels a sale that hasn't begun |
 | Seller | `POST /products/:sku/sales/:starts/result` | `sold` | Settles a sale that has ended |
 | Seller | `GET /products/:sku/results` | | Its settled sales, latest first |
@@ -76,27 +85,48 @@ day in Turkey, as in 2027-03-10. Send an `idempotency-key` header to make a writ
 An optional setting of the policy or a category keeps its value if it's left out. A new category's
 least discount is then 0.
 
-The operator sees every booking, so gets 403 for listing a product or requesting a sale.
+The operator sees every booking, so gets 403 for listing a product, or requesting or changing a sale.
 
 The lists of products and results come in pages: pass `limit`, and a page's `next` as `from`.
 
 A refusal is a 409 with an `error` code (src/refusal.stet lists them), a `message`, and the
 `conflicting_sale` if one is in the way. Listing a product can also get `sku_taken`, or `conflict` at
-the seller's quota. A refused sale also has these, each only if there is one:
+the seller's quota. A refused sale or change also has these, each only if there is one:
 - `highest_price`, at which the same hour and quantity would be booked.
 - `first_date`, the first hour from the one asked for in which the same price and quantity would be.
+  With `hours`, a list of 1 to 24 different hours of the day in Turkey from 0 to 23, it's the first
+  that begins at one of those. For a change, it may be the sale's own hour.
+- `available`, with `not_enough_stock`: the stock that the product's other sales haven't been promised.
+
+## Changing a sale, and trying first
+
+What a change leaves out stays as it is. The new sale is judged as a request would be if the old one
+were gone, except that:
+- A sale that stays in its hour keeps its slot, so it's never refused for a full hour or category,
+  `too_new` or `seller_limit`.
+- It keeps its look-back period and least discount, unless it moves or its price rises. Then it has
+  those in force.
+- While it runs, it can only gain units. Any other change then, or any at all once it has ended, gets
+  `too_late` with no offers.
+
+With `"dry_run": true`, a request, a change or a regular price saves and holds nothing. It gets the
+refusal that the real one would, or else 200 with the same body and `"dry_run": true`.
+
+Real or tried, an accepted one has `affects`: the product's other unsettled sales whose discount it
+alters, in order of time, each with `starts`, `discount_before` and `discount`.
 
 ## A wrong clock
 
 While the server's clock is behind the last change that was saved to any product, listing or changing
-a product, its stock, prices or sales gets 503 `clock_behind`, and saves nothing. Reads, accounts and
-the operator's routes go on. It ends when the clock catches up, or when the operator accepts the
-clock as right by `POST /clock`, as they should once a fast clock has been corrected.
+a product, its stock, prices or sales gets 503 `clock_behind`, and saves nothing. So does a dry run.
+Reads, accounts and the operator's routes go on. It ends when the clock catches up, or when the
+operator accepts the clock as right by `POST /clock`, as they should once a fast clock has been
+corrected.
 
 The service can't know the true time, so this can't catch:
 - **A clock that's set back, but not past the last change,** or one that has caught up with that
   change and is still slow. If no product has been saved since a deal began, the deal can then be
-  canceled, and a price can be put into what is really the past.
+  changed or canceled, and a price can be put into what is really the past.
 - **A clock that's slow or has stopped,** without ever going back. It has the same effect.
 - **A fast clock, until it's corrected.** Deals run and can be settled early, products look older
   than they are, and a price that's set meanwhile is dated too late. If it's months fast, a product
@@ -119,30 +149,42 @@ Proved, for every history of prices and sales:
 - A product refuses a sale or a price change only if it breaks one of those rules, is out of time,
   repeats an hour, or is over a quota. A sale is also refused if its hour has no room, its product
   is too new, or its seller is at the day's limit.
+- A change to a coming sale is judged in the same way without the old sale, and one that stays in
+  its hour needs no slot. Once a sale has begun, a change is accepted just if the sale is still
+  running, only keeps or gains units, and has the stock.
+- An accepted change leaves the hour, price and quantity that were asked for, and the product's other
+  unsettled sales as they were. A refused one alters nothing.
+- The sales that a request is found to affect are just the other unsettled ones whose discount it
+  alters, in order of time, with their exact discounts before and after.
 - Forgetting a product's old history leaves no past price that merely repeats the one before it, so
   those don't use up its quota.
-- The reason that's given for refusing a sale, a price, a cancellation, a result or a change of stock
-  is true. Its conflicting sale has the same hour, or really would be disqualified.
-- The highest price and the first date would be accepted, and no higher price or earlier date (from
-  the one asked for) would be. If one is left out, there is none.
+- The reason that's given for refusing a sale, a change to one, a price, a cancellation, a result or
+  a change of stock is true. Its conflicting sale has the same hour, or really would be disqualified.
+- For a request, or a change to a coming sale, the highest price and the first date would be
+  accepted, and no higher price or earlier date (from the one asked for, and among the `hours`) would
+  be. If one is left out, there is none.
 
 Proved of the saved data, for every route and job. `State.rules` also checks each change as it runs:
 - No change takes an hour over the marketplace's or a category's limit. The count is proved to be
   that of the products with a sale in the hour.
-- No sale is booked for a product that's too new, or takes its seller over the day's limit, under
-  the policy in force. The count is proved to be that of the seller's saved sales in the day's 24
-  hours, settled or not. Once a product's listing is in the past, no change to it alters which
-  coming hours it's too new for.
+- No sale is booked or moved if its product is too new, or if that takes its seller over the day's
+  limit, under the policy in force. The count is proved to be that of the seller's saved sales in the
+  day's 24 hours, settled or not. Once a product's listing is in the past, no change to it alters
+  which coming hours it's too new for.
 - No product is listed or changed at an earlier time than the last one was, unless an operator has
   since moved that time back to what their clock showed. That only `POST /clock` does so is only
   tested.
-- An operator lists no product and books no sale.
-- A sale is booked for an hour that's still to come, under the look-back period and the least
-  discount that are in force. Its price, quantity and terms never change.
+- An operator lists no product, and books or changes no sale.
+- A sale is booked or moved into an hour that's still to come, under the look-back period and the
+  least discount that are in force. It takes those in force if its price rises too, and otherwise
+  keeps its own.
+- Once a sale has begun, its hour, price and terms never change. Its quantity can only rise, and only
+  until it ends.
 - No change loses, alters or makes up a past price that an unsettled or future sale could look back
   at, even by replacing the product whole. So a sale's discount stays fixed once it has begun.
-- Unless its seller is removed, an unsettled sale is only dropped before it begins, and a settled one
-  once it's 90 days old. No other route than the one that cancels a sale calls the code that does.
+- Unless its seller is removed, an unsettled sale only leaves its hour before it begins, and a settled
+  one once it's 90 days old. The code that cancels a sale, the code that changes one and the code
+  that starts a product's history are each called by their own route alone.
 - Settling a sale saves a record with its price, quantity and advertised discount, and takes at
   least what it sold out of stock. No record is saved in any other way, or edited. That it takes no
   more is only tested.
@@ -150,13 +192,17 @@ Proved of the saved data, for every route and job. `State.rules` also checks eac
   removed once their seller has been.
 - A seller changes only their own products and results.
 
+Proved of the three routes that take `dry_run`: they tell the store to discard their edits if it's
+true, and don't otherwise.
+
 Proved about privacy:
 - A seller can't read another's product names, prices, quantities, stock or results, apart from the
   lists of running deals and of bookings. That no route shows a rival's SKUs, or which of them has
   which hour, is only tested.
-- The product that a seller looks up, and the reply to their request for a sale, depend on nothing
-  of a rival's but the number of slots that are taken in each hour and category. The exception is
-  `clock_behind`, which goes by the last change to anyone's product, and so shows when that was.
+- The product that a seller looks up, and the reply to their request for a sale or a change to one,
+  depend on nothing of a rival's but the number of slots that are taken in each hour and category.
+  The exception is `clock_behind`, which goes by the last change to anyone's product, and so shows
+  when that was.
 
 Where the proofs stop:
 - They only know the prices that a seller has sent under that SKU, since it was listed.
@@ -173,6 +219,8 @@ Only tested:
   send its answers. The whole server is compared with a plain model for that, with two sellers, a
   changing policy, prices that change within an hour, history that grows old and is forgotten, and a
   clock that's set back.
+- That a dry run gets the real request's answer, which the model's runs check for each sale, change
+  and planned price. Also `available`, and that a sale that has begun gets no offers.
 - That `clock_behind` outlasts a restart, that settings which are left out are kept, and resetting a
   password.
 - The lists of running deals, bookings, free slots and results, which the model also covers. Reading
@@ -182,6 +230,7 @@ Only tested:
   secret.
 - Requests that race, retries, crashes and disk faults.
 - Size. For a product at its quotas, the longest search for a date takes about a tenth of a second,
-  during which other writes wait. By hand, a search through 120 nearly full days at a seller's limit
-  took 17 ms. A removed seller's rows are deleted in small batches, so other writes go on. By hand,
-  it took 6 seconds to free the slots of 10,000 products and 800,000 sales.
+  for a request or a change, real or tried, and other writes wait for it. By hand, a search through
+  120 nearly full days at a seller's limit took 17 ms. A removed seller's rows are deleted in small
+  batches, so other writes go on. By hand, it took 6 seconds to free the slots of 10,000 products and
+  800,000 sales.
