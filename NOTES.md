@@ -1,7 +1,11 @@
 # Notes
 
 ## Open questions
-None.
+- **Should a sale that's pulled while it runs really stop counting against later sales?** The ticket
+  "Let the operator pull one deal" asks for that, but shoppers were offered its price, so it would
+  break rules 1, 2 and 8 and SPEC.md, which the ticket doesn't lift. A kite that sold at 8,000 until
+  13:20 could be advertised the next day at 9,000, as 1,000 off its lowest price. So for now such a
+  sale still counts. One that's pulled before it begins doesn't, as the ticket asks.
 
 ## Rules that must always hold
 1. A deal is cheaper than every price that its product had in the look-back period, whether that was
@@ -23,14 +27,18 @@ None.
     accepted the clock since.
 13. No sale is booked or moved if its product is too new, or if that takes its seller over the day's
     limit, under the policy in force.
-14. The operator lists no product, and books or changes no sale.
+14. The operator lists no product and books no sale, and changes a sale only by pulling it.
 15. A change leaves me with exactly the sale that I asked for, or exactly the one that I had. Nothing
     else alters a sale's hour, price, quantity or terms.
-16. Once a sale has begun, only its quantity can change, and only upward until it ends.
+16. Once a sale has begun, only its quantity can change, and only upward until it ends or is pulled.
 17. A dry run saves nothing, and answers as the real request would.
 18. Every rule for a booking, and for a refusal's reason and offers, holds for a change too, as if the
     old sale were gone. The exceptions are that a sale that stays in its hour keeps its slot, that
     it may keep its terms (9), and that one that has begun follows 16 and gets no offers.
+19. Once a deal is pulled, shoppers aren't shown it again, unless its seller books it anew.
+20. Only the operator can pull a sale, and they have no other way to change a seller's products.
+21. A pull leaves the product's stock and regular prices as they were, and every other sale's hour,
+    price and quantity.
 
 ## Other rules
 - A look-back period ends as its sale begins. A price counts if it's in force at any moment of it,
@@ -41,10 +49,14 @@ None.
 - Lowering a limit on deals, or raising the least time on the list, cancels no sale, and only stops
   new ones and moves.
 - A change goes by its values, and not by which were sent. So a `starts` that's the sale's own hour
-  isn't a move, and a change that alters nothing is accepted until the sale ends.
+  isn't a move, and a change that alters nothing is accepted until the sale ends or is pulled.
 - A price has risen if it's above the sale's present one, even if the sale was booked at more.
 - Moving a coming sale to an hour that has begun gets `too_late` with offers, as a request does.
-- A settled sale has ended, so a change to it gets `too_late` even if the clock has been set back.
+- A settled sale has ended, so changing or pulling it gets `too_late` even if the clock has been set
+  back.
+- A sale that was pulled while it ran has begun, even if the clock is set back to before its hour.
+  Changing or canceling it then gets `too_late`, and pulling it again gets 200.
+- Pulling a settled sale that its product has forgotten gets 404.
 - A dry run doesn't use up its `idempotency-key`. It writes nothing, so it may get 200 where the real
   request would then find the disk full or broken.
 - A null `dry_run` or `hours` gets 400, and so does either one on a route that doesn't take it.
@@ -71,9 +83,8 @@ None.
   350 KB. Once half of the server's memory is in use, a large reply isn't stored, and its retry gets
   409 `already_done`, which means that the write was made.
 - A password reset that's retried with its `idempotency-key` gets `already_done` too.
-- Only the operator adds sellers, and is the one who can end a sale that's running, by removing its
-  seller. A removed seller's deals vanish at once, and a large seller's slots are freed over the
-  next few seconds.
+- Only the operator adds and removes sellers. A removed seller's deals vanish at once, and a large
+  seller's slots are freed over the next few seconds.
 - The operator keeps any products and sales that they already have, and can do everything with them
   but request or change a sale.
 - The operator is trusted with passwords, though that lets them sign in as any seller.
