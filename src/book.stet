@@ -207,7 +207,7 @@ pub fn Book.change_sale(edit self, was: Sale, sale: Sale, now: Moment) {
   if was.is_coming(now) {
     if others.refusal(sale, now) is some(refusal) { fail refusal }
   } else {
-    is_running = not was.is_settled and now < end_of(was.hour)
+    is_running = not was.is_settled and not was.is_pulled and now < end_of(was.hour)
     if not is_running or sale != Sale { ..was, quantity: max(was.quantity, sale.quantity) } {
       fail Refusal { reason: :too_late }
     }
@@ -291,11 +291,12 @@ fn Book.adopt(edit self, take prices: Schedule) {
 
 // Taking a sale away can't lower any later sale's lowest recent price, so they need no checking.
 pub fn Book.cancel_sale(edit self, hour: Hour, now: Moment) {
-  claim succeeds == (now < start_of(hour) and (old self).sale_at(hour)?.is_settled != true)
+  spec was = (old self).sale_at(hour)
+  claim succeeds == (now < start_of(hour) and was?.is_settled != true and was?.is_pulled != true)
   claim @sales == if succeeds { (old @sales).filter(sale => sale.hour != hour) } else { old @sales }
   claim if succeeds {
     every sale in old @sales {
-      if sale.hour == hour { not sale.is_settled } else { @sales.has(sale) }
+      if sale.hour == hour { sale.is_coming(now) } else { @sales.has(sale) }
     }
   }
 
@@ -307,7 +308,7 @@ pub fn Book.cancel_sale(edit self, hour: Hour, now: Moment) {
   claim @has_same_past(old self, now)
   claim if fails Refusal(refusal) {
     refusal.sale is none and match refusal.reason {
-      :too_late => start_of(hour) <= now
+      :too_late => start_of(hour) <= now or was?.is_pulled == true
       :already_settled => any sale in @sales { sale.hour == hour and sale.is_settled }
       else => false
     }
@@ -315,9 +316,36 @@ pub fn Book.cancel_sale(edit self, hour: Hour, now: Moment) {
 
   if start_of(hour) <= now { fail Refusal { reason: :too_late } }
 
-  // A settled sale only looks as if it's still to come when the clock has been set back.
+  // A settled or pulled sale only looks as if it's still to come when the clock has been set back.
   if @sale_at(hour)?.is_settled == true { fail Refusal { reason: :already_settled } }
+  if @sale_at(hour)?.is_pulled == true { fail Refusal { reason: :too_late } }
   @sales.retain(sale => sale.hour != hour)
+}
+
+// Whether this is `before` with `sale` pulled, and nothing else altered. A sale that's still to
+// come is gone, and one that has begun is marked.
+pub spec fn Book.has_pulled(self, before: Book, sale: Sale, now: Moment) -> Bool {
+  @stock == before.stock and @prices == before.prices and every each: Sale {
+    @sales.has(each)
+      == ((before.sales.has(each) and each != sale)
+        or (not sale.is_coming(now) and each == Sale { ..sale, is_pulled: true }))
+  }
+}
+
+pub fn Book.pull_sale(edit self, sale: Sale, now: Moment) {
+  proved require @sales.has(sale)
+  claim succeeds == (now < end_of(sale.hour) and not sale.is_settled)
+  claim if succeeds { @has_pulled(old self, sale, now) }
+  claim if fails or sale.is_pulled { self == old self }
+  claim @has_same_past(old self, now)
+  claim if fails Refusal(refusal) { refusal == Refusal { reason: :too_late } }
+
+  if sale.is_settled or end_of(sale.hour) <= now { fail Refusal { reason: :too_late } }
+  if sale.is_coming(now) {
+    @sales.retain(other => other != sale)
+  } else {
+    @sales[@position(sale)].is_pulled = true
+  }
 }
 
 // Takes the units that `sale` sold out of stock, and frees the rest.

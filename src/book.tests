@@ -206,3 +206,38 @@ test "a settled sale can't be canceled, even if the clock is set back" {
   book.settle(book.sales[0], 4, start_of(101))
   expect book.cancel_sale(100, opening) fails Refusal { reason: :already_settled, .. }
 }
+
+test "a sale that's pulled before it begins is gone, and doesn't lower the bar" {
+  var book = with_one_sale()
+  book.pull_sale(book.sales[0], start_of(100) - 1us)
+  expect book == Book(1000, 10, opening)
+}
+
+test "a sale that's pulled while it runs keeps its units, and still lowers the bar" {
+  var book = with_one_sale()
+  now = each(start_of(100), start_of(101) - 1us)
+  book.pull_sale(book.sales[0], now)
+  expect book.sales == [Sale { ..sale_at(100, 800, 6), is_pulled: true }] and book.promised() == 6
+  expect book.refusal(sale_at(110, 800), now)?.reason == :price_too_high
+}
+
+test "a sale that has ended can't be pulled, nor a settled one if the clock is set back" {
+  var book = with_one_sale()
+  expect book.pull_sale(book.sales[0], start_of(101)) fails Refusal { reason: :too_late, .. }
+  book.settle(book.sales[0], 0, start_of(101))
+  now = each(opening, start_of(100))
+  expect book.pull_sale(book.sales[0], now) fails Refusal { reason: :too_late, .. }
+}
+
+test "nothing but settling alters a pulled sale, even if the clock is set back" {
+  var book = with_one_sale()
+  book.pull_sale(book.sales[0], start_of(100))
+  (before, pulled, now) = (copy book, book.sales[0], each(opening, start_of(100)))
+  for changed in [pulled, sale_at(100, 800, 6), Sale { ..pulled, quantity: 7 }, sale_at(105, 800)] {
+    expect book.change_sale(pulled, changed, now) fails Refusal { reason: :too_late, .. }
+  }
+
+  expect book.cancel_sale(100, now) fails Refusal { reason: :too_late, .. }
+  book.pull_sale(pulled, now)
+  expect book == before
+}

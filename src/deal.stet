@@ -10,21 +10,25 @@ pub type Quantity = Int where 1 <= it <= 1_000_000_000
 pub data Terms { look_back_days: LookBackDays, min_discount_percent: Percent }
 
 // A sale is settled once its seller has reported what it sold. It then holds no stock, but its
-// price still counts against later sales.
+// price still counts against later sales. So does that of a sale that the operator pulled while it
+// ran, since shoppers were offered it. One that's pulled before it begins isn't kept at all.
 pub data Sale {
   hour: Hour,
   price: Kurus,
   quantity: Quantity,
   terms: Terms,
   is_settled: Bool = false,
+  is_pulled: Bool = false,
 }
 
 pub fn Sale.promised(self) -> Int {
   if @is_settled { 0 } else { @quantity }
 }
 
-// A settled sale has ended, even if the clock has since been set back.
-pub fn Sale.is_coming(self, now: Moment) -> Bool { now < start_of(@hour) and not @is_settled }
+// A settled sale has ended, and a pulled one has begun, even if the clock has since been set back.
+pub fn Sale.is_coming(self, now: Moment) -> Bool {
+  now < start_of(@hour) and not @is_settled and not @is_pulled
+}
 
 // The rule in the spec's words. The code below doesn't use these, and is proved to agree with them.
 
@@ -41,6 +45,7 @@ pub spec fn Sale.is_on(self, moment: Moment) -> Bool { start_of(@hour) <= moment
 pub spec fn Sale.only_adds_units(self, changed: Sale, now: Moment) -> Bool {
   @is_on(now)
     and not @is_settled
+    and not @is_pulled
     and changed.quantity >= @quantity
     and changed == Sale { ..self, quantity: changed.quantity }
 }

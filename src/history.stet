@@ -7,8 +7,8 @@ import ./policy { ListedDays }
 import ./prices { Kurus }
 
 // Past prices stay as they were, from `oldest` on. A sale stays as it was too, except that it may
-// be changed or canceled before it begins, gain units while it runs, be settled after it ends, and
-// then be forgotten. A new one is still to come.
+// be changed or dropped before it begins, gain units and then be pulled while it runs, be settled
+// after it ends, and then be forgotten. A new one is still to come.
 pub spec fn follows(before: Book, after: Book, oldest: Hour, now: Moment) -> Bool {
   same_prices = every moment: Moment {
     if start_of(oldest) <= moment < now {
@@ -19,11 +19,14 @@ pub spec fn follows(before: Book, after: Book, oldest: Hour, now: Moment) -> Boo
   same_sales = every sale in before.sales {
     after.sales.has(sale)
       or (sale.is_coming(now)
-        and any kept in after.sales { kept.hour == sale.hour and not kept.is_settled })
+        and any kept in after.sales { kept.hour == sale.hour and kept.is_coming(now) })
       or (any kept in after.sales { sale.only_adds_units(kept, now) })
+      or (sale.is_on(now)
+        and not sale.is_settled
+        and after.sales.has(Sale { ..sale, is_pulled: true }))
       or (end_of(sale.hour) <= now and after.sales.has(Sale { ..sale, is_settled: true }))
       or (not after.has_sale_in(sale.hour)
-        and if sale.is_settled { sale.hour < oldest } else { now < start_of(sale.hour) })
+        and if sale.is_settled { sale.hour < oldest } else { sale.is_coming(now) })
   }
 
   same_prices
@@ -59,6 +62,17 @@ pub fn is_kept(before: Book, after: Book, now: Moment) -> Bool {
     }
   }
 
+  // Whatever the clock says, a pulled sale stays as it is until it's settled, and never comes back.
+  claim if result {
+    every sale in before.sales {
+      if sale.is_pulled {
+        after.sales.has(sale)
+          or after.sales.has(Sale { ..sale, is_settled: true })
+          or (sale.is_settled and not after.has_sale_in(sale.hour))
+      }
+    }
+  }
+
   // A product that was listed in the past looks no older or newer to a sale that's still to come.
   claim if result and any change in before.prices.changes { change.from < now } {
     every hour: Hour {
@@ -74,7 +88,7 @@ pub fn is_kept(before: Book, after: Book, now: Moment) -> Bool {
   after.prices.agrees_with(before.prices, start_of(oldest), now)
     and before.sales.all(sale => match after.sale_at(sale.hour) {
       some(kept) => kept == sale or may_become(sale, kept, now)
-      none => if sale.is_settled { sale.hour < oldest } else { now < start_of(sale.hour) }
+      none => if sale.is_settled { sale.hour < oldest } else { sale.is_coming(now) }
     })
     and after.sales.all(sale => before.sale_at(sale.hour) is not none or sale.is_coming(now))
 }
@@ -87,9 +101,10 @@ pub fn is_blank(book: Book, now: Moment) -> Bool {
 
 fn may_become(sale: Sale, kept: Sale, now: Moment) -> Bool {
   if sale.is_settled { return false }
-  if now < start_of(sale.hour) { return not kept.is_settled }
+  if sale.is_coming(now) { return kept.is_coming(now) }
   if now < end_of(sale.hour) {
-    return kept.quantity > sale.quantity and kept == Sale { ..sale, quantity: kept.quantity }
+    gains_units = kept.quantity > sale.quantity and kept == Sale { ..sale, quantity: kept.quantity }
+    return not sale.is_pulled and (gains_units or kept == Sale { ..sale, is_pulled: true })
   }
 
   kept == Sale { ..sale, is_settled: true }

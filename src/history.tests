@@ -15,6 +15,8 @@ fn with_sales(sales: [Sale]) -> Book {
   book
 }
 
+const pulled_sale = Sale { ..sale_at(100), is_pulled: true }
+
 fn with_settled_sale() -> Book { with_sales([Sale { ..sale_at(100), is_settled: true }]) }
 
 test "a price can be changed until its moment has passed" {
@@ -61,6 +63,26 @@ test "a sale is settled once it has ended, and stays so" {
   expect not is_kept(open, with_settled_sale(), start_of(101) - 1us)
   expect not is_kept(with_settled_sale(), open, start_of(101))
   expect not is_kept(with_sales([]), with_settled_sale(), start_of(1))
+}
+
+test "a sale is marked as pulled only while it runs" {
+  (open, pulled) = (with_sales([sale_at(100)]), with_sales([pulled_sale]))
+  expect is_kept(open, pulled, each(start_of(100), start_of(101) - 1us))
+  expect not is_kept(open, pulled, each(start_of(100) - 1us, start_of(101)))
+  expect not is_kept(with_sales([]), pulled, start_of(1))
+}
+
+test "a pulled sale can only be settled, whatever the clock says" {
+  pulled = with_sales([pulled_sale])
+  expect is_kept(pulled, with_sales([Sale { ..pulled_sale, is_settled: true }]), start_of(101))
+  altered = each(
+    with_sales([]),
+    with_sales([sale_at(100)]),
+    with_sales([Sale { ..pulled_sale, quantity: 2 }]),
+    with_settled_sale(),
+  )
+
+  expect not is_kept(pulled, altered, start_of(each(99, 100, 101)))
 }
 
 test "a settled sale and an old price can be forgotten after 90 days" {
