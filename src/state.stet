@@ -240,6 +240,22 @@ fn was_booked(old_row: Private<Product>?, sale: Sale) -> Bool {
   booked_at(old_row, sale.hour) is not none
 }
 
+// Whether the change only drops coming sales, or marks sales as pulled. `history.is_kept` says when
+// one may be marked.
+fn only_pulls(old_row: Private<Product>?, new_row: Private<Product>?, now: Moment) -> Bool {
+  (was, product) = (opened(old_row else return false), opened(new_row else return false))
+  (before, after) = (was.book, product.book)
+  new_row?.owner == old_row?.owner
+    and product.name == was.name
+    and after.stock == before.stock
+    and after.prices == before.prices
+    and before.sales.all(sale => sale.is_coming(now) or after.sale_at(sale.hour) is not none)
+    and after.sales.all(sale => {
+      before.sale_at(sale.hour) is some(booked)
+        and (sale == booked or sale == Sale { ..booked, is_pulled: true })
+    })
+}
+
 // Deleting a removed seller's products doesn't count, since it doesn't depend on the time.
 fn State.saves_a_product(self, before: State) -> Bool {
   not @products.all_changes(before.products, (_, _, new_row) => new_row is none)
@@ -259,11 +275,16 @@ pub State is saved_state.Stored {
       policy == before.policy and categories.all_changes(before.categories, (_, _, _) => false)
     tx.guard_rule("only an operator changes the policy", same_policy or tx.role >= operator_role)
 
-    only_own = products.all_changes(before.products, ((seller, _), _, _) => seller == tx.user_id)
+    only_own = products.all_changes(before.products, ((seller, _), old_row, new_row) => {
+      seller == tx.user_id or (tx.role >= operator_role and only_pulls(old_row, new_row, tx.now))
+    })
       and products.all_new_values(before.products, row => row.owner, owner => owner == tx.user_id)
       and results.all_changes(before.results, ((seller, _, _), _, _) => seller == tx.user_id)
       and results.all_new_values(before.results, row => row.owner, owner => owner == tx.user_id)
-    kept_only_own = tx.keeps_rule("a seller changes only their own products", only_own)
+    kept_only_own = tx.keeps_rule(
+      "a member changes only their own products, apart from an operator's pull",
+      only_own,
+    )
     proved require kept_only_own
 
     only_sellers = tx.role < operator_role
@@ -271,13 +292,25 @@ pub State is saved_state.Stored {
         product = opened(new_row else return true)
         old_row is not none and product.book.sales.all(sale => {
           booked_at(old_row, sale.hour) is some(was)
-            and was == Sale { ..sale, is_settled: was.is_settled }
+            and was == Sale { ..sale, is_settled: was.is_settled, is_pulled: was.is_pulled }
         })
       })
 
-    kept_sellers =
-      tx.keeps_rule("an operator lists no product, and books or changes no sale", only_sellers)
+    kept_sellers = tx.keeps_rule(
+      "an operator lists no product, and books or changes no sale but to pull it",
+      only_sellers,
+    )
     proved require kept_sellers
+
+    only_operators = tx.role >= operator_role
+      or products.all_changes(before.products, (_, old_row, new_row) => {
+        opened(new_row else return true).book.sales.all(sale => {
+          not sale.is_pulled or booked_at(old_row, sale.hour)?.is_pulled == true
+        })
+      })
+
+    kept_operators = tx.keeps_rule("only an operator pulls a sale", only_operators)
+    proved require kept_operators
 
     // The rules below take `tx.now` to divide the past from the future, so it mustn't go back.
     is_in_order = if after.saves_a_product(before) {

@@ -3,6 +3,7 @@
 import server/members
 import ./calendar { start_of }
 import ./deal
+import ./prices { Change }
 
 fn kite() -> Product {
   Product { name: "Kite", category: "toys", book: Book(1000, 10, Moment.epoch()) }
@@ -123,6 +124,53 @@ test "an operator changes no sale" {
   sale = each(Sale { ..booked, price: 499 }, Sale { ..booked, quantity: 3 })
   expect complaint_of_changing("ayse", sale) is none
   expect complaint_of_changing("operator", sale)?.contains("changes no sale") == true
+}
+
+// Ayşe's product has the sale `booked`, and the user edits it in `hour`.
+fn complaint_of_editing(user_id: Str, hour: Hour, make_edit: fn(edit Product)) -> Text? {
+  var before = market(), product = kite()
+  product.book.add_sale(booked, Moment.epoch())
+  before.products.put(("ayse", "0"), Private("ayse", product))
+  make_edit(edit product)
+  saved = Private("ayse", product)
+  complaint(before, tx_for(user_id, hour), state => state.products.put(("ayse", "0"), saved))
+}
+
+fn complaint_of_pulling(user_id: Str, hour: Hour) -> Text? {
+  complaint_of_editing(user_id, hour, product => product.book.pull_sale(booked, start_of(hour)))
+}
+
+test "only an operator pulls a sale" {
+  hour = each(4, 5)
+  expect complaint_of_pulling("operator", hour) is none
+  expect complaint_of_pulling("burak", hour)?.contains("their own") == true
+  expect complaint_of_pulling("ayse", 5)?.contains("only an operator pulls") == true
+}
+
+test "an operator does nothing else to a seller's product, even along with a pull" {
+  (alteration, also_pulls) = (each(0..4), each(false, true))
+  found = complaint_of_editing("operator", 5, product => {
+    match alteration {
+      0 => product.name = "Recalled"
+      1 => product.book.adjust_stock(-1)
+      2 => product.book.change_price(Change { from: start_of(9), price: 1 }, start_of(5))
+      else => product.book.change_sale(booked, Sale { ..booked, quantity: 3 }, start_of(5))
+    }
+
+    if also_pulls { product.book.pull_sale(product.book.sales[0], start_of(5)) }
+  })
+
+  expect found?.contains("their own") == true
+}
+
+test "an operator doesn't list, remove, take over or settle a seller's product" {
+  expect breaks("their own", "operator", state => add_kite(edit state, "ayse", "1"))
+  expect breaks("their own", "operator", state => state.products.remove(("ayse", "0")))
+  taken = Private(each("operator", "burak"), kite())
+  expect breaks("their own", "operator", state => state.products.put(("ayse", "0"), taken))
+  found =
+    complaint_of_editing("operator", 6, product => product.book.settle(booked, 0, start_of(6)))
+  expect found?.contains("their own") == true
 }
 
 test "a sale takes the terms in force if it moves or its price rises, and else keeps its own" {
