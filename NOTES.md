@@ -57,6 +57,7 @@
 - A sale that was pulled while it ran has begun, even if the clock is set back to before its hour.
   Changing or canceling it then gets `too_late`, and pulling it again gets 200.
 - Pulling a settled sale that its product has forgotten gets 404.
+- A pull's body may be empty or `{}`. One with any field gets 400.
 - A dry run doesn't use up its `idempotency-key`. It writes nothing, so it may get 200 where the real
   request would then find the disk full or broken.
 - A null `dry_run` or `hours` gets 400, and so does either one on a route that doesn't take it.

@@ -1,15 +1,15 @@
 // Who may see what. Handlers look inside a seller's rows only through these functions.
 import error
-import format
 import server/http
-import server/members { Members }
+import server/members { Member, Members }
 import server/private_rows { Private, Reader }
 import server/saved_state { Tx }
 import ./calendar { Hour, hour_of }
 import ./state { Product, SaleResult, State, operator_role, product_in, saving_takes_own_slots }
 import ./views { DealView }
 
-// The seller who is asking. The field is private, so that handlers can't read a row themselves.
+// The seller whose rows a request is about. The field is private, so that handlers can't read a row
+// themselves.
 pub check Viewer { reader: Reader }
 
 pub fn viewer_for(caller: http.SignedIn<Text>) -> Viewer {
@@ -39,6 +39,15 @@ pub fn writer_for(state: State, tx: Tx) -> Viewer {
 pub fn seller_for(state: State, tx: Tx) -> Viewer {
   if tx.role >= operator_role { fail error.forbidden("The operator can't sell.") }
   writer_for(state, tx)
+}
+
+// The same, for the operator to pull one of a seller's sales. `State.rules` lets them save nothing
+// else with it.
+pub fn puller_for(state: State, tx: Tx, seller_name: Str) -> (Viewer, Member) {
+  if tx.role < operator_role { fail error.forbidden() }
+  _ = writer_for(state, tx)
+  seller = error.found(tx.members.any_by_name(seller_name))
+  (Viewer { reader: private_rows.read_as(seller.id) }, seller)
 }
 
 pub fn Viewer.seller(self) -> Str { @reader.owner }
@@ -84,7 +93,9 @@ pub fn add_result(edit state: State, viewer: Viewer, sku: Str, hour: Hour, recor
 
 // A deal is public only while it runs, so that rivals and shoppers can't plan around it.
 pub fn running_deals(state: State, sellers: Members, now: Moment) -> List<DealView> {
-  deals_in(state, sellers, hour_of(now))
+  claim every deal in result { deal.sale.value.pulled is none }
+
+  deals_in(state, sellers, hour_of(now)).filter(deal => deal.sale.value.pulled is none)
 }
 
 pub fn booked_deals(
@@ -105,13 +116,7 @@ fn deals_in(state: State, sellers: Members, hour: Hour) -> List<DealView> {
     listed = stored.read(private_rows.read_as(stored.owner)) else panic("it's read as its owner")
     sale = listed.book.sale_at(hour) else panic("the index is of the product's sales")
     if sale.is_settled { continue }
-    deals.push(DealView {
-      seller: seller.name,
-      sku,
-      name: listed.name,
-      category: listed.category,
-      sale: format.Flat(views.sale_view(listed.book, sale)),
-    })
+    deals.push(views.deal_view(seller.name, sku, listed, sale))
   }
 
   deals

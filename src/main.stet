@@ -22,10 +22,11 @@ import ./sale_routes
 import ./state { database, operator_role }
 
 // A product's prices and plans can only be read for its seller. The exceptions are its running
-// deal, which anyone may see, and its other bookings, which the operator may.
+// deal, which anyone may see, and its other bookings, which the operator may see and pull.
 claim never uses private_rows.read_as except [
   access.viewer_for,
   access.writer_for,
+  access.puller_for,
   access.running_deals,
   access.booked_deals,
   state.State.rules,
@@ -34,8 +35,13 @@ claim never uses private_rows.read_as except [
 // Given a later time, it would show any route the deals that are still to come.
 claim never uses access.running_deals except [deal_routes.list_running]
 
-// A confirmed sale is never dropped to make way for something else. Only its seller calls it off.
+// It would show any of the operator's routes a seller's stock and planned prices.
+claim never uses access.puller_for except [sale_routes.pull]
+
+// A confirmed sale is never dropped to make way for something else. Only its seller calls it off,
+// or the operator pulls it.
 claim never uses book.Book.cancel_sale except [sale_routes.cancel]
+claim never uses book.Book.pull_sale except [sale_routes.pull]
 
 // Nor is it altered, unless its seller asks for that.
 claim never uses book.Book.change_sale except [sale_routes.change]

@@ -5,7 +5,9 @@ import server/access_test { Customer }
 import server/request_search
 import server/scenarios { Reply, TestClient, anonymous }
 import server/two_worlds
-import ./scenes { add_product, add_seller, ask, at, log_in, plan_price, with_market, with_server }
+import ./scenes {
+  add_product, add_seller, ask, at, log_in, plan_price, pull, with_market, with_server,
+}
 
 // Only an idempotency key can tell a retry of this from a second delivery.
 fn deliver(seller: TestClient) -> Reply {
@@ -49,6 +51,9 @@ fn set_up_seller(name: Str) -> Customer {
     == 200
   expect seller.delete("/products/{sku}/sales/{at("05-10T14")}").status() == 200
 
+  expect ask(seller, sku, "05-10T14", 8_000).status() == 201
+  expect pull(operator, "05-10T14", name, sku).status() == 200
+
   soon = ask(seller, sku, "03-01T00", 9_000).text_at("first_date")
   expect seller.post(
     "/products/{sku}/sales",
@@ -75,15 +80,35 @@ test "no sequence of requests breaks a rule" (seed: request_search.Seed) with sc
   request_search.run(with_server, seed, set_up_seller)
 }
 
+// The pulls that `two_worlds` would make up from these scenes are more than a test can hold, so
+// each scene calls `try_pulls` instead.
+fn in_two_worlds(scene: concurrent fn(edit two_worlds.Worlds)) {
+  two_worlds.run(with_server, scene, except: [
+    "POST /sellers/:name/products/:sku/sales/:starts/pull",
+  ])
+}
+
+fn try_pulls(outsiders: [TestClient]) {
+  for outsider in outsiders {
+    for sku in ["ayse-kite", "ball"] {
+      for hour in ["03-01T18", "03-05T00", "03-10T14", "03-10T15", "03-12T14"] {
+        _ = pull(outsider, hour, "ayse", sku)
+      }
+    }
+  }
+}
+
 test "nobody else can tell what a seller plans to charge" with scenarios {
   set_time_limit(2m)
-  two_worlds.run(with_server, worlds => {
+  in_two_worlds(worlds => {
     (ayse, burak) = (set_up_seller("ayse").people[0], set_up_seller("burak").people[0])
     _ = worlds.secretly(
       owner: ayse,
       outsiders: [burak, anonymous()],
       () => plan_price(ayse, "ayse-kite", "03-05T00", 8_500),
     )
+
+    try_pulls([burak, anonymous()])
   })
 }
 
@@ -98,7 +123,7 @@ fn probe(rival: TestClient, hour: Str) {
 // Other sellers may know that a slot in toys is taken, since they can't have it.
 test "nobody else can tell a coming sale's product, price or quantity" with scenarios {
   set_time_limit(2m)
-  two_worlds.run(with_server, worlds => {
+  in_two_worlds(worlds => {
     (ayse, burak) = (set_up_seller("ayse").people[0], set_up_seller("burak").people[0])
     _ = add_product(ayse, "ball")
     _ = worlds.secretly_either(
@@ -109,6 +134,7 @@ test "nobody else can tell a coming sale's product, price or quantity" with scen
     )
 
     probe(burak, "03-12T14")
+    try_pulls([burak, anonymous()])
     worlds.also_get(["/slots/2027-03-12", "/bookings/2027-03-12"])
   })
 }
@@ -116,7 +142,7 @@ test "nobody else can tell a coming sale's product, price or quantity" with scen
 test "nobody else can tell that a sale was changed in its hour, or that a move was tried"
     with scenarios {
   set_time_limit(2m)
-  two_worlds.run(with_server, worlds => {
+  in_two_worlds(worlds => {
     (ayse, burak) = (set_up_seller("ayse").people[0], set_up_seller("burak").people[0])
     path = "/products/ayse-kite/sales/{at("03-10T14")}/change"
     _ = worlds.secretly_either(
@@ -127,20 +153,22 @@ test "nobody else can tell that a sale was changed in its hour, or that a move w
     )
 
     probe(burak, "03-10T15")
+    try_pulls([burak, anonymous()])
     worlds.also_get(["/slots/2027-03-10", "/bookings/2027-03-10"])
   })
 }
 
 test "nobody else can tell a seller's stock, or what a sale sold" with scenarios {
   set_time_limit(2m)
-  two_worlds.run(with_server, worlds => {
+  in_two_worlds(worlds => {
     (ayse, burak) = (set_up_seller("ayse").people[0], set_up_seller("burak").people[0])
     expect ask(ayse, "ayse-kite", "03-01T18", 8_500, 4).status() == 201
     scenarios.wait(3h)
     report = "/products/ayse-kite/sales/{at("03-01T18")}/result"
+    operator = log_in("operator")
     _ = worlds.secretly_either(
       owner: ayse,
-      outsiders: [burak, log_in("operator"), anonymous()],
+      outsiders: [burak, operator, anonymous()],
       () => ayse.post(report, `{"sold":4}`),
       () => {
         expect ayse.post("/products/ayse-kite/stock", `{"change":90}`).status() == 200
@@ -149,6 +177,8 @@ test "nobody else can tell a seller's stock, or what a sale sold" with scenarios
     )
 
     probe(burak, "03-10T14")
+    _ = operator.get("/bookings/2027-03-10")  // The operator is about to pull her sale.
+    try_pulls([burak, operator, anonymous()])
     worlds.also_get(["/slots/2027-03-01", "/bookings/2027-03-01", "/bookings/2027-03-10"])
   })
 }

@@ -1,8 +1,8 @@
-// The routes by which a seller books sales, and follows them through.
+// The routes by which a seller books sales, and follows them through, and the operator pulls one.
 import error
 import json { Json }
 import time
-import server/http { Request, Response, SignedIn }
+import server/http { Request, Response, SignedIn, Staff }
 import server/saved_state { Tx }
 import server/verbs { Verbs }
 import ./access { Viewer }
@@ -21,6 +21,7 @@ pub fn add_routes(edit router: http.Router<Text>) {
   router.write("DELETE /products/:sku/sales/:starts", cancel)
   router.write("POST /products/:sku/sales/:starts/result", settle)
   router.read("GET /products/:sku/results", list_results)
+  router.write("POST /sellers/:name/products/:sku/sales/:starts/pull", pull)
 }
 
 data SaleRequest is Json {
@@ -200,6 +201,33 @@ fn cancel(caller: SignedIn<Text>, request: Request, sku: Sku, starts: time.Times
     sku,
     (book, now) => book.cancel_sale(sale_starting(book, starts).hour, now),
   )
+}
+
+data NoFields is Json {}
+
+// Unlike a seller's changes, it doesn't forget old history, since it has to leave prices as they
+// are.
+fn pull(
+  caller: Staff<Text>,
+  request: Request,
+  name: Str,
+  sku: Sku,
+  starts: time.Timestamp,
+  body: http.Body,
+  fields: http.Later<NoFields>,
+) -> Response {
+  // Otherwise a pull that's sent with `dry_run` would really be made.
+  if not body.bytes.is_empty() { _ = fields.read() }
+  database.write(request, caller, (state, tx) => {
+    (viewer, seller) = access.puller_for(state, tx, name)
+    var product = access.product(state, viewer, sku)
+    sale = sale_starting(product.book, starts)
+    var shown = views.deal_view(seller.name, sku, product, sale)
+    shown.sale.value.pulled = true
+    product.book.pull_sale(sale, tx.now) catch refusal { return views.refused(refusal) }
+    access.save_product(edit state, viewer, sku, product)
+    http.json_of(200, shown)
+  })
 }
 
 data Report is Json { sold: Stock }

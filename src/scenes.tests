@@ -79,6 +79,10 @@ pub fn move(seller: TestClient, hour: Str, to: Str) -> Reply {
   change(seller, hour, json.object().put("starts", at(to)).finish())
 }
 
+pub fn pull(operator: TestClient, hour: Str, seller: Str = "ayse", sku: Str = "kite") -> Reply {
+  operator.post("/sellers/{seller}/products/{sku}/sales/{at(hour)}/pull", "")
+}
+
 // `body` is a JSON object with at least one field, and `value` is JSON.
 pub fn with_field(body: Str, name: Str, value: Str) -> Text {
   "{body[..body.size - 1]},\"{name}\":{value}}"

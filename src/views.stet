@@ -57,6 +57,7 @@ pub data SaleView is Json {
   lowest_price: Kurus,
   discount: Int,
   discount_percent: Int,
+  pulled: Bool?,
 }
 
 // The discount is worked out each time, since it moves with the prices and sales that come before.
@@ -64,6 +65,7 @@ pub fn sale_view(book: Book, sale: Sale) -> SaleView {
   proved require book.sales.has(sale)
   claim result.price == sale.price and result.discount == result.lowest_price - result.price
   claim is_lowest_recent(book.prices, book.sales, sale, result.lowest_price)
+  claim result.pulled == if sale.is_pulled { true } else { none }
 
   // Shoppers are never shown a discount of nothing, or a percentage that's more than they get.
   claim result.discount > 0
@@ -82,6 +84,7 @@ pub fn sale_view(book: Book, sale: Sale) -> SaleView {
     lowest_price: lowest,
     discount,
     discount_percent: discount * 100 / lowest,
+    pulled: if sale.is_pulled { true } else { none },
   }
 }
 
@@ -91,6 +94,18 @@ pub data DealView is Json {
   name: Text,
   category: Text,
   sale: format.Flat<SaleView>,
+}
+
+pub fn deal_view(seller_name: Str, sku: Str, product: Product, sale: Sale) -> DealView {
+  proved require product.book.sales.has(sale)
+
+  DealView {
+    seller: seller_name,
+    sku,
+    name: product.name,
+    category: product.category,
+    sale: format.Flat(sale_view(product.book, sale)),
+  }
 }
 
 pub data ResultView is Json {

@@ -1,0 +1,195 @@
+// Pulling a deal, through the real server.
+import server/scenarios { Reply, TestClient, anonymous }
+import ./scenes {
+  add_product, add_seller, ask, at, change, pull, set_policy, with_field, with_market,
+}
+
+// Burak, with a sale of his own kite in `hour`.
+fn add_rival(operator: TestClient, hour: Str) -> TestClient {
+  burak = add_seller(operator, "burak")
+  _ = add_product(burak, "kite")
+  expect ask(burak, "kite", hour, 9_000).status() == 201
+  burak
+}
+
+fn reason(refused: Reply) -> Text {
+  expect refused.status() == 409
+  refused.text_at("error")
+}
+
+// The seller of each deal in a list.
+fn sellers(listed: Reply) -> List<Text> {
+  List<Text>.filled_by(listed.int_at("deals.size"), i => listed.text_at("deals.{i}.seller"))
+}
+
+fn settle(seller: TestClient, hour: Str, sold: Int) -> Reply {
+  seller.post("/products/kite/sales/{at(hour)}/result", "\{\"sold\":{sold}}")
+}
+
+// The kite is on sale from 13:00 at 8,000 for 4 units, and is pulled at 13:20.
+fn pull_running_sale(operator: TestClient, ayse: TestClient) -> Reply {
+  expect ask(ayse, "kite", "03-01T13", 8_000, 4).status() == 201
+  scenarios.wait(80m)
+  pulled = pull(operator, "03-01T13")
+  expect pulled.status() == 200
+  pulled
+}
+
+test "a coming sale that's pulled is gone, and frees its slot and its units" with scenarios {
+  with_market((operator, ayse) => {
+    _ = ask(ayse, "kite", "03-10T20", 8_000, 6)
+    shown = operator.get("/bookings/2027-03-10").json_at("deals.0")
+    _ = add_rival(operator, "03-10T20")
+
+    pulled = pull(operator, "03-10T20")
+    expect pulled.status() == 200 and pulled.body == with_field(shown, "pulled", "true")
+    expect pulled.text_at("seller") == "ayse" and pulled.text_at("sku") == "kite"
+    expect ["price", "quantity", "discount"].map(field => pulled.int_at(field)) == [8_000, 6, 2_000]
+
+    bookings = operator.get("/bookings/2027-03-10")
+    expect sellers(bookings) == ["burak"] and not bookings.contains("pulled")
+    expect ayse.get("/slots/2027-03-10").int_at("hours.20.free_by_category.toys") == 1
+    kite = ayse.get("/products/kite")
+    expect ["sales.size", "stock", "promised"].map(field => kite.int_at(field)) == [0, 10, 0]
+    expect pull(operator, "03-10T20").status() == 404
+  })
+}
+
+test "a coming sale that's pulled doesn't hold down a later one" with scenarios {
+  with_market((operator, ayse) => {
+    _ = ask(ayse, "kite", "03-10T20", 8_000)
+    expect ask(ayse, "kite", "03-17T20", 7_000).int_at("discount") == 1_000
+    expect pull(operator, "03-10T20").status() == 200
+    expect ayse.get("/products/kite").int_at("sales.0.discount") == 3_000
+    raised = change(ayse, "03-17T20", `{"price":9000}`)
+    expect raised.status() == 200 and raised.int_at("discount") == 1_000
+  })
+}
+
+test "a coming sale that's pulled frees its place in the daily limit, and isn't a ban"
+    with scenarios {
+  with_market((operator, ayse) => {
+    _ = set_policy(operator, "seller_deals_per_day", 1)
+    _ = ask(ayse, "kite", "03-10T20", 8_000)
+    expect reason(ask(ayse, "kite", "03-10T21", 7_000)) == "seller_limit"
+    expect pull(operator, "03-10T20").status() == 200
+    again = ask(ayse, "kite", each("03-10T21", "03-10T20"), 7_000)
+    expect again.status() == 201 and again.int_at("discount") == 3_000
+    expect not again.contains("pulled")
+  })
+}
+
+test "a running sale that's pulled is hidden from shoppers, and settled as usual" with scenarios {
+  with_market((operator, ayse) => {
+    _ = add_rival(operator, "03-01T13")
+    pulled = pull_running_sale(operator, ayse)
+    expect sellers(anonymous().get("/deals")) == ["burak"]
+    scenarios.kill()
+    scenarios.start([])
+    expect sellers(anonymous().get("/deals")) == ["burak"]
+
+    kite = ayse.get("/products/kite")
+    expect kite.json_at("sales.0.pulled") == "true" and kite.int_at("promised") == 4
+    bookings = operator.get("/bookings/2027-03-01")
+    hers = sellers(bookings).find("ayse") else panic("her booking is missing")
+    expect bookings.json_at("deals.{hers}") == pulled.body and pulled.json_at("pulled") == "true"
+    expect not bookings.json_at("deals.{1 - hers}").contains("pulled")
+
+    again = pull(operator, "03-01T13")
+    expect again.status() == 200 and again.body == pulled.body
+    for body in [`{"quantity":5}`, `{"quantity":4}`, `{"quantity":11}`] {
+      expect reason(change(ayse, "03-01T13", body)) == "too_late"
+    }
+
+    expect reason(settle(ayse, "03-01T13", 3)) == "not_over"
+    expect ayse.get("/products/kite").body == kite.body
+
+    scenarios.wait(45m)
+    expect reason(pull(operator, "03-01T13")) == "too_late"
+    expect ayse.get("/products/kite").body == kite.body
+    settled = settle(ayse, "03-01T13", 3)
+    expect settled.status() == 201 and settled.int_at("discount") == 2_000
+    left = ayse.get("/products/kite")
+    expect left.int_at("stock") == 7 and left.int_at("promised") == 0
+  })
+}
+
+test "a running sale that's pulled keeps its slot and its place in the daily limit" with scenarios {
+  with_market((operator, ayse) => {
+    _ = set_policy(operator, "seller_deals_per_day", 1)
+    _ = pull_running_sale(operator, ayse)
+    expect ayse.get("/slots/2027-03-01").int_at("hours.13.free_by_category.toys") == 1
+    expect reason(ask(ayse, "kite", "03-01T21", 7_000)) == "seller_limit"
+  })
+}
+
+// This is the open question in NOTES.md.
+test "a price that shoppers saw before a pull still counts against later sales" with scenarios {
+  with_market((operator, ayse) => {
+    _ = pull_running_sale(operator, ayse)
+    refused = ask(ayse, "kite", "03-02T13", 9_000)
+    expect reason(refused) == "price_too_high" and refused.int_at("highest_price") == 7_999
+    expect ask(ayse, "kite", "03-01T14", 7_000).status() == 201
+    scenarios.wait(1h)
+    expect anonymous().get("/deals").int_at("deals.0.discount") == 1_000
+  })
+}
+
+test "a pull needs the operator, a sale and a clock that isn't behind" with scenarios {
+  with_market((operator, ayse) => {
+    burak = add_rival(operator, "03-11T20")
+    _ = ask(ayse, "kite", "03-10T20", 8_000)
+    booked = ayse.get("/products/kite").json_at("sales.0")
+    expect pull(anonymous(), "03-10T20").status() == 401
+    for hour in ["03-10T20", "03-10T21"] {
+      expect pull(ayse, hour).status() == 403 and pull(burak, hour).status() == 403
+    }
+
+    expect pull(operator, "03-10T21").status() == 404
+    expect pull(operator, "03-10T20", seller: "nobody").status() == 404
+    expect pull(operator, "03-10T20", seller: "burak").status() == 404
+    expect pull(operator, "03-10T20", sku: "ball").status() == 404
+
+    scenarios.move_clock(-10m)
+    for seller in ["ayse", "nobody"] {
+      refused = pull(operator, "03-10T20", seller)
+      expect refused.status() == 503 and refused.text_at("error") == "clock_behind"
+    }
+
+    expect ayse.get("/products/kite").json_at("sales.0") == booked
+  })
+}
+
+test "a sale that has ended can't be pulled" with scenarios {
+  with_market((operator, ayse) => {
+    _ = ask(ayse, "kite", "03-01T13", 8_000, 4)
+    scenarios.wait(2h + 5m)
+    expect reason(pull(operator, "03-01T13")) == "too_late"
+    kite = ayse.get("/products/kite")
+    expect not kite.contains("pulled") and kite.int_at("promised") == 4
+  })
+}
+
+test "a seller can't bring a pulled deal back once an earlier clock is accepted" with scenarios {
+  with_market((operator, ayse) => {
+    _ = pull_running_sale(operator, ayse)
+    scenarios.move_clock(-1h)
+    expect change(ayse, "03-01T13", `{"quantity":5}`).status() == 503
+    expect operator.post("/clock", "").status() == 204
+    refused = change(ayse, "03-01T13", `{"quantity":5}`)
+    expect reason(refused) == "too_late" and not refused.contains("first_date")
+    expect reason(ayse.delete("/products/kite/sales/{at("03-01T13")}")) == "too_late"
+
+    scenarios.wait(1h)
+    expect sellers(anonymous().get("/deals")).is_empty()
+  })
+}
+
+test "a pull that's sent as a dry run is refused" with scenarios {
+  with_market((operator, ayse) => {
+    _ = ask(ayse, "kite", "03-10T20", 8_000)
+    path = "/sellers/ayse/products/kite/sales/{at("03-10T20")}/pull"
+    expect operator.post(path, `{"dry_run":true}`).status() == 400
+    expect operator.post(path, `{}`).status() == 200
+  })
+}
