@@ -66,6 +66,7 @@ type Action =
   | change(Target, When?, Price?, Units?)
   | set_hours(Hours)
   | cancel(Target)
+  | pull(Target)
   | plan(Item, When, Price, is_half_past: Bool)
   | reprice_now(Item, Price)
   | withdraw(Target)
@@ -97,6 +98,7 @@ data Booked {
   days: Int,
   percent: Int,
   sold: Int? = none,
+  is_pulled: Bool = false,
 }
 
 // A true reason to refuse a request, with the hour of the sale that's in the way.
@@ -206,7 +208,7 @@ fn changed(was: Booked, asked: Booked) -> Booked {
 
 fn Model.is_too_late(self, was: Booked, asked: Booked) -> Bool {
   is_fixed = asked.hour != was.hour or asked.price != was.price or asked.units < was.units
-  was.hour < @hour() or (was.hour == @hour() and is_fixed)
+  was.is_pulled or was.hour < @hour() or (was.hour == @hour() and is_fixed)
 }
 
 fn Model.faults_of_change(self, was: Booked, asked: Booked) -> List<Fault> {
@@ -287,6 +289,10 @@ fn Clients.new() -> Clients {
 }
 
 fn Clients.of(self, item: Item) -> TestClient { @sellers[Int(item.seller)] }
+
+fn Clients.pull(self, item: Item, hour: Int) -> Reply {
+  @operator.post("/sellers/{item.seller.name}/products/{item.sku}/sales/{written(hour)}/pull", "")
+}
 
 // Returns whether the request was accepted, which it has to be unless it has a fault.
 fn check_outcome(reply: Reply, faults: [Fault], success: Int = 200) -> Bool {
@@ -432,6 +438,21 @@ fn Model.cancel(edit self, clients: Clients, item: Item, hour: Int) {
   }
 }
 
+fn Model.pull(edit self, clients: Clients, item: Item, hour: Int) {
+  reply = clients.pull(item, hour)
+  if @find(item, hour) is some(at) and hour >= @forgotten[Int(item)] {
+    if check_outcome(reply, fault_if(hour < @hour(), "too_late")) {
+      @booked[at].is_pulled = true
+      check_sale(self, @booked[at], reply, "")
+      if hour > @hour() { _ = @booked.remove(at) }
+    }
+
+    compare_day(self, clients, hour)
+  } else {
+    expect reply.status() == 404
+  }
+}
+
 fn Model.settle(edit self, clients: Clients, item: Item, hour: Int, sold: Int) {
   report = json.object().put("sold", sold).finish()
   reply = clients.of(item).post("/products/{item.sku}/sales/{written(hour)}/result", report)
@@ -499,6 +520,7 @@ fn Model.set_clock_back(
     seller.post("{path}/sales/{written(hour)}/change", `{"quantity":1}`),
     seller.post("{path}/prices", `{"price":11}`),
     seller.post("{path}/stock", `{"change":1}`),
+    clients.pull(other, hour),
   ] {
     expect refused.status() == 503 and refused.text_at("error") == "clock_behind"
   }
@@ -536,6 +558,10 @@ fn take_step(edit model: Model, edit clients: Clients, action: Action) {
     :cancel(target) => {
       (item, hour) = model.sale_target(target)
       model.cancel(clients, item, hour)
+    }
+    :pull(target) => {
+      (item, hour) = model.sale_target(target)
+      model.pull(clients, item, hour)
     }
     :plan(item, when, price, is_half_past) => {
       minute = (model.season_start + when.hour) * 60 + if is_half_past { 30 } else { 0 }
@@ -622,6 +648,7 @@ fn check_sale(model: Model, sale: Booked, shown: Reply, path: Str) {
   expect view.at("lowest_price").int() == lowest
     and view.at("discount").int() == lowest - sale.price
   expect view.at("discount_percent").int() == (lowest - sale.price) * 100 / lowest
+  expect view.at("pulled").opt_bool() == if sale.is_pulled { true } else { none }
 }
 
 fn compare_product(model: Model, clients: Clients, item: Item) {
@@ -643,9 +670,9 @@ fn compare_product(model: Model, clients: Clients, item: Item) {
   for i, sale in sales { check_sale(model, sale, shown, "sales.{i}") }
 }
 
-// The reply has to list the unsettled sales of the hours from `from` up to `until`, and no others.
-fn check_deals(model: Model, shown: Reply, from: Int, until: Int) {
-  sales = model.booked.filter(sale => from <= sale.hour < until and sale.sold is none)
+// The reply has to list the unsettled sales among `booked`, and no others.
+fn check_deals(model: Model, shown: Reply, booked: [Booked]) {
+  sales = booked.filter(sale => sale.sold is none)
   expect shown.int_at("deals.size") == sales.size
   listed = List<Text>.filled_by(sales.size, i => {
     ["seller", "sku", "category", "starts"]
@@ -664,7 +691,8 @@ fn check_deals(model: Model, shown: Reply, from: Int, until: Int) {
 fn compare_day(model: Model, clients: Clients, hour: Int) {
   midnight = hour - (hour + 12) % 24
   date = written(midnight).first_bytes(10)
-  check_deals(model, clients.operator.get("/bookings/{date}"), midnight, midnight + 24)
+  booked = model.booked.filter(sale => midnight <= sale.hour < midnight + 24)
+  check_deals(model, clients.operator.get("/bookings/{date}"), booked)
 
   slots = json.parse(clients.sellers[0].get("/slots/{date}").body)
   for i in 0..24 {
@@ -727,7 +755,8 @@ fn play(look_back: LookBack, opening: [(Item, When, Price)], actions: [Action]) 
     for action in actions {
       take_step(edit model, edit clients, action)
       for item in Item.all { compare_product(model, clients, item) }
-      check_deals(model, anonymous().get("/deals"), model.hour(), model.hour() + 1)
+      running = model.booked.filter(sale => sale.hour == model.hour() and not sale.is_pulled)
+      check_deals(model, anonymous().get("/deals"), running)
     }
 
     for item in Item.all { compare_results(model, clients, item) }
@@ -865,6 +894,24 @@ test "the server agrees with the model as sales are changed under a changing pol
       (:atlas, :day, 8),
       (:rival_kite, :second, 9),
     ],
+    actions,
+  )
+}
+
+// Generated runs seldom pull a sale while it runs.
+test "the server agrees with the model after running sales are pulled" (
+  first: [Action; 6],
+  second: [Action; 6],
+) with scenarios {
+  set_time_limit(3m)
+  var actions: List<Action> = [:reprice_now(:kite, 10), :pass_time, :pull(:guess(:kite, :first))]
+  actions.extend(first)
+  actions.extend([:pass_time, :pull(:guess(:atlas, :second))])
+  actions.extend(second)
+  actions.extend([:pass_time, :settle_oldest(1)])
+  play(
+    :one_day,
+    [(:kite, :first, 9), (:novel, :first, 8), (:atlas, :second, 8), (:kite, :day, 7)],
     actions,
   )
 }
