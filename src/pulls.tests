@@ -1,4 +1,5 @@
 // Pulling a deal, through the real server.
+import tasks
 import server/scenarios { Reply, TestClient, anonymous }
 import ./scenes {
   add_product, add_seller, ask, at, change, pull, set_policy, with_field, with_market,
@@ -191,5 +192,50 @@ test "a pull that's sent as a dry run is refused" with scenarios {
     path = "/sellers/ayse/products/kite/sales/{at("03-10T20")}/pull"
     expect operator.post(path, `{"dry_run":true}`).status() == 400
     expect operator.post(path, `{}`).status() == 200
+  })
+}
+
+test "a pull that races with its seller's changes takes the deal down, and loses none of them"
+    with scenarios {
+  with_market((operator, ayse) => {
+    _ = ask(ayse, "kite", "03-01T13", 8_000, 4)
+    scenarios.wait(80m)
+    replies = simulate(only: [], () => tasks.map_index(3, i => match i {
+      0 => pull(operator, "03-01T13")
+      1 => change(ayse, "03-01T13", `{"quantity":5}`)
+      else => ayse.post("/products/kite/stock", `{"change":1}`)
+    }))
+
+    quantity = replies[0].int_at("quantity")
+    expect (quantity, replies[1].status()) is (4, 409) | (5, 200)
+    kite = ayse.get("/products/kite")
+    expect kite.int_at("stock") == 11 and kite.int_at("promised") == quantity
+    expect sellers(anonymous().get("/deals")).is_empty()
+  })
+}
+
+test "whatever fails, a confirmed pull lasts, and its retry spares a new booking" with scenarios {
+  with_market((operator, ayse) => {
+    _ = ask(ayse, "kite", "03-10T20", 8_000)
+    keyed = operator.with_header("idempotency-key", "pull")
+    reply = simulate(() => pull(keyed, "03-10T20"))
+    if reply.end is :status(200) { expect ayse.get("/products/kite").int_at("sales.size") == 0 }
+
+    expect pull(keyed, "03-10T20").status() == 200
+    expect ask(ayse, "kite", "03-10T20", 7_000).status() == 201
+    expect pull(keyed, "03-10T20").int_at("price") == 8_000
+    expect ayse.get("/products/kite").int_at("sales.0.price") == 7_000
+  })
+}
+
+test "a pull counts as the last change to a product, and pulling again doesn't" with scenarios {
+  with_market((operator, ayse) => {
+    _ = pull_running_sale(operator, ayse)
+    scenarios.wait(30m)
+    expect pull(operator, "03-01T13").status() == 200
+    scenarios.move_clock(-40m)
+    expect ayse.post("/products/kite/stock", `{"change":1}`).status() == 503
+    scenarios.wait(20m)
+    expect ayse.post("/products/kite/stock", `{"change":1}`).status() == 200
   })
 }

@@ -1,6 +1,6 @@
 // Runs the built server on a product that's at both of its quotas, and on the longest search for a
-// date, for a request and for a change, and checks that it all survives a kill. PROGRAM is the
-// server, and URL is its address.
+// date, for a request and for a change. It then pulls a sale, and checks that it all survives a
+// kill. PROGRAM is the server, and URL is its address.
 import exec
 import json
 import settings
@@ -92,8 +92,16 @@ fn main() {
   cut = seller.post(change_path, :json(`{"price":8997}`))
   if cut.json().at("affects").item(0).at("discount").int() != 1 { panic("the change is wrong") }
 
+  if seller.get("/products/kite").json().at("promised").int() != sales {
+    panic("a sale is missing")
+  }
+
+  pulling = Clock.monotonic()
+  _ = operator.post("/sellers/ayse/products/kite/sales/{time.format(soon)}/pull", :json(`{}`))
+  Console.print("A pull took {Clock.monotonic() - pulling}.")
+
   saved = seller.get("/products/kite")
-  if saved.json().at("promised").int() != sales { panic("a sale is missing") }
+  if saved.json().at("promised").int() != sales - 1 { panic("the pull didn't take just one sale") }
   _ = exec.stop(server, :kill, 0s)
   server = start()
   if seller.get("/products/kite").body != saved.body { panic("the product changed in a restart") }
