@@ -387,7 +387,7 @@ pub fn Book.forget_old(edit self, now: Moment) {
   claim @prices.has_no_repeats(now)
 
   claim every sale in old @sales { sale.is_settled or @sales.has(sale) }
-  claim every sale in @sales { (old @sales).has(sale) }
+  claim every sale in @sales { (old @sales).has(sale) and (old self).has_sale_in(sale.hour) }
   spec oldest = (old self).oldest_needed(now)
   claim every sale in old @sales { sale.hour < oldest or @sales.has(sale) }
   claim every moment: Moment {

@@ -12,7 +12,7 @@ import ./calendar { Hour, HoursOfDay }
 import ./deal { Quantity, Sale }
 import ./prices { Kurus }
 import ./product_routes { change_book }
-import ./state { database, Product, SaleResult, Sku, State, booking_adds_one }
+import ./state { database, Product, SaleResult, Sku, State, booking_adds_one, product_in }
 import ./views { Page, PageWanted, ResultView }
 
 pub fn add_routes(edit router: http.Router<Text>) {
@@ -181,7 +181,16 @@ pub fn change_sale(
   // `State.rules` compares with the saved book, which still has its old history.
   prove saved.sales.has(was)
   prove every each in saved.sales { each.hour != sale.hour or each == was }
-  prove every each in product.book.sales { each == sale or saved.sales.has(each) }
+  prove every each in product.book.sales { each == sale or (each != was and saved.sales.has(each)) }
+  prove every each in saved.sales {
+    each == was or each.is_settled or product.book.sales.has(each)
+  }
+
+  prove product.book.sales.has(sale)
+  prove every each in saved.sales {
+    each.is_settled or not product.book.sales.has(Sale { ..each, is_settled: true })
+  }
+
   access.save_product(edit state, viewer, sku, product)
   proof booking_adds_one(
     old state,
@@ -219,6 +228,17 @@ fn pull(
   // Otherwise a pull that's sent with `dry_run` would really be made.
   if not body.bytes.is_empty() { _ = fields.read() }
   database.write(request, caller, (state, tx) => {
+    // What's saved is the stored product with just the sale in the path pulled.
+    claim before access.save_product(stored, owner, saved_sku, saved) {
+      saved_sku == sku
+        and stored.products.row((owner.seller(), sku)) is some(row)
+        and product_in(row) is some(was)
+        and any named in was.book.sales {
+          calendar.hour_starting(starts) == named.hour
+            and saved.book.has_pulled(was.book, named, old tx.now)
+        }
+    }
+
     (viewer, seller) = access.puller_for(state, tx, name)
     var product = access.product(state, viewer, sku)
     sale = sale_starting(product.book, starts)

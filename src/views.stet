@@ -98,6 +98,7 @@ pub data DealView is Json {
 
 pub fn deal_view(seller_name: Str, sku: Str, product: Product, sale: Sale) -> DealView {
   proved require product.book.sales.has(sale)
+  claim (result.sale.value.pulled is not none) == sale.is_pulled
 
   DealView {
     seller: seller_name,
