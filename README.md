@@ -3,8 +3,8 @@
 An HTTP service that books marketplace sellers into one-hour featured sales. A sale has to undercut
 the lowest price that its product has in the look-back period before it, counting planned price
 changes and other booked sales. A request gets a booking, or else the highest price and the first
-date that would work. A booked sale can be changed without giving it up. NOTES.md has the choices
-that were made where SPEC.md is silent.
+date that would work. A booked sale can be changed without giving it up, and the operator can pull
+one. NOTES.md has the choices that were made where SPEC.md is silent.
 
 ## Running it
 
@@ -81,6 +81,7 @@ day in Turkey, as in 2027-03-10. Send an `idempotency-key` header to make a writ
 | Operator | `PUT /sellers/:name/password` | `password` | Replaces a seller's password, and ends their sessions |
 | Operator | `DELETE /sellers/:name` | | Removes a seller, with their products, sales and results |
 | Operator | `GET /bookings/:date` | | The day's unsettled sales |
+| Operator | `POST /sellers/:name/products/:sku/sales/:starts/pull` | | Takes one deal down |
 
 An optional setting of the policy or a category keeps its value if it's left out. A new category's
 least discount is then 0.
@@ -115,18 +116,32 @@ refusal that the real one would, or else 200 with the same body and `"dry_run": 
 Real or tried, an accepted one has `affects`: the product's other unsettled sales whose discount it
 alters, in order of time, each with `starts`, `discount_before` and `discount`.
 
+## Pulling a deal
+
+A pull answers with the deal as the day's bookings showed it, and `"pulled": true`. The seller may
+book the product again.
+- A sale that's still to come is gone, as if it had been canceled, and later sales are judged without
+  it.
+- A running sale leaves `GET /deals` at once, and any change to it gets `too_late`. It keeps its slot,
+  its units and its place in the daily limit. The product and the day's bookings show it with
+  `"pulled": true` until it's settled as usual. Pulling it again within its hour alters nothing.
+  **Its price still counts against later sales,** since shoppers were offered it. That's the open
+  question in NOTES.md.
+- A sale that has ended gets `too_late`.
+
 ## A wrong clock
 
 While the server's clock is behind the last change that was saved to any product, listing or changing
-a product, its stock, prices or sales gets 503 `clock_behind`, and saves nothing. So does a dry run.
-Reads, accounts and the operator's routes go on. It ends when the clock catches up, or when the
-operator accepts the clock as right by `POST /clock`, as they should once a fast clock has been
-corrected.
+a product, its stock, prices or sales gets 503 `clock_behind`, and saves nothing. So does a dry run
+or a pull. Reads, accounts and the operator's other routes go on. It ends when the clock catches up,
+or when the operator accepts the clock as right by `POST /clock`, as they should once a fast clock
+has been corrected.
 
 The service can't know the true time, so this can't catch:
 - **A clock that's set back, but not past the last change,** or one that has caught up with that
   change and is still slow. If no product has been saved since a deal began, the deal can then be
-  changed or canceled, and a price can be put into what is really the past.
+  changed, canceled or pulled as if it were still to come, and a price can be put into what is really
+  the past.
 - **A clock that's slow or has stopped,** without ever going back. It has the same effect.
 - **A fast clock, until it's corrected.** Deals run and can be settled early, products look older
   than they are, and a price that's set meanwhile is dated too late. If it's months fast, a product
@@ -151,9 +166,12 @@ Proved, for every history of prices and sales:
   is too new, or its seller is at the day's limit.
 - A change to a coming sale is judged in the same way without the old sale, and one that stays in
   its hour needs no slot. Once a sale has begun, a change is accepted just if the sale is still
-  running, only keeps or gains units, and has the stock.
+  running, hasn't been pulled, only keeps or gains units, and has the stock.
 - An accepted change leaves the hour, price and quantity that were asked for, and the product's other
   unsettled sales as they were. A refused one alters nothing.
+- A product lets a sale be pulled just if it hasn't ended. A coming one is then gone, a running one
+  is marked, and the stock, the regular prices and the other sales are as they were. The route saves
+  exactly that, for the sale in its path.
 - The sales that a request is found to affect are just the other unsettled ones whose discount it
   alters, in order of time, with their exact discounts before and after.
 - Forgetting a product's old history leaves no past price that merely repeats the one before it, so
@@ -174,23 +192,28 @@ Proved of the saved data, for every route and job. `State.rules` also checks eac
 - No product is listed or changed at an earlier time than the last one was, unless an operator has
   since moved that time back to what their clock showed. That only `POST /clock` does so is only
   tested.
-- An operator lists no product, and books or changes no sale.
+- An operator lists no product and books no sale, and changes a sale only by pulling it.
+- Only an operator marks a sale as pulled, and only while it runs. It then stays marked, and nothing
+  but settling alters it, even if the clock is set back.
 - A sale is booked or moved into an hour that's still to come, under the look-back period and the
   least discount that are in force. It takes those in force if its price rises too, and otherwise
   keeps its own.
 - Once a sale has begun, its hour, price and terms never change. Its quantity can only rise, and only
-  until it ends.
+  until it ends or is pulled.
 - No change loses, alters or makes up a past price that an unsettled or future sale could look back
   at, even by replacing the product whole. So a sale's discount stays fixed once it has begun.
 - Unless its seller is removed, an unsettled sale only leaves its hour before it begins, and a settled
-  one once it's 90 days old. The code that cancels a sale, the code that changes one and the code
-  that starts a product's history are each called by their own route alone.
+  one once it's 90 days old. The code that cancels a sale, changes one, pulls one or starts a
+  product's history is in each case called by its own route alone.
 - Settling a sale saves a record with its price, quantity and advertised discount, and takes at
   least what it sold out of stock. No record is saved in any other way, or edited. That it takes no
   more is only tested.
 - A product keeps its category, and a category is never removed. Products and results are only
   removed once their seller has been.
-- A seller changes only their own products and results.
+- A seller changes only their own products and results. All that an operator can do to someone
+  else's product is to drop coming sales and mark running ones as pulled.
+
+Proved of the list of running deals: it has none that's marked as pulled.
 
 Proved of the three routes that take `dry_run`: they tell the store to discard their edits if it's
 true, and don't otherwise.
