@@ -199,7 +199,7 @@ test "a pull that races with its seller's changes takes the deal down, and loses
     with scenarios {
   with_market((operator, ayse) => {
     _ = ask(ayse, "kite", "03-01T13", 8_000, 4)
-    scenarios.wait(80m)
+    scenarios.move_clock(80m)
     replies = simulate(only: [], () => tasks.map_index(3, i => match i {
       0 => pull(operator, "03-01T13")
       1 => change(ayse, "03-01T13", `{"quantity":5}`)
