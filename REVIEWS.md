@@ -1,0 +1,59 @@
+# Reviews
+
+## 2027-01-09, at 8f407f9
+
+Prices are in kuruş. "The kite" is ayse's, listed at 10,000 with 10 in stock, under the first policy.
+Cases with a date in March ran as scenes, from 12:00 on 1 March 2027. The rest ran on the built server.
+
+### Bugs
+1. **A `dry_run` on a DELETE is ignored, and the deletion is really made.**
+   - Input: book the kite for any coming hour. Then send `DELETE /products/kite/sales/:starts` with
+     the JSON body `{"dry_run": true}`.
+   - Right answer: 400, and the sale stays. NOTES.md says that `dry_run` gets 400 "on a route that
+     doesn't take it", and rule 17 that a dry run saves nothing. A pull and a change of stock do that.
+   - What it did: 200, and the sale was canceled, so a rival could take its slot.
+   - With the same body, the operator's `DELETE /sellers/:name` got 204 and **removed the seller and
+     their booking**, which can't be undone. `DELETE /products/kite/prices/:from` got 200 and withdrew
+     the price, and `POST /clock` got 204.
+2. **After a fast clock has been corrected, a sale can be booked that can never be settled.** This is
+   rare, since the clock has to be over 90 days fast.
+   - Input: book the kite for 13:00 on 10 March at 8,000 for 4 units. Put the clock a year ahead,
+     settle the sale with 0 sold, and add a unit of stock. Put the clock right, and accept it by
+     `POST /clock`. Book the same sale again, which gets 201. On 11 March, settle it with 2 sold.
+   - Right answer: the sale is settled and its stock is freed, or else the second booking was refused.
+     README.md says that a fast clock loses history, but not that it breaks sales that are booked later.
+   - What it did: a panic ("insert was given a key that already has a row") and 500 `unsure`, again
+     after a restart. Canceling and pulling get `too_late`, so the 4 units stay promised for good, and
+     the results still say that 0 were sold.
+
+### For the owner to decide
+Each of these was tried. All but the last two follow from what README.md or NOTES.md says.
+- **A sale that's pulled while it runs still holds down later ones, though the ticket says that it
+  shouldn't.** This is NOTES.md's open question. With the kite at 8,000 from 13:00 and pulled at 13:20,
+  9,000 the next day gets `price_too_high`, and a booked sale at 7,000 keeps a discount of 1,000 where
+  the ticket would give it 3,000. Doing as the ticket asks would overstate discounts, against SPEC.md.
+- **A new SKU wipes out the price history.** Just after the kite sold at 8,000, ayse listed it again
+  under the same name as `kite2` at 99,000, and booked it for 15:00 at 12,000. Shoppers saw 87% off.
+  `min_listed_days` would delay that, but starts at 0.
+- **The operator can act as any seller,** by resetting their password and signing in. That changed the
+  kite's stock, and would equally book a sale.
+- **A clock that's set back can erase a deal that shoppers saw.** With the 13:00 deal showing at 13:20
+  and the clock set back to 12:50, ayse canceled it. 9,000 the next day was then booked as 1,000 off.
+- **A product at 5,000 price changes can't take another** (`too_many_prices`). A seller who reprices
+  every 25 minutes gets there within the 90 days that are kept.
+- **A pulled deal still blocks a cut in the regular price for the rest of its hour.** After the pull at
+  13:20, a regular price of 7,900 gets `disqualifies_sale`, naming a deal that shoppers aren't shown.
+- **`?dry_run=true` in the address is ignored.** A price change and a pull were both really made.
+
+### What else was tried, with nothing found
+- Pulls with odd bodies, times in other offsets, fractions of a second, and the years 0 and 9999.
+- Sellers with Turkish letters, spaces and URL punctuation in their names, a name that's used again
+  after a removal, and a rival's page cursor and idempotency key.
+- 200 races of two pulls, a move and a cancellation. Exactly one won each time.
+- Retries after a kill. Retrying a booking doesn't bring back a pulled sale, and a running pull
+  outlasts a power cut.
+- Data that's cut short, damaged, missing, behind a link or opened twice. Damage and a second server
+  are refused at the start. A torn last write is dropped, and the log says so.
+- A product at both quotas, 10,000 products, and 48,000 sales in full hours. No read, search or pull
+  that was timed took over 30 ms, including a pull during a flood of searches. A kill during that
+  seller's removal still left the slots free.
