@@ -159,23 +159,24 @@ Proved, for every history of prices and sales:
 - Every confirmed sale is cheaper than each price on offer in its look-back period, by at least the
   discount that its terms ask for, and cheaper than the regular price during its own hour.
 - A product's unsettled sales never promise more than its stock.
-- A sale's advertised discount is exactly the lowest price in that period less its own. It's never
-  zero, and its percentage is never rounded up.
-- A product refuses a sale or a price change only if it breaks one of those rules, is out of time,
-  repeats an hour, or is over a quota. A sale is also refused if its hour has no room, its product
-  is too new, or its seller is at the day's limit.
+- A sale's advertised discount is exactly the lowest price in its look-back period less its own. It's
+  never zero, and its percentage is never rounded up.
+- A sale or a price change gets a refusal only if it breaks one of those rules, is too late or too far
+  ahead, or is over a quota. A sale also gets one if its product already has a sale in that hour or is
+  too new, the hour is full, or its seller is at the day's limit.
 - A change to a coming sale is judged in the same way without the old sale, and one that stays in
-  its hour needs no slot. Once a sale has begun, a change is accepted just if the sale is still
-  running, hasn't been pulled, only keeps or gains units, and has the stock.
+  its hour needs no slot. A running sale can keep or gain units, if there's the stock and it hasn't
+  been pulled. Every other change to a sale that has begun is refused.
 - An accepted change leaves the hour, price and quantity that were asked for, and the product's other
   unsettled sales as they were. A refused one alters nothing.
-- A product lets a sale be pulled just if it hasn't ended. A coming one is then gone, a running one
-  is marked, and the stock, the regular prices and the other sales are as they were. The route saves
-  exactly that, for the sale in its path.
-- The sales that a request is found to affect are just the other unsettled ones whose discount it
-  alters, in order of time, with their exact discounts before and after.
-- Forgetting a product's old history leaves no past price that merely repeats the one before it, so
-  those don't use up its quota.
+- A sale can be pulled until it ends, and not after. A coming one is then gone, a running one is
+  marked as pulled, and the stock, the regular prices and the other sales are as they were. A pull can
+  only touch the SKU and the hour that it names. That it finds the right seller, and is saved, is only
+  tested.
+- `affects` has exactly the product's other unsettled sales whose discount is altered, in order of
+  time, with their exact discounts before and after.
+- When a product forgets its old history, it also drops each past price that only repeated the one
+  before it, so those don't use up its quota.
 - The reason that's given for refusing a sale, a change to one, a price, a cancellation, a result or
   a change of stock is true. Its conflicting sale has the same hour, or really would be disqualified.
 - For a request, or a change to a coming sale, the highest price and the first date would be
@@ -183,17 +184,14 @@ Proved, for every history of prices and sales:
   be. If one is left out, there is none.
 
 Proved of the saved data, for every route and job. `State.rules` also checks each change as it runs:
-- No change takes an hour over the marketplace's or a category's limit. The count is proved to be
-  that of the products with a sale in the hour.
+- Nothing takes an hour's deals over the marketplace's or a category's limit. Lowering a limit leaves
+  the deals that are already booked.
 - No sale is booked or moved if its product is too new, or if that takes its seller over the day's
-  limit, under the policy in force. The count is proved to be that of the seller's saved sales in the
-  day's 24 hours, settled or not. Once a product's listing is in the past, no change to it alters
-  which coming hours it's too new for.
-- No product is listed or changed at an earlier time than the last one was, unless an operator has
-  since moved that time back to what their clock showed. That only `POST /clock` does so is only
-  tested.
-- An operator lists no product and books no sale, and changes a sale only by pulling it.
-- Only an operator marks a sale as pulled, and only while it runs. It then stays marked, and nothing
+  limit, under the policy in force. All of the seller's saved sales that day count, settled or not.
+  Once a product's listing is in the past, no change makes it older or newer for a coming sale.
+- No product is listed or changed at an earlier time than the last one was, unless the operator has
+  since accepted the server's clock. That `POST /clock` is the only way to accept it is only tested.
+- Only the operator marks a sale as pulled, and only while it runs. It then stays marked, and nothing
   but settling alters it, even if the clock is set back.
 - A sale is booked or moved into an hour that's still to come, under the look-back period and the
   least discount that are in force. It takes those in force if its price rises too, and otherwise
@@ -202,33 +200,36 @@ Proved of the saved data, for every route and job. `State.rules` also checks eac
   until it ends or is pulled.
 - No change loses, alters or makes up a past price that an unsettled or future sale could look back
   at, even by replacing the product whole. So a sale's discount stays fixed once it has begun.
-- Unless its seller is removed, an unsettled sale only leaves its hour before it begins, and a settled
-  one once it's 90 days old. The code that cancels a sale, changes one, pulls one or starts a
-  product's history is in each case called by its own route alone.
+- A sale that has begun is kept until it's settled and 90 days old, unless its seller is removed.
+  The code that cancels, changes or pulls a sale, or lists a product, is called by its own route alone.
 - Settling a sale saves a record with its price, quantity and advertised discount, and takes at
   least what it sold out of stock. No record is saved in any other way, or edited. That it takes no
   more is only tested.
 - A product keeps its category, and a category is never removed. Products and results are only
   removed once their seller has been.
-- A seller changes only their own products and results. All that an operator can do to someone
-  else's product is to drop coming sales and mark running ones as pulled.
+- A seller changes only their own products and results.
+- The operator's account lists no product and books no sale, and can change a seller's product only
+  by pulling its sales. But the operator can also remove a seller with all that they have, or reset
+  their password and sign in as them.
 
-Proved of the list of running deals: it has none that's marked as pulled.
+Proved of the list of running deals: it has none that's marked as pulled. Building that list from
+the saved sales is only tested.
 
-Proved of the three routes that take `dry_run`: they tell the store to discard their edits if it's
-true, and don't otherwise.
+Proved of a request for a sale, a change to one and a new regular price: the store is told to discard
+a dry run, and not a real one.
 
 Proved about privacy:
-- A seller can't read another's product names, prices, quantities, stock or results, apart from the
-  lists of running deals and of bookings. That no route shows a rival's SKUs, or which of them has
-  which hour, is only tested.
+- A seller can't read another's product names, prices, quantities, stock or results. The proof leaves
+  out the running deals, which are public, and the day's bookings and a pull's reply. That only the
+  operator gets those two is only tested, and so is that no other route shows a rival's SKUs or hours.
 - The product that a seller looks up, and the reply to their request for a sale or a change to one,
   depend on nothing of a rival's but the number of slots that are taken in each hour and category.
   The exception is `clock_behind`, which goes by the last change to anyone's product, and so shows
   when that was.
 
 Where the proofs stop:
-- They only know the prices that a seller has sent under that SKU, since it was listed.
+- They only know the prices that a seller has sent under that SKU, since it was listed. The same
+  goods under a new SKU have no history.
 - "Past", "begun", "too new" and "90 days old" go by the server's clock. "A wrong clock", above, says
   when that can mislead them.
 - They trust the store and its indexes, and that sign-in finds the right seller. They don't rule out
