@@ -115,3 +115,75 @@ test "a dry run writes nothing, so it can't tell that the disk has filled up" wi
     expect ayse.post("/products/kite/sales", sale("03-10T20", 8_000)).status() == 507
   })
 }
+
+const dry_run = `{"dry_run":true}`
+
+test "a write that takes no body refuses a dry run" with scenarios {
+  with_market((operator, ayse) => {
+    _ = ask(ayse, "kite", "03-10T20", 8_000, 4)
+    _ = scenes.plan_price(ayse, "kite", "03-20T00", 11_000)
+    kite = ayse.get("/products/kite").body
+    sale_path = "/products/kite/sales/{at("03-10T20")}"
+    price_path = "/products/kite/prices/{at("03-20T00")}"
+    tried = each(
+      ayse.new_request("DELETE", sale_path, dry_run),
+      ayse.new_request("DELETE", price_path, dry_run),
+      ayse.new_request("POST", "/logout", dry_run),
+      operator.new_request("DELETE", "/sellers/ayse", dry_run),
+    )
+
+    expect tried.send().status() == 400
+    expect ayse.get("/products/kite").body == kite
+    expect ayse.call("DELETE", sale_path, `{}`).status() == 200
+    expect ayse.delete(price_path).status() == 200
+  })
+}
+
+test "a dry run doesn't accept the clock" with scenarios {
+  with_market((operator, ayse) => {
+    scenarios.move_clock(-1h)
+    expect operator.post("/clock", dry_run).status() == 400
+    refused = ayse.post("/products/kite/stock", `{"change":1}`)
+    expect refused.status() == 503 and refused.text_at("error") == "clock_behind"
+  })
+}
+
+test "a dry run signs nobody in" with scenarios {
+  with_market((_, _) => {
+    (login, form) =
+      (`{"name":"ayse","password":"ayse password"}`, "name=ayse&password=ayse+password")
+    shopper = scenarios.anonymous()
+    for field in ["dry_run", "hours", "remember_me"] {
+      status = if field == "remember_me" { 200 } else { 400 }
+      for value in ["true", "false", "null"] {
+        expect shopper.post("/login", with_field(login, field, value), each(:json, :form)).status()
+          == status
+      }
+
+      expect shopper.post("/login", "{form}&{field}=true", each(:form, :text)).status() == status
+    }
+  })
+}
+
+test "a dry_run in the address is refused, and not taken as real" with scenarios {
+  with_market((operator, ayse) => {
+    _ = ask(ayse, "kite", "03-10T20", 8_000)
+    kite = ayse.get("/products/kite").body
+    booked = "products/kite/sales/{at("03-10T20")}"
+    tried = each(
+      ayse.new_request("POST", "/products/kite/sales?dry_run=true", sale("03-17T20", 7_000)),
+      ayse.new_request("POST", "/{booked}/change?dry_run=true", `{"price":7500}`),
+      ayse.new_request("POST", "/products/kite/prices?dry_run=true", `{"price":9500}`),
+      ayse.new_request("POST", "/products/kite/prices?dry_run=false", `{"price":9500}`),
+      ayse.new_request("DELETE", "/{booked}?dry_run=true", ""),
+      operator.new_request("POST", "/sellers/ayse/{booked}/pull?dry_run=true", ""),
+    )
+
+    expect tried.send().status() == 400
+    expect ayse.get("/products/kite").body == kite
+
+    cut = try_out(ayse, "prices", `{"price":9500}`)
+    expect cut.status() == 200 and affects(cut) == [(at("03-10T20"), 2_000, 1_500)]
+    expect ayse.get("/products/kite").body == kite
+  })
+}
