@@ -1,0 +1,132 @@
+// What has to hold of every route that writes, including any that's added later.
+import server/scenarios { Call, TestClient, anonymous, stored_rows }
+import ./scenes { ask, at, plan_price, with_field, with_market }
+
+// A request that would be accepted. `route` is its method and its pattern.
+data Write { by: TestClient, route: Text, body: Text = "", takes_dry_run: Bool = false }
+
+// Only a sale's result is for the one that has ended.
+fn Write.call(self, query: Str = "", body: Str? = none) -> Call {
+  (method, rest) = @route.cut(' ')
+  pattern = rest else panic("a route has a path")
+  path = pattern
+    .replace(":name", "ayse")
+    .replace(":sku", "kite")
+    .replace(":from", at("03-20T00"))
+    .replace(":starts", at(if pattern.ends_with("/result") { "03-01T13" } else { "03-10T20" }))
+  @by.new_request(method, path + query, body else @body)
+}
+
+fn Write.call_with_field(self, name: Str, value: Str) -> Call {
+  @call(
+    body: if @body.is_empty() { "\{\"{name}\":{value}}" } else { with_field(@body, name, value) }
+  )
+}
+
+fn writes(operator: TestClient, ayse: TestClient) -> List<Write> {
+  sale = `{"starts":"2027-03-17T20:00:00+03:00","price":7000,"quantity":1}`
+  ball = `{"sku":"ball","name":"Top","category":"toys","price":1,"stock":1}`
+  passwords = `{"password":"ayse password","new_password":"only mine now"}`
+  [
+    Write {
+      by: anonymous(),
+      route: "POST /login",
+      body: `{"name":"ayse","password":"ayse password"}`,
+    },
+    Write { by: ayse, route: "POST /logout" },
+    Write { by: ayse, route: "PUT /password", body: passwords },
+    Write { by: ayse, route: "POST /products", body: ball },
+    Write { by: ayse, route: "POST /products/:sku/stock", body: `{"change":1}` },
+    Write {
+      by: ayse,
+      route: "POST /products/:sku/prices",
+      body: `{"price":9500}`,
+      takes_dry_run: true,
+    },
+    Write { by: ayse, route: "DELETE /products/:sku/prices/:from" },
+    Write { by: ayse, route: "POST /products/:sku/sales", body: sale, takes_dry_run: true },
+    Write {
+      by: ayse,
+      route: "POST /products/:sku/sales/:starts/change",
+      body: `{"price":7500}`,
+      takes_dry_run: true,
+    },
+    Write { by: ayse, route: "DELETE /products/:sku/sales/:starts" },
+    Write { by: ayse, route: "POST /products/:sku/sales/:starts/result", body: `{"sold":1}` },
+    Write { by: operator, route: "PUT /policy", body: `{"look_back_days":7,"deals_per_hour":3}` },
+    Write { by: operator, route: "PUT /categories/:name", body: `{"deals_per_hour":1}` },
+    Write { by: operator, route: "POST /clock" },
+    Write {
+      by: operator,
+      route: "POST /sellers",
+      body: `{"name":"cem","password":"cem password"}`,
+    },
+    Write {
+      by: operator,
+      route: "PUT /sellers/:name/password",
+      body: `{"password":"a fresh start"}`,
+    },
+    Write { by: operator, route: "DELETE /sellers/:name" },
+    Write { by: operator, route: "POST /sellers/:name/products/:sku/sales/:starts/pull" },
+  ]
+}
+
+// Runs `scene` on each write, and then checks that the write itself works.
+fn with_each_write(scene: fn(Write)) {
+  with_market((operator, ayse) => {
+    _ = ask(ayse, "kite", "03-01T13", 9_000)
+    _ = ask(ayse, "kite", "03-10T20", 8_000)
+    _ = plan_price(ayse, "kite", "03-20T00", 11_000)
+    scenarios.move_clock(2h)
+    all = writes(operator, ayse)
+    write = all[each(0..all.size)]
+    scene(write)
+    expect write.call().send().status() is 200..=204
+  })
+}
+
+// The status of a call that has to save nothing.
+fn status_of_trying(call: Call) -> Int {
+  saved = stored_rows()
+  reply = call.send()
+  expect stored_rows() == saved
+  reply.status()
+}
+
+test "the list of writes has every route that isn't a read" with scenarios {
+  with_market((operator, ayse) => {
+    served = scenarios.served_routes().filter(route => route.0 != "GET")
+    expect served.map(route => "{route.0} {route.1}").sorted()
+      == writes(operator, ayse).map(write => write.route).sorted()
+  })
+}
+
+test "a dry run in the body saves nothing, and is refused by a write that doesn't take it"
+    with scenarios {
+  with_each_write(write => {
+    for name in ["dry_run", `dry\u005frun`] {
+      status = status_of_trying(write.call_with_field(name, "true"))
+      expect status == if write.takes_dry_run { 200 } else { 400 }
+    }
+  })
+}
+
+test "every write refuses a dry_run in its address" with scenarios {
+  with_each_write(write => {
+    for field in ["dry_run=true", "dry_run=false", "dry_run=", "dry_run", "dry%5Frun=%zz"] {
+      for query in ["?{field}", "?a=%zz&{field}&b"] {
+        expect status_of_trying(write.call(query)) == 400
+      }
+    }
+  })
+}
+
+test "a write that takes no body accepts only an empty one or \{}" with scenarios {
+  with_each_write(write => if write.body.is_empty() {
+    for body in [`{"a":1}`, "[]", "null", "true", " ", "dry_run=true"] {
+      for body_type in scenarios.BodyType.all.first_items(3) {
+        expect status_of_trying(Call { ..write.call(body: body), body_type }) == 400
+      }
+    }
+  })
+}
