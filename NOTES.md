@@ -31,7 +31,8 @@
 15. A change leaves me with exactly the sale that I asked for, or exactly the one that I had. Nothing
     else alters a sale's hour, price, quantity or terms.
 16. Once a sale has begun, only its quantity can change, and only upward until it ends or is pulled.
-17. A dry run saves nothing, and answers as the real request would.
+17. A write that's sent with `"dry_run": true`, or with `dry_run` in its address, changes nothing, on
+    any route. A dry run that's taken answers as the real request would.
 18. Every rule for a booking, and for a refusal's reason and offers, holds for a change too, as if the
     old sale were gone. The exceptions are that a sale that stays in its hour keeps its slot, that
     it may keep its terms (9), and that one that has begun follows 16 and gets no offers.
@@ -57,10 +58,12 @@
 - A sale that was pulled while it ran has begun, even if the clock is set back to before its hour.
   Changing or canceling it then gets `too_late`, and pulling it again gets 200.
 - Pulling a settled sale that its product has forgotten gets 404.
-- A pull's body may be empty or `{}`. One with any field gets 400.
 - A dry run doesn't use up its `idempotency-key`. It writes nothing, so it may get 200 where the real
   request would then find the disk full or broken.
-- A null `dry_run` or `hours` gets 400, and so does either one on a route that doesn't take it.
+- A null `dry_run` or `hours` gets 400, and so does either one on a route that doesn't take it. Signing
+  in ignores any other field that it doesn't know.
+- `dry_run` is in an address if it's the name of a parameter of the query, so a SKU can still be
+  called that. A caller who'd get 401 or 403 gets that first, and a read ignores it.
 - A product counts as listed at its oldest saved price. One that has forgotten its first price is
   over 90 days old by that count too.
 - A seller's limit counts their running, ended, settled and coming sales that begin on one day in

@@ -83,6 +83,8 @@ day in Turkey, as in 2027-03-10. Send an `idempotency-key` header to make a writ
 | Operator | `GET /bookings/:date` | | The day's unsettled sales |
 | Operator | `POST /sellers/:name/products/:sku/sales/:starts/pull` | | Takes one deal down |
 
+A write that takes no body accepts only an empty one or `{}`, and gives 400 for any other.
+
 An optional setting of the policy or a category keeps its value if it's left out. A new category's
 least discount is then 0.
 
@@ -111,7 +113,9 @@ were gone, except that:
   `too_late` with no offers.
 
 With `"dry_run": true`, a request, a change or a regular price saves and holds nothing. It gets the
-refusal that the real one would, or else 200 with the same body and `"dry_run": true`.
+refusal that the real one would, or else 200 with the same body and `"dry_run": true`. Any
+other write that's sent that field gets 400, and so does every write with `dry_run` in its address,
+whatever the value.
 
 Real or tried, an accepted one has `affects`: the product's other unsettled sales whose discount it
 alters, in order of time, each with `starts`, `discount_before` and `discount`.
@@ -245,6 +249,8 @@ Only tested:
   clock that's set back.
 - That a dry run gets the real request's answer, which the model's runs check for each sale, change
   and planned price. Also `available`, and that a sale that has begun gets no offers.
+- That a write with `dry_run` in its body or its address saves nothing. The test tries every route
+  that the server has.
 - That `clock_behind` outlasts a restart, that settings which are left out are kept, and resetting a
   password.
 - The lists of running deals, bookings, free slots and results, which the model also covers. Reading

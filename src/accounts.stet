@@ -7,6 +7,7 @@ import server/http { Anyone, NoLimit, Request, Response, SignedIn, Staff }
 import server/members
 import server/verbs { Verbs }
 import ./state { database, State }
+import ./writes { NoBody }
 
 pub fn add_routes(edit router: http.Router<Text>) {
   router.write("POST /logout", log_out)
@@ -52,7 +53,7 @@ fn reset_password(
   })
 }
 
-fn remove_seller(caller: Staff<Text>, request: Request, name: Str) -> Response {
+fn remove_seller(caller: Staff<Text>, request: Request, name: Str, _: NoBody) -> Response {
   database.write(request, caller, (_, tx) => {
     seller = error.found(tx.members.any_by_name(name))
     members.remove_account(edit tx, seller.id, members.as_staff(caller), database)
@@ -62,10 +63,16 @@ fn remove_seller(caller: Staff<Text>, request: Request, name: Str) -> Response {
 
 // server/members limits this itself.
 fn log_in(_: Anyone<NoLimit>, request: Request) -> Response {
-  members.log_in_by_name(request, database)
+  // This reads a form too, and skips any field that it doesn't know.
+  login = members.login_in(request, "name")
+  if writes.body_has(request, "dry_run") or writes.body_has(request, "hours") {
+    fail error.bad_request("Signing in takes no dry_run or hours.")
+  }
+
+  members.log_in(request, login, database, (_, member) => member.to_response())
 }
 
-fn log_out(caller: SignedIn<Text>, request: Request) -> Response {
+fn log_out(caller: SignedIn<Text>, request: Request, _: NoBody) -> Response {
   members.log_out(request, caller, database)
 }
 

@@ -150,18 +150,29 @@ test "a dry run doesn't accept the clock" with scenarios {
 
 test "a dry run signs nobody in" with scenarios {
   with_market((_, _) => {
-    (login, form) =
-      (`{"name":"ayse","password":"ayse password"}`, "name=ayse&password=ayse+password")
+    (field, value) = (each("dry_run", "hours", "remember_me"), each("true", "false", "null"))
+    as_json = with_field(`{"name":"ayse","password":"ayse password"}`, field, value)
+    as_form = "name=ayse&password=ayse+password&{field}={value}"
     shopper = scenarios.anonymous()
-    for field in ["dry_run", "hours", "remember_me"] {
-      status = if field == "remember_me" { 200 } else { 400 }
-      for value in ["true", "false", "null"] {
-        expect shopper.post("/login", with_field(login, field, value), each(:json, :form)).status()
-          == status
-      }
+    reply = each(
+      shopper.post("/login", as_json),
+      shopper.post("/login", as_json, :form),
+      shopper.post("/login", as_form, :form),
+      shopper.post("/login", as_form, :text),
+    )
 
-      expect shopper.post("/login", "{form}&{field}=true", each(:form, :text)).status() == status
-    }
+    expect reply.status() == if field == "remember_me" { 200 } else { 400 }
+  })
+}
+
+test "a dry run in a multipart form signs nobody in" with scenarios {
+  with_market((_, _) => {
+    shopper = scenarios.anonymous().with_header("content-type", "multipart/form-data; boundary=x")
+    parts = [("name", "ayse"), ("password", "ayse password"), ("dry_run", "true")].map(
+      ((name, value)) => "--x\r\nContent-Disposition: form-data; name=\"{name}\"\r\n\r\n{value}\r\n"
+    )
+    expect shopper.post("/login", parts.join("") + "--x--\r\n").status() == 400
+    expect shopper.post("/login", parts[..2].join("") + "--x--\r\n").status() == 200
   })
 }
 
@@ -185,5 +196,15 @@ test "a dry_run in the address is refused, and not taken as real" with scenarios
     cut = try_out(ayse, "prices", `{"price":9500}`)
     expect cut.status() == 200 and affects(cut) == [(at("03-10T20"), 2_000, 1_500)]
     expect ayse.get("/products/kite").body == kite
+  })
+}
+
+test "only a write's own dry_run is refused, and only once its caller is known" with scenarios {
+  with_market((_, ayse) => {
+    expect ayse.get("/products/kite?dry_run=true").status() == 200
+    expect scenes.add_product(ayse, "dry_run").status() == 201
+    expect ayse.post("/products/dry_run/stock?note=dry_run", `{"change":1}`).status() == 200
+    expect scenarios.anonymous().post("/clock?dry_run=true", "").status() == 401
+    expect ayse.post("/clock?dry_run=true", "").status() == 403
   })
 }

@@ -20,6 +20,7 @@ import ./privacy
 import ./product_routes
 import ./sale_routes
 import ./state { database, operator_role }
+import ./writes
 
 // A product's prices and plans can only be read for its seller. The exceptions are its running
 // deal, which anyone may see, and its other bookings, which the operator may see and pull.
@@ -80,6 +81,7 @@ fn main() {
         http.coded_errors,
         add_routes,
         store: database.upkeep(),
+        order: writes.NoDryRunInAddress {},
       )
     })
   }

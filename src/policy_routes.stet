@@ -7,6 +7,7 @@ import ./policy {
   Category, CategoryName, DailyDeals, DealCount, ListedDays, LookBackDays, Percent, Policy,
 }
 import ./state { database }
+import ./writes { NoBody }
 
 pub fn add_routes(edit router: http.Router<Text>) {
   router.read("GET /policy", show_policy)
@@ -79,7 +80,7 @@ fn put_category(
 }
 
 // The clock was fast when a product was last saved, and is right now.
-fn accept_clock(caller: Staff<Text>, request: Request) -> Response {
+fn accept_clock(caller: Staff<Text>, request: Request, _: NoBody) -> Response {
   database.write(request, caller, (state, tx) => {
     state.last_saved = min(state.last_saved, tx.now)
     http.empty(204)

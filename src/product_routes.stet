@@ -12,6 +12,7 @@ import ./prices { Change, Kurus }
 import ./refusal { Refusal }
 import ./state { database, Product, ProductName, Sku }
 import ./views { ProductView, product_view }
+import ./writes { NoBody }
 
 pub fn add_routes(edit router: http.Router<Text>) {
   router.write("POST /products", create)
@@ -118,6 +119,7 @@ fn withdraw_price(
   request: Request,
   sku: Sku,
   from: time.Timestamp,
+  _: NoBody,
 ) -> Response {
   change_book(caller, request, sku, (book, now) => {
     if not book.prices.changes.any(change => change.from == from.moment()) {

@@ -14,6 +14,7 @@ import ./prices { Kurus }
 import ./product_routes { change_book }
 import ./state { database, Product, SaleResult, Sku, State, booking_adds_one, product_in }
 import ./views { Page, PageWanted, ResultView }
+import ./writes { NoBody }
 
 pub fn add_routes(edit router: http.Router<Text>) {
   router.write("POST /products/:sku/sales", request_sale)
@@ -203,7 +204,13 @@ pub fn change_sale(
   views.accepted(200, views.sale_view(product.book, sale), before, product.book, is_dry_run)
 }
 
-fn cancel(caller: SignedIn<Text>, request: Request, sku: Sku, starts: time.Timestamp) -> Response {
+fn cancel(
+  caller: SignedIn<Text>,
+  request: Request,
+  sku: Sku,
+  starts: time.Timestamp,
+  _: NoBody,
+) -> Response {
   change_book(
     caller,
     request,
@@ -211,8 +218,6 @@ fn cancel(caller: SignedIn<Text>, request: Request, sku: Sku, starts: time.Times
     (book, now) => book.cancel_sale(sale_starting(book, starts).hour, now),
   )
 }
-
-data NoFields is Json {}
 
 // Unlike a seller's changes, it doesn't forget old history, since it has to leave prices as they
 // are.
@@ -222,11 +227,8 @@ fn pull(
   name: Str,
   sku: Sku,
   starts: time.Timestamp,
-  body: http.Body,
-  fields: http.Later<NoFields>,
+  _: NoBody,
 ) -> Response {
-  // Otherwise a pull that's sent with `dry_run` would really be made.
-  if not body.bytes.is_empty() { _ = fields.read() }
   database.write(request, caller, (state, tx) => {
     // What's saved is the stored product with just the sale in the path pulled.
     claim before access.save_product(stored, owner, saved_sku, saved) {
