@@ -94,3 +94,94 @@ test "a deal opens on a disk that's full or failing" with scenarios {
     expect shown(anonymous().get("/deals")) == [(8_000, 2_000)]
   })
 }
+
+type Change = cancel | pull | cut | rise | move | reprice | withdraw | add_units | book_other
+
+fn Change.call(self, operator: TestClient, ayse: TestClient) -> Call {
+  change = "/{sale_path()}/change"
+  sale = `{"starts":"2027-03-01T13:00:00+03:00","price":9000,"quantity":1}`
+  match self {
+    :cancel => ayse.new_request("DELETE", "/{sale_path()}", "")
+    :pull => operator.new_request("POST", "/sellers/ayse/{sale_path()}/pull", "")
+    :cut => ayse.new_request("POST", change, `{"price":7000}`)
+    :rise => ayse.new_request("POST", change, `{"price":8050}`)
+    :move => ayse.new_request("POST", change, `{"starts":"2027-03-05T13:00:00+03:00"}`)
+    :reprice => ayse.new_request("POST", "/products/kite/prices", `{"price":8100}`)
+    :withdraw => ayse.new_request("DELETE", "/products/kite/prices/2027-03-01T12:59:59.9+03:00", "")
+    :add_units => ayse.new_request("POST", change, `{"quantity":5}`)
+    :book_other => ayse.new_request("POST", "/products/ball/sales", sale)
+  }
+}
+
+// The harm that must never happen: what a shopper was shown isn't what the date book has.
+fn check_stands(operator: TestClient, ayse: TestClient, deals: Reply) {
+  booked = operator.get("/bookings/2027-03-01")
+  for i, (price, discount) in shown(deals) {
+    sku = deals.text_at("deals.{i}.sku")
+    kept = shown(booked).find((price, discount))
+    expect kept is some(at) and booked.text_at("deals.{at}.sku") == sku
+    expect ask(ayse, sku, "03-02T13", price).text_at("error") == "price_too_high"
+  }
+}
+
+// The two longest outlast a request's time limit, so a write is answered before it's saved.
+table Disk   | sync: Duration {
+  quick      | 20ms
+  slow       | 2s
+  very_slow  | 40s
+  near_stuck | 10m
+}
+
+// Milliseconds after the scene begins, which is a second before 13:00.
+type Delay = Int where 0 <= it <= 3_000
+
+test "a deal that shoppers have been shown stands, however slow the disk is" (
+  disk: Disk,
+  changes: [(Change, Delay); 3],
+  looks: [Delay; 3],
+) with scenarios {
+  with_deal((operator, ayse) => {
+    _ = scenes.add_product(ayse, "ball")
+    plan = `{"price":9000,"from":"2027-03-01T12:59:59.9+03:00"}`
+    expect ayse.post("/products/kite/prices", plan).status() == 200
+    set_disk_fault(:slow(disk.sync), optional: true)
+    move_clock_to(-1s)
+    (_, seen) = tasks.all(
+      () => tasks.map(changes, ((change, delay)) => {
+        scenarios.wait(1ms * delay / 2)
+        change.call(operator, ayse).send()
+      }),
+      () => tasks.map_index(6, i => {
+        scenarios.wait(1ms * looks[i % 3] + if i < 3 { 0s } else { disk.sync * 9 / 10 })
+        anonymous().get("/deals")
+      }),
+    )
+
+    set_disk_fault(:ok)
+    scenarios.wait(disk.sync * 2)
+    for deals in seen {
+      // A shopper is only kept waiting past a request's time limit if a save takes that long.
+      if disk.sync < 30s or deals.end is :status(200) { check_stands(operator, ayse, deals) }
+    }
+  })
+}
+
+test "whatever fails as a deal opens, one that shoppers have been shown stands" with scenarios {
+  with_deal((operator, ayse) => {
+    change = each(Change.cancel, Change.reprice).call(operator, ayse)
+    move_clock_to(-20ms)
+    (_, deals) = simulate(
+      except: [:clock_jump],
+      () => tasks.all(
+        () => change.send(),
+        () => {
+          scenarios.wait(25ms)
+          anonymous().get("/deals")
+        },
+      ),
+    )
+
+    if deals.end is :status(200) { check_stands(operator, ayse, deals) }
+    check_stands(operator, ayse, anonymous().get("/deals"))
+  })
+}
