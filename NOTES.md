@@ -40,6 +40,8 @@
 20. Only the operator can pull a sale, and they have no other way to change a seller's products.
 21. A pull leaves the product's stock and regular prices as they were, and every other sale's hour,
     price and quantity.
+22. Under a right clock, once shoppers have been shown a deal, its price and discount never change,
+    and later sales must undercut it, however slow the disk is.
 
 ## Other rules
 - A look-back period ends as its sale begins. A price counts if it's in force at any moment of it,
@@ -47,6 +49,9 @@
 - To undercut a price is to be at least one kuruş below it.
 - Until a sale begins, its discount can shrink or grow with the prices and sales before it. A booking
   guarantees the hour, the price and the stock.
+- A change is judged by the time at which it gets its turn to be saved, however long the save takes.
+  As an hour begins, `GET /deals` waits for the saves that are under way, and gets 504 after 30
+  seconds of that. It doesn't wait for later ones, and no other read waits.
 - Lowering a limit on deals, or raising the least time on the list, cancels no sale, and only stops
   new ones and moves.
 - A change goes by its values, and not by which were sent. So a `starts` that's the sale's own hour

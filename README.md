@@ -133,6 +133,12 @@ book the product again.
   question in NOTES.md.
 - A sale that has ended gets `too_late`.
 
+## A slow disk
+
+A change that gets its turn just before a sale begins may still be being saved just after. So as each
+hour begins, `GET /deals` waits until the saves that are under way have ended, and shoppers see only
+their result. It still answers on a disk that's full or has failed.
+
 ## A wrong clock
 
 While the server's clock is behind the last change that was saved to any product, listing or changing
@@ -216,8 +222,9 @@ Proved of the saved data, for every route and job. `State.rules` also checks eac
   by pulling its sales. But the operator can also remove a seller with all that they have, or reset
   their password and sign in as them.
 
-Proved of the list of running deals: it has none that's marked as pulled. Building that list from
-the saved sales is only tested.
+Proved of the list of running deals: it has none that's marked as pulled, and it's only built after
+the wait for its hour to open. Building it from the saved sales is only tested, and so is that the wait
+outlasts every change from before the hour, with a disk that takes up to ten minutes to save.
 
 Proved of a request for a sale, a change to one and a new regular price: the store is told to discard
 a dry run, and not a real one.

@@ -6,6 +6,7 @@ import server/http { Anyone, Request, SignedIn, Staff }
 import server/verbs { Verbs }
 import ./access
 import ./calendar { Hour, hour_of, hour_text, hours_of }
+import ./opening
 import ./policy { max_look_back_days }
 import ./state { database, State }
 import ./views { DealView }
@@ -14,12 +15,14 @@ pub fn add_routes(edit router: http.Router<Text>) {
   router.read("GET /deals", list_running)
   router.read("GET /slots/:date", list_free)
   router.read("GET /bookings/:date", list_booked)
+  router.background(opening.open_each_hour)
 }
 
 data Deals is Json { deals: List<DealView> }
 
 fn list_running(_: Anyone, request: Request) -> Deals {
-  (now, sellers) = (Clock.now(), database.members())
+  now = opening.now_when_open()
+  sellers = database.members()
   database.read(request, state => Deals { deals: access.running_deals(state, sellers, now) })
 }
 

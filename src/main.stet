@@ -15,6 +15,7 @@ import ./accounts
 import ./book
 import ./deal_routes
 import ./exactness
+import ./opening
 import ./policy_routes
 import ./privacy
 import ./product_routes
@@ -35,6 +36,9 @@ claim never uses private_rows.read_as except [
 
 // Given a later time, it would show any route the deals that are still to come.
 claim never uses access.running_deals except [deal_routes.list_running]
+
+// Only once the changes from before an hour have been saved does it know that hour's deals.
+claim before access.running_deals(_, _, now) { opening.now_when_open returned now }
 
 // It would show any of the operator's routes a seller's stock and planned prices.
 claim never uses access.puller_for except [sale_routes.pull]
@@ -70,7 +74,7 @@ fn main() {
 
   // Check the settings first, since opening the data may upgrade it, and that can't be undone.
   http_config.validate(host)
-  with saved_state.Store = database.open() {
+  with saved_state.Store = database.open(), opening.OpenHour = opening.LastOpened() {
     members.add_admin_from_env("OPERATOR_NAME", "OPERATOR_PASSWORD", database, role: operator_role)
     cores.each(config.core_count(port), _ => {
       http.serve(

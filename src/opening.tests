@@ -185,3 +185,31 @@ test "whatever fails as a deal opens, one that shoppers have been shown stands" 
     check_stands(operator, ayse, anonymous().get("/deals"))
   })
 }
+
+test "shoppers don't wait for a save that began after the hour opened" with scenarios {
+  with_deal((_, ayse) => {
+    scenarios.wait(61m)
+    set_disk_fault(:slow(2s))
+    (_, waited) = tasks.all(
+      () => ayse.post("/products/kite/stock", `{"change":1}`),
+      () => {
+        scenarios.wait(100ms)
+        asked = scenarios.now()
+        expect shown(anonymous().get("/deals")) == [(8_000, 2_000)]
+        scenarios.now() - asked
+      },
+    )
+
+    expect waited < 50
+  })
+}
+
+test "the deals follow a clock that's moved either way" with scenarios {
+  with_deal((_, _) => {
+    for (offset, count) in [(10m, 1), (24h * 365, 0), (20m, 1), (-10m, 0), (0s, 1)] {
+      move_clock_to(offset)
+      asked = scenarios.now()
+      expect shown(anonymous().get("/deals")).size == count and scenarios.now() - asked < 50
+    }
+  })
+}
