@@ -2,7 +2,7 @@ import json
 import time
 import server/rules
 import server/saved_state
-import server/scenarios { anonymous, as_user }
+import server/scenarios { TestClient, anonymous, as_user }
 import ./main
 import ./scenes { with_server }
 
@@ -154,5 +154,50 @@ test "a large seller is removed a little at a time" with scenarios {
     expect not since.was_logged("a change edited")
     expect scenarios.stored_rows("products").size == 1
     expect operator.get("/bookings/2027-03-10").text_at("deals.0.seller") == "burak"
+  })
+}
+
+// A seller with a kite that's booked for 20:00 on 10 March.
+fn add_booked_seller(operator: TestClient, name: Str) -> TestClient {
+  seller = scenes.add_seller(operator, name)
+  _ = scenes.add_product(seller, "kite")
+  expect scenes.ask(seller, "kite", "03-10T20", 8_000).status() == 201
+  seller
+}
+
+// The statuses of a pull, a password reset and a removal, in that order.
+fn act_on(operator: TestClient, name: Str) -> List<Int> {
+  in_path = name.percent_encode()
+  [
+    scenes.pull(operator, "03-10T20", in_path).status(),
+    operator.put("/sellers/{in_path}/password", new_password).status(),
+    operator.delete("/sellers/{in_path}").status(),
+  ]
+}
+
+fn has_sale(seller: TestClient) -> Bool { seller.get("/products/kite").int_at("sales.size") == 1 }
+
+test "a name in Turkish capitals doesn't hit another seller" with scenarios {
+  scenes.with_market((operator, _) => {
+    (dotted, dotless) = (add_booked_seller(operator, "ilik"), add_booked_seller(operator, "ılık"))
+    expect act_on(operator, "ILIK") == [404, 404, 404]
+    expect has_sale(dotted) and has_sale(dotless)
+
+    expect operator.delete("/sellers/{"ılık".percent_encode()}").status() == 204
+    expect dotless.get("/products").status() == 401 and has_sale(dotted)
+  })
+}
+
+test "capitals matter to the operator's routes, but not to signing in or adding a seller"
+    with scenarios {
+  scenes.with_market((operator, _) => {
+    expect operator.delete("/sellers/AYSE").status() == 404
+    login = `{"name":"AYSE","password":"ayse password"}`
+    expect anonymous().post("/login", login).status() == 200
+    expect operator.post("/sellers", login).status() == 409
+
+    _ = scenes.add_seller(operator, "Burak")
+    expect operator.put("/sellers/burak/password", new_password).status() == 404
+    expect operator.put("/sellers/Burak/password", new_password).status() == 204
   })
 }
