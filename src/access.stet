@@ -46,8 +46,15 @@ pub fn seller_for(state: State, tx: Tx) -> Viewer {
 pub fn puller_for(state: State, tx: Tx, seller_name: Str) -> (Viewer, Member) {
   if tx.role < operator_role { fail error.forbidden() }
   _ = writer_for(state, tx)
-  seller = error.found(tx.members.any_by_name(seller_name))
+  seller = seller_named(tx.members, seller_name)
   (Viewer { reader: private_rows.read_as(seller.id) }, seller)
+}
+
+// The seller that the operator means, or else 404.
+pub fn seller_named(sellers: Members, name: Str) -> Member {
+  claim if succeeds { result.name == name }
+
+  error.found(sellers.any_by_name(name))
 }
 
 pub fn Viewer.seller(self) -> Str { @reader.owner }

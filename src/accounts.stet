@@ -6,6 +6,7 @@ import server/account
 import server/http { Anyone, NoLimit, Request, Response, SignedIn, Staff }
 import server/members
 import server/verbs { Verbs }
+import ./access
 import ./state { database, State }
 import ./writes { NoBody }
 
@@ -47,7 +48,7 @@ fn reset_password(
 ) -> Response {
   password = members.hash_password(reset.password, database)
   database.write(request, caller, (_, tx) => {
-    seller = error.found(tx.members.any_by_name(name))
+    seller = access.seller_named(tx.members, name)
     members.set_password(edit tx, seller.id, password, members.as_staff(caller), database)
     http.empty(204)
   })
@@ -55,7 +56,7 @@ fn reset_password(
 
 fn remove_seller(caller: Staff<Text>, request: Request, name: Str, _: NoBody) -> Response {
   database.write(request, caller, (_, tx) => {
-    seller = error.found(tx.members.any_by_name(name))
+    seller = access.seller_named(tx.members, name)
     members.remove_account(edit tx, seller.id, members.as_staff(caller), database)
     http.empty(204)
   })
