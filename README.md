@@ -88,6 +88,11 @@ A write that takes no body accepts only an empty one or `{}`, and gives 400 for 
 An optional setting of the policy or a category keeps its value if it's left out. A new category's
 least discount is then 0.
 
+A removal, a password reset and a pull take a seller's `:name` only exactly as `POST /sellers` answered
+it, and give 404 for any other spelling. Signing in and adding a seller ignore case, by English rules
+and not Turkish ones. So `ILIK` signs in as `ilik` and can't be added beside them, but `ılık` is
+another name.
+
 The operator sees every booking, so gets 403 for listing a product, or requesting or changing a sale.
 
 The lists of products and results come in pages: pass `limit`, and a page's `next` as `from`.
@@ -225,6 +230,9 @@ Proved of the saved data, for every route and job. `State.rules` also checks eac
 Proved of the list of running deals: it has none that's marked as pulled, and it's only built after
 the wait for its hour to open. Building it from the saved sales is only tested, and so is that the wait
 outlasts every change from before the hour, with a disk that takes up to ten minutes to save.
+
+Proved of looking up a seller for a removal, a password reset or a pull: the one that's found has
+exactly the name that was sent. That the routes then act on that seller is only tested.
 
 Proved of a request for a sale, a change to one and a new regular price: the store is told to discard
 a dry run, and not a real one.

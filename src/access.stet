@@ -50,11 +50,14 @@ pub fn puller_for(state: State, tx: Tx, seller_name: Str) -> (Viewer, Member) {
   (Viewer { reader: private_rows.read_as(seller.id) }, seller)
 }
 
-// The seller that the operator means, or else 404.
+// The seller with exactly this name, or else 404. The library ignores case by English rules, which
+// take ILIK for ilik, though in Turkish it's ılık.
 pub fn seller_named(sellers: Members, name: Str) -> Member {
   claim if succeeds { result.name == name }
 
-  error.found(sellers.any_by_name(name))
+  seller = error.found(sellers.any_by_name(name))
+  if seller.name != name { fail error.not_found() }
+  seller
 }
 
 pub fn Viewer.seller(self) -> Str { @reader.owner }
