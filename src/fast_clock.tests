@@ -1,0 +1,65 @@
+// Sales that were settled while the clock was fast, and what can be booked once it's right.
+import json
+import server/scenarios { Reply, TestClient, move_clock }
+import ./scenes { ask, at, log_in, with_market }
+
+fn settle(seller: TestClient, hour: Str, sold: Int) -> Reply {
+  seller.post("/products/kite/sales/{at(hour)}/result", "\{\"sold\":{sold}}")
+}
+
+// With the clock `days` fast, Ayşe settles these sales and adds a unit of stock, which makes the
+// kite forget what looks old. The clock is then put right and accepted, and she signs in again.
+fn settle_early(days: Int, hours: [Str]) -> TestClient {
+  move_clock(24h * days)
+  ayse = log_in("ayse")
+  for hour in hours { expect settle(ayse, hour, 0).status() == 201 }
+  expect ayse.post("/products/kite/stock", `{"change":1}`).status() == 200
+  move_clock(-24h * days)
+  expect log_in("operator").post("/clock", "").status() == 204
+  log_in("ayse")
+}
+
+fn check_already_booked(refused: Reply, hour: Str) {
+  expect refused.status() == 409 and refused.text_at("error") == "already_booked"
+  expect refused.text_at("conflicting_sale") == at(hour) and not refused.contains("highest_price")
+}
+
+test "the hour of a sale that was settled and forgotten can't be booked again" with scenarios {
+  with_market((_, before) => {
+    expect ask(before, "kite", "03-10T13", 8_000, 4).status() == 201
+    ayse = settle_early(365, ["03-10T13"])
+    again = json.object().put("starts", at("03-10T13")).put("price", 8_000).put("quantity", 4)
+    refused = ayse.post("/products/kite/sales", again.put("dry_run", each(false, true)).finish())
+    check_already_booked(refused, "03-10T13")
+    expect refused.text_at("first_date") == at("03-10T14")
+
+    booked = ask(ayse, "kite", "03-10T14", 8_000, 4)
+    expect booked.status() == 201 and booked.int_at("discount") == 2_000
+    check_already_booked(scenes.move(ayse, "03-10T14", "03-10T13"), "03-10T13")
+
+    move_clock(24h * 10)
+    expect settle(ayse, "03-10T14", 2).status() == 201
+    kite = ayse.get("/products/kite")
+    expect kite.int_at("stock") == 9 and kite.int_at("promised") == 0
+    results = ayse.get("/products/kite/results")
+    expect [0, 1].map(i => (results.text_at("items.{i}.starts"), results.int_at("items.{i}.sold")))
+      == [(at("03-10T14"), 2), (at("03-10T13"), 0)]
+  })
+}
+
+test "a settled hour is refused before any lack of stock, and only to its own product"
+    with scenarios {
+  with_market((_, before) => {
+    _ = ask(before, "kite", "03-10T13", 8_000)
+    ayse = settle_early(each(20, 365), ["03-10T13"])
+    check_already_booked(ask(ayse, "kite", "03-10T13", 20_000, 99), "03-10T13")
+
+    burak = scenes.add_seller(log_in("operator"), "burak")
+    (seller, sku) = each((ayse, "ball"), (burak, "kite"))
+    _ = scenes.add_product(seller, sku)
+    expect ask(seller, sku, "03-10T13", 8_000).status() == 201
+
+    move_clock(24h * 10)
+    expect ask(ayse, "kite", "03-10T13", 7_000).text_at("error") == "too_late"
+  })
+}
