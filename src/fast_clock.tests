@@ -63,3 +63,47 @@ test "a settled hour is refused before any lack of stock, and only to its own pr
     expect ask(ayse, "kite", "03-10T13", 7_000).text_at("error") == "too_late"
   })
 }
+
+table Hour | text: Str {
+  first    | "03-10T13"
+  second   | "03-10T14"
+  third    | "03-10T15"
+  fourth   | "03-10T16"
+}
+
+type Days = Int where 10 <= it <= 800
+type Price = Int where 7_990 <= it <= 8_000
+type Step = ask(Hour, Price) | move(Hour, Hour)
+
+fn unsettled(seller: TestClient) -> List<Str> {
+  kite = seller.get("/products/kite")
+  starts = List<Text>.filled_by(kite.int_at("sales.size"), i => kite.text_at("sales.{i}.starts"))
+  Hour.all.map(hour => hour.text).filter(hour => starts.has(at(hour)))
+}
+
+fn take_steps(seller: TestClient, steps: [Step]) {
+  for step in steps {
+    match step {
+      :ask(hour, price) => expect ask(seller, "kite", hour.text, price).status() is 201 | 409
+      :move(from, to) => expect scenes.move(seller, from.text, to.text).status() is 200 | 404 | 409
+    }
+  }
+}
+
+test "every sale that's booked can be settled, however fast the clock has been" (
+  rounds: [([Step; 4], Days); 2],
+  last_steps: [Step; 8],
+) with scenarios {
+  with_market((_, first) => {
+    var ayse = copy first
+    for (steps, days) in rounds {
+      take_steps(ayse, steps)
+      ayse = settle_early(days, unsettled(ayse))
+    }
+
+    take_steps(ayse, last_steps)
+    move_clock(24h * 10)
+    for hour in unsettled(ayse) { expect settle(ayse, hour, 1).status() == 201 }
+    expect ayse.get("/products/kite").int_at("promised") == 0
+  })
+}

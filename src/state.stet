@@ -378,6 +378,17 @@ pub State is saved_state.Stored {
     kept_limit = tx.keeps_rule("no sale takes its seller over the day's limit", is_within_limit)
     proved require kept_limit
 
+    // A result lasts, so a second sale in its hour would have nowhere to be recorded.
+    can_settle = products.all_changes(before.products, ((seller, sku), old_row, new_row) => {
+      opened(new_row else return true).book.sales.all(sale => {
+        was_booked(old_row, sale) or not results.has((seller, sku, sale.hour))
+      })
+    })
+
+    kept_settling =
+      tx.keeps_rule("no sale is booked or moved into an hour that has a result", can_settle)
+    proved require kept_settling
+
     is_recorded = products.all_changes(before.products, ((seller, sku), old_row, new_row) => {
       (was, product) = (opened(old_row else return true), opened(new_row else return true))
       was.book.sales.all(sale => {

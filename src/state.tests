@@ -312,6 +312,21 @@ test "a result isn't saved without settling its sale" {
   )
 }
 
+test "no sale is booked into an hour in which its product has a result" {
+  var before = market(), product = kite()
+  before.results.put(("ayse", "0", 5), Private("ayse", true_result))
+  (sku, hour) = (each("0", "new"), each(5, 6))
+  terms = deal.Terms { look_back_days: 30, min_discount_percent: 0 }
+  product.book.add_sale(Sale { hour, price: 900, quantity: 1, terms }, Moment.epoch())
+  saved = Private("ayse", product)
+  found = complaint(before, tx_for("ayse"), state => state.products.put(("ayse", sku), saved))
+  expect if sku == "0" and hour == 5 {
+    found?.contains("has a result") == true
+  } else {
+    found is none
+  }
+}
+
 test "a member's result is never edited or removed" {
   var before = market()
   tx = tx_for_member()
