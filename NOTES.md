@@ -42,6 +42,8 @@
     price and quantity.
 22. Under a right clock, once shoppers have been shown a deal, its price and discount never change,
     and later sales must undercut it, however slow the disk is.
+23. Every sale that's booked, and that runs, can be settled. README.md has the exception for data
+    from an earlier release.
 
 ## Other rules
 - A look-back period ends as its sale begins. A price counts if it's in force at any moment of it,
@@ -108,8 +110,10 @@
   was.
 - Accepting the clock covers only the time that it then shows, so setting it back again stops
   changes again. Accepting a clock that isn't behind does nothing.
-- A product that was changed under a fast clock isn't held back. It's judged on the history that it
-  has left.
+- A product that was changed under a fast clock isn't held back. Its prices are judged on the history
+  that it has left. A settled sale that it has forgotten no longer takes a slot or counts toward its
+  seller's limit, but its hour is still `already_booked` for that product.
+- `too_late` and `too_far_ahead` come before `already_booked`, which comes before any other fault.
 - Quotas: plans reach 366 days ahead. A seller has up to 10,000 products, and a product up to 500
   sales and 5,000 price changes that it hasn't forgotten.
 - Sizes: a look-back period is 1 to 90 days, an hour has up to 100 deals, a price is up to ten billion

@@ -165,6 +165,10 @@ The service can't know the true time, so this can't catch:
 - **A wrong clock that the operator accepts.**
 - **A clock that's set back on data from a release without this rule,** until a product is next saved.
 
+However fast the clock was, an hour in which a product has a settled sale gets `already_booked`, and
+is never offered. An earlier release could book such an hour again. That sale can be moved or canceled
+until it begins, but settling it gets 500, since the hour's result never changes.
+
 If the clock steps back by up to a minute while the server runs, changes aren't refused. They're
 saved at the time that it had reached, so they stay in order. Reads always go by the clock as it is.
 
@@ -177,8 +181,8 @@ Proved, for every history of prices and sales:
 - A sale's advertised discount is exactly the lowest price in its look-back period less its own. It's
   never zero, and its percentage is never rounded up.
 - A sale or a price change gets a refusal only if it breaks one of those rules, is too late or too far
-  ahead, or is over a quota. A sale also gets one if its product already has a sale in that hour or is
-  too new, the hour is full, or its seller is at the day's limit.
+  ahead, or is over a quota. A sale also gets one if its product already has a sale or a result in that
+  hour or is too new, the hour is full, or its seller is at the day's limit.
 - A change to a coming sale is judged in the same way without the old sale, and one that stays in
   its hour needs no slot. A running sale can keep or gain units, if there's the stock and it hasn't
   been pulled. Every other change to a sale that has begun is refused.
@@ -220,6 +224,8 @@ Proved of the saved data, for every route and job. `State.rules` also checks eac
 - Settling a sale saves a record with its price, quantity and advertised discount, and takes at
   least what it sold out of stock. No record is saved in any other way, or edited. That it takes no
   more is only tested.
+- No sale is booked or moved into an hour in which its product has a result. That it can then always
+  be settled is only tested.
 - A product keeps its category, and a category is never removed. Products and results are only
   removed once their seller has been.
 - A seller changes only their own products and results.

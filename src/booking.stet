@@ -62,8 +62,16 @@ pub spec fn others_that_day(state: State, seller: Str, bid: Bid) -> Int {
     - if bid.replaces is some(was) and midnight <= was.hour < midnight + 24 { 1 } else { 0 }
 }
 
-pub spec fn can_book(state: State, seller: Str, product: Product, bid: Bid, now: Moment) -> Bool {
-  can_have_slot = product.book.is_listed_for(state.policy.min_listed_days, bid.hour)
+pub spec fn can_book(
+  state: State,
+  seller: Str,
+  sku: Str,
+  product: Product,
+  bid: Bid,
+  now: Moment,
+) -> Bool {
+  can_have_slot = not state.has_result(seller, sku, bid.hour)
+    and product.book.is_listed_for(state.policy.min_listed_days, bid.hour)
     and others_that_day(state, seller, bid) < state.policy.seller_deals_per_day
     and state.has_room(product.category, bid.hour)
   product.book.can_add(bid.sale(), now) and (bid.keeps_slot() or can_have_slot)
@@ -73,6 +81,7 @@ pub spec fn can_book(state: State, seller: Str, product: Product, bid: Bid, now:
 pub spec fn rules_out(
   state: State,
   seller: Str,
+  sku: Str,
   product: Product,
   refusal: Refusal,
   bid: Bid,
@@ -80,6 +89,8 @@ pub spec fn rules_out(
 ) -> Bool {
   if bid.keeps_slot() { return product.book.rules_out_sale(refusal, bid.sale(), now) }
   match (refusal.reason, refusal.sale) {
+    (:already_booked, some(hour)) =>
+      hour == bid.hour and (product.book.has_sale_in(hour) or state.has_result(seller, sku, hour))
     (:too_new, none) => not product.book.is_listed_for(state.policy.min_listed_days, bid.hour)
     (:seller_limit, none) =>
       others_that_day(state, seller, bid) >= state.policy.seller_deals_per_day
@@ -90,12 +101,25 @@ pub spec fn rules_out(
   }
 }
 
-pub fn refusal(state: State, seller: Str, product: Product, bid: Bid, now: Moment) -> Refusal? {
-  claim (result is none) == can_book(state, seller, product, bid, now)
-  claim if result is some(found) { rules_out(state, seller, product, found, bid, now) }
+pub fn refusal(
+  state: State,
+  seller: Str,
+  sku: Str,
+  product: Product,
+  bid: Bid,
+  now: Moment,
+) -> Refusal? {
+  claim (result is none) == can_book(state, seller, sku, product, bid, now)
+  claim if result is some(found) { rules_out(state, seller, sku, product, found, bid, now) }
 
   own = product.book.refusal(bid.sale(), now)
   if bid.keeps_slot() { return own }
+  if own is some(found) and found.reason is :too_late | :too_far_ahead { return own }
+
+  // A fast clock can make a product forget a settled sale whose hour is still to come.
+  if state.has_result(seller, sku, bid.hour) {
+    return Refusal { reason: :already_booked, sale: bid.hour }
+  }
 
   // Don't tell a seller to change the price if no price would get them the hour.
   if own is some(found) and found.reason is not :price_too_high | :disqualifies_sale { return own }
@@ -109,17 +133,27 @@ pub fn refusal(state: State, seller: Str, product: Product, bid: Bid, now: Momen
 }
 
 // The highest price at which the same hour and quantity would be booked.
-pub fn highest_price(state: State, seller: Str, product: Product, bid: Bid, now: Moment) -> Kurus? {
-  claim if result is some(price) { can_book(state, seller, product, Bid { ..bid, price }, now) }
+pub fn highest_price(
+  state: State,
+  seller: Str,
+  sku: Str,
+  product: Product,
+  bid: Bid,
+  now: Moment,
+) -> Kurus? {
+  claim if result is some(price) {
+    can_book(state, seller, sku, product, Bid { ..bid, price }, now)
+  }
+
   claim every price: Kurus {
-    if can_book(state, seller, product, Bid { ..bid, price }, now) {
+    if can_book(state, seller, sku, product, Bid { ..bid, price }, now) {
       result is some(highest) and price <= highest
     }
   }
 
   // A lower price would only be harder on the later sales, so just the ceiling is worth trying.
   price = try bid.ceiling(product.book)
-  if refusal(state, seller, product, Bid { ..bid, price }, now) is none { price } else { none }
+  if refusal(state, seller, sku, product, Bid { ..bid, price }, now) is none { price } else { none }
 }
 
 // The first hour, from the one asked for and at one of `hours`, in which the same price and
@@ -127,6 +161,7 @@ pub fn highest_price(state: State, seller: Str, product: Product, bid: Bid, now:
 pub fn first_hour(
   state: State,
   seller: Str,
+  sku: Str,
   product: Product,
   bid: Bid,
   hours: HoursOfDay,
@@ -135,13 +170,13 @@ pub fn first_hour(
   claim if result is some(hour) {
     hour >= bid.hour
       and hours.has(hour_of_day(hour))
-      and can_book(state, seller, product, Bid { ..bid, hour }, now)
+      and can_book(state, seller, sku, product, Bid { ..bid, hour }, now)
   }
 
   claim every hour: Hour {
     if hour >= bid.hour
         and hours.has(hour_of_day(hour))
-        and can_book(state, seller, product, Bid { ..bid, hour }, now) {
+        and can_book(state, seller, sku, product, Bid { ..bid, hour }, now) {
       result is some(first) and first <= hour
     }
   }
@@ -164,6 +199,7 @@ pub fn first_hour(
       and not product.book.is_too_new(state.policy.min_listed_days, hour)
       and product.book.refusal(moved.sale(), now) is none
       and lack_of_room(state, product.category, hour) is none
+      and not state.has_result(seller, sku, hour)
     if not is_candidate { continue }
     if not is_at_limit(state, seller, moved) { return hour }
     full_hour = hour

@@ -24,6 +24,12 @@ pub spec fn look_alike(a: State, b: State, seller: Str, now: Moment) -> Bool {
     identical(a.products.row((seller, sku)), b.products.row((seller, sku)))
   }
 
+  same_results = every sku: Text {
+    every hour: Hour {
+      a.has_result(seller, sku, hour) == b.has_result(seller, sku, hour)
+    }
+  }
+
   same_slots = every hour: Hour {
     every category: Text {
       if start_of(hour) > now {
@@ -33,7 +39,11 @@ pub spec fn look_alike(a: State, b: State, seller: Str, now: Moment) -> Bool {
     }
   }
 
-  a.policy == b.policy and identical(a.categories, b.categories) and same_products and same_slots
+  a.policy == b.policy
+    and identical(a.categories, b.categories)
+    and same_products
+    and same_results
+    and same_slots
 }
 
 // Showing a product, and every change to one, starts from this.
@@ -52,12 +62,12 @@ pub fn lookup_shows_no_secret(
 }
 
 // Any bid gets the same refusal and offers in both.
-proof fn judged_alike(a: State, b: State, seller: Str, hours: HoursOfDay, now: Moment) {
+proof fn judged_alike(a: State, b: State, seller: Str, sku: Str, hours: HoursOfDay, now: Moment) {
   claim if look_alike(a, b, seller, now) {
     every product: Product {
       every bid: Bid {
-        if refusal_with_offers(a, seller, product, bid, hours, now) returns in_a {
-          if refusal_with_offers(b, seller, product, bid, hours, now) returns in_b {
+        if refusal_with_offers(a, seller, sku, product, bid, hours, now) returns in_a {
+          if refusal_with_offers(b, seller, sku, product, bid, hours, now) returns in_b {
             identical(in_a, in_b)
           }
         }
@@ -69,7 +79,7 @@ proof fn judged_alike(a: State, b: State, seller: Str, hours: HoursOfDay, now: M
   prove if look_alike(a, b, seller, now) {
     every product: Product {
       every bid: Bid {
-        can_book(a, seller, product, bid, now) == can_book(b, seller, product, bid, now)
+        can_book(a, seller, sku, product, bid, now) == can_book(b, seller, sku, product, bid, now)
       }
     }
   }
@@ -91,7 +101,7 @@ pub fn request_shows_no_secret(
   claim result
 
   spec were_alike = look_alike(a, b, viewer.seller(), now)
-  proof judged_alike(a, b, viewer.seller(), hours, now)
+  proof judged_alike(a, b, viewer.seller(), sku, hours, now)
   in_a =
     outcome(() => book_sale(edit a, viewer, sku, hour, price, quantity, hours, is_dry_run, now))
   in_b =
@@ -114,7 +124,7 @@ pub fn change_shows_no_secret(
   claim result
 
   spec were_alike = look_alike(a, b, viewer.seller(), now)
-  proof judged_alike(a, b, viewer.seller(), hours, now)
+  proof judged_alike(a, b, viewer.seller(), sku, hours, now)
   in_a = outcome(() => change_sale(edit a, viewer, sku, starts, asked, hours, is_dry_run, now))
   in_b = outcome(() => change_sale(edit b, viewer, sku, starts, asked, hours, is_dry_run, now))
   proof_only(if were_alike { identical(in_a, in_b) })

@@ -76,7 +76,9 @@ pub fn book_sale(
   var product = access.product(state, viewer, sku)
   product.book.forget_old(now)
   bid = Bid { hour, price, quantity, terms: booking.terms_for(state, product) }
-  if refusal_with_offers(state, seller, product, bid, hours, now) is some(reply) { return reply }
+  if refusal_with_offers(state, seller, sku, product, bid, hours, now) is some(reply) {
+    return reply
+  }
 
   sale = bid.sale()
   before = copy product.book
@@ -90,15 +92,16 @@ pub fn book_sale(
 pub fn refusal_with_offers(
   state: State,
   seller: Str,
+  sku: Str,
   product: Product,
   bid: Bid,
   hours: HoursOfDay,
   now: Moment,
 ) -> Response? {
   views.refused(
-    try booking.refusal(state, seller, product, bid, now),
-    highest_price: booking.highest_price(state, seller, product, bid, now),
-    first_hour: booking.first_hour(state, seller, product, bid, hours, now),
+    try booking.refusal(state, seller, sku, product, bid, now),
+    highest_price: booking.highest_price(state, seller, sku, product, bid, now),
+    first_hour: booking.first_hour(state, seller, sku, product, bid, hours, now),
     available: product.book.available(),
   )
 }
@@ -169,7 +172,7 @@ pub fn change_sale(
   // A sale that has begun can't move or change its price, so there's nothing to offer it.
   rest = Product { ..product, book: product.book.without(was) }
   if was.is_coming(now)
-      and refusal_with_offers(state, seller, rest, bid, hours, now) is some(reply) {
+      and refusal_with_offers(state, seller, sku, rest, bid, hours, now) is some(reply) {
     return reply
   }
 

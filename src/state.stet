@@ -97,6 +97,11 @@ pub fn State.category(self, name: Str) -> Category {
   @categories.get(name) else panic("a product's category is never removed")
 }
 
+// Whether the product has had a sale settled in `hour`, even one that it has since forgotten.
+pub fn State.has_result(self, seller: Str, sku: Str, hour: Hour) -> Bool {
+  @results.has((seller, sku, hour))
+}
+
 // What an hour's deals are, going by every product's own sales and not by the index.
 pub spec fn State.featured(self, hour: Hour) -> Int {
   @products.contents().filter((_, stored) => is_featured(stored, hour)).size()
