@@ -155,3 +155,16 @@ test "sending the same price over and over doesn't stop it from being changed" w
     expect ask(ayse, "kite", "03-10T14", 9_000).int_at("highest_price") == 4_999
   })
 }
+
+test "a null from is refused, and leaving it out means now" with scenarios {
+  with_market((_, ayse) => {
+    blank = each(`{"price":5000,"from":null}`, `{"price":5000,"from":null,"dry_run":true}`)
+    expect ayse.post("/products/kite/prices", blank).status() == 400
+    expect ayse.get("/products/kite").int_at("prices.size") == 1
+    booked = ask(ayse, "kite", "03-10T20", 8_000)
+    expect booked.status() == 201 and booked.int_at("discount") == 2_000
+
+    expect ayse.post("/products/kite/prices", `{"price":9500}`).status() == 200
+    expect ayse.get("/products/kite").int_at("price") == 9_500
+  })
+}
