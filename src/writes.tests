@@ -1,8 +1,10 @@
 // What has to hold of every route that writes, including any that's added later.
+import json
 import server/scenarios { Call, TestClient, anonymous, stored_rows }
 import ./scenes { ask, at, plan_price, with_field, with_market }
 
-// A request that would be accepted. `route` is its method and its pattern.
+// A request that would be accepted, with every field that it takes but `dry_run`. `route` is its
+// method and its pattern.
 data Write { by: TestClient, route: Text, body: Text = "", takes_dry_run: Bool = false }
 
 // Only a sale's result is for the one that has ended.
@@ -24,7 +26,9 @@ fn Write.call_with_field(self, name: Str, value: Str) -> Call {
 }
 
 fn writes(operator: TestClient, ayse: TestClient) -> List<Write> {
-  sale = `{"starts":"2027-03-17T20:00:00+03:00","price":7000,"quantity":1}`
+  sale = `{"starts":"2027-03-17T20:00:00+03:00","price":7000,"quantity":1,"hours":[20]}`
+  price = `{"price":9500,"from":"2027-03-05T00:00:00+03:00"}`
+  policy = `{"look_back_days":7,"deals_per_hour":3,"min_listed_days":1,"seller_deals_per_day":9}`
   ball = `{"sku":"ball","name":"Top","category":"toys","price":1,"stock":1}`
   passwords = `{"password":"ayse password","new_password":"only mine now"}`
   [
@@ -37,24 +41,23 @@ fn writes(operator: TestClient, ayse: TestClient) -> List<Write> {
     Write { by: ayse, route: "PUT /password", body: passwords },
     Write { by: ayse, route: "POST /products", body: ball },
     Write { by: ayse, route: "POST /products/:sku/stock", body: `{"change":1}` },
-    Write {
-      by: ayse,
-      route: "POST /products/:sku/prices",
-      body: `{"price":9500}`,
-      takes_dry_run: true,
-    },
+    Write { by: ayse, route: "POST /products/:sku/prices", body: price, takes_dry_run: true },
     Write { by: ayse, route: "DELETE /products/:sku/prices/:from" },
     Write { by: ayse, route: "POST /products/:sku/sales", body: sale, takes_dry_run: true },
     Write {
       by: ayse,
       route: "POST /products/:sku/sales/:starts/change",
-      body: `{"price":7500}`,
+      body: sale,
       takes_dry_run: true,
     },
     Write { by: ayse, route: "DELETE /products/:sku/sales/:starts" },
     Write { by: ayse, route: "POST /products/:sku/sales/:starts/result", body: `{"sold":1}` },
-    Write { by: operator, route: "PUT /policy", body: `{"look_back_days":7,"deals_per_hour":3}` },
-    Write { by: operator, route: "PUT /categories/:name", body: `{"deals_per_hour":1}` },
+    Write { by: operator, route: "PUT /policy", body: policy },
+    Write {
+      by: operator,
+      route: "PUT /categories/:name",
+      body: `{"deals_per_hour":1,"min_discount_percent":5}`,
+    },
     Write { by: operator, route: "POST /clock" },
     Write {
       by: operator,
@@ -127,6 +130,17 @@ test "a write that takes no body accepts only an empty one or \{}" with scenario
       for body_type in scenarios.BodyType.all.first_items(3) {
         expect status_of_trying(Call { ..write.call(body: body), body_type }) == 400
       }
+    }
+  })
+}
+
+// A client sends null for an input that was left blank, which mustn't be taken as a default.
+test "no write takes null for any of its fields" with scenarios {
+  with_each_write(write => if not write.body.is_empty() {
+    sent = json.parse(write.body)
+    for field in sent.root().entries() {
+      blank = write.body.replace("\"{field.name}\":{field.value.json()}", "\"{field.name}\":null")
+      expect blank != write.body and status_of_trying(write.call(body: blank)) == 400
     }
   })
 }
