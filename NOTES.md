@@ -67,8 +67,9 @@
 - Pulling a settled sale that its product has forgotten gets 404.
 - A dry run doesn't use up its `idempotency-key`. It writes nothing, so it may get 200 where the real
   request would then find the disk full or broken.
-- A null `dry_run` or `hours` gets 400, and so does either one on a route that doesn't take it. Signing
-  in ignores any other field that it doesn't know.
+- A null gets 400 in any field that a write takes, even an optional one such as a price's `from`.
+- `dry_run` or `hours` gets 400 on a write that doesn't take it. Signing in ignores any other field
+  that it doesn't know.
 - `dry_run` is in an address if it's the name of a parameter of the query, so a SKU can still be
   called that. A caller who'd get 401 or 403 gets that first, and a read ignores it.
 - A product counts as listed at its oldest saved price. One that has forgotten its first price is
@@ -86,8 +87,6 @@
 - An offered price or date isn't held, so another seller may take the slot first.
 - A product can't be deleted, listed again under its SKU or moved to another category, and a category
   can't be deleted. To close a category, set its deals per hour to 0.
-- An optional setting of the policy or of a category keeps its value if it's left out, and gets 400
-  if it's null.
 - A product's name can't be changed, and is shown to shoppers as it was sent, even if it's only
   spaces or has control characters.
 - The reply to a write that has an `idempotency-key` is stored for retries, and a product's can be

@@ -91,7 +91,8 @@ fn adjust_stock(
   change_book(caller, request, sku, (book, _) => book.adjust_stock(wanted.change))
 }
 
-data PriceChange is Json { price: Kurus, from: time.Timestamp?, dry_run: Bool = false }
+data PriceChange { price: Kurus, from: time.Timestamp?, dry_run: Bool = false }
+PriceChange is Json { null_is_none = false }
 
 fn change_price(
   caller: SignedIn<Text>,

@@ -49,7 +49,7 @@ test "a price lists the sales whose discount it alters, up or down, in order" wi
     for hour in ["06-10T20", "03-10T20", "04-20T20"] { _ = ask(ayse, "kite", hour, 8_000) }
     expect affects(plan_price(ayse, "kite", "03-15T00", 12_000))
       == [(at("04-20T20"), 2_000, 4_000), (at("06-10T20"), 2_000, 4_000)]
-    expect affects(ayse.post("/products/kite/prices", `{"price":8100,"from":null}`))
+    expect affects(ayse.post("/products/kite/prices", `{"price":8100}`))
       == [(at("03-10T20"), 2_000, 100)]
     expect plan_price(ayse, "kite", "07-01T00", 100).json_at("affects") == "[]"
     expect not ayse.post("/products/kite/stock", `{"change":1}`).contains("affects")
