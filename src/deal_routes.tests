@@ -38,3 +38,14 @@ test "sellers see how many slots are free" with scenarios {
     expect ayse.get("/slots/2027-03-10").int_at("hours.14.free") == 0
   })
 }
+
+test "the first and last days that can be written have their 24 hours in turn" with scenarios {
+  with_market((_, ayse) => {
+    date = each("0000-01-01", "0000-01-02", "9999-12-31")
+    day = ayse.get("/slots/{date}")
+    expect day.int_at("hours.size") == 24
+    for i in 0..24 {
+      expect day.text_at("hours.{i}.starts") == "{date}T{i.zero_pad(2)}:00:00+03:00"
+    }
+  })
+}
