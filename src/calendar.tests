@@ -21,3 +21,16 @@ test "a day begins at midnight in Turkey, in winter and in summer" {
   expect hours_of(date).map(hour_of_day) == all_day
   expect hours_of(date).last().map(hour_text) == "{text}T23:00:00+03:00"
 }
+
+// The library clamps a time that's outside the years 0 to 9999 in UTC, so the ends are always
+// tried.
+test "each hour of any day is written as its own start" (drawn: time.Date) {
+  date = each(
+    drawn,
+    time.Date { year: 0, month: 1, day: 1 },
+    time.Date { year: 9999, month: 12, day: 31 },
+  )
+  for i, hour in hours_of(date) {
+    expect hour_text(hour) == "{date}T{i.zero_pad(2)}:00:00+03:00"
+  }
+}
