@@ -50,8 +50,10 @@ pub fn hour_of_day(hour: Hour) -> HourOfDay {
   hour - midnight_of(hour)
 }
 
+// It adds the offset first, since a Timestamp can't be before the year 0, and Turkey's 0000-01-01
+// begins before UTC's.
 pub fn local_text(moment: Moment) -> Text {
-  time.Timestamp.of(moment).format_with_offset(utc_offset_minutes)
+  time.Timestamp.of(moment + 1m * utc_offset_minutes).text().replace("Z", "+03:00")
 }
 
 pub fn hour_text(hour: Hour) -> Text { local_text(start_of(hour)) }
