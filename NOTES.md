@@ -1,11 +1,7 @@
 # Notes
 
 ## Open questions
-- **Should a sale that's pulled while it runs really stop counting against later sales?** The ticket
-  "Let the operator pull one deal" asks for that, but shoppers were offered its price, so it would
-  break rules 1, 2 and 8 and SPEC.md, which the ticket doesn't lift. A kite that sold at 8,000 until
-  13:20 could be advertised the next day at 9,000, as 1,000 off its lowest price. So for now such a
-  sale still counts. One that's pulled before it begins doesn't, as the ticket asks.
+None.
 
 ## Rules that must always hold
 1. A deal is cheaper than every price that its product had in the look-back period, whether that was
@@ -44,6 +40,8 @@
     and later sales must undercut it, however slow the disk is.
 23. Every sale that's booked, and that runs, can be settled. README.md has the exception for data
     from an earlier release.
+24. A sale that's pulled while it runs still counts against later sales, since shoppers were offered
+    its price. One that's pulled before it begins doesn't.
 
 ## Other rules
 - A look-back period ends as its sale begins. A price counts if it's in force at any moment of it,

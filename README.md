@@ -134,8 +134,7 @@ book the product again.
 - A running sale leaves `GET /deals` at once, and any change to it gets `too_late`. It keeps its slot,
   its units and its place in the daily limit. The product and the day's bookings show it with
   `"pulled": true` until it's settled as usual. Pulling it again within its hour alters nothing.
-  **Its price still counts against later sales,** since shoppers were offered it. That's the open
-  question in NOTES.md.
+  Its price still counts against later sales, since shoppers were offered it.
 - A sale that has ended gets `too_late`.
 
 ## A slow disk

@@ -1,5 +1,7 @@
 # Reviews
 
+Each review describes the commit that it names. The bugs in both have since been fixed.
+
 ## 2027-01-09, at 8f407f9
 
 Prices are in kuruş. "The kite" is ayse's, listed at 10,000 with 10 in stock, under the first policy.
@@ -29,9 +31,10 @@ Cases with a date in March ran as scenes, from 12:00 on 1 March 2027. The rest r
 ### For the owner to decide
 Each of these was tried. All but the last two follow from what README.md or NOTES.md says.
 - **A sale that's pulled while it runs still holds down later ones, though the ticket says that it
-  shouldn't.** This is NOTES.md's open question. With the kite at 8,000 from 13:00 and pulled at 13:20,
-  9,000 the next day gets `price_too_high`, and a booked sale at 7,000 keeps a discount of 1,000 where
-  the ticket would give it 3,000. Doing as the ticket asks would overstate discounts, against SPEC.md.
+  shouldn't.** The owner has since decided that it should. With the kite at 8,000 from 13:00 and pulled
+  at 13:20, 9,000 the next day gets `price_too_high`, and a booked sale at 7,000 keeps a discount of
+  1,000 where the ticket would give it 3,000. Doing as the ticket asks would overstate discounts,
+  against SPEC.md.
 - **A new SKU wipes out the price history.** Just after the kite sold at 8,000, ayse listed it again
   under the same name as `kite2` at 99,000, and booked it for 15:00 at 12,000. Shoppers saw 87% off.
   `min_listed_days` would delay that, but starts at 0.

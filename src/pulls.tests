@@ -124,7 +124,6 @@ test "a running sale that's pulled keeps its slot and its place in the daily lim
   })
 }
 
-// This is the open question in NOTES.md.
 test "a price that shoppers saw before a pull still counts against later sales" with scenarios {
   with_market((operator, ayse) => {
     _ = pull_running_sale(operator, ayse)
