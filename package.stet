@@ -8,6 +8,8 @@ limits src/main.stet
   may edit ($DATA or data) including $MORE_DATA
   // So the proofs of the rules in src/state.stet cover every change.
   nobody may use saved_state.Tx.skip_proof
+  // Every other module reads a request through typed inputs, which refuse a field they don't know.
+  only src/writes may use http.Request.any_sent
   // These ignore case, so could find another seller than the one that was named.
   only src/access may use members.Members.any_by_name
   nobody may use members.Members.by_name
