@@ -164,9 +164,9 @@ The service can't know the true time, so this can't catch:
 - **A wrong clock that the operator accepts.**
 - **A clock that's set back on data from a release without this rule,** until a product is next saved.
 
-However fast the clock was, an hour in which a product has a settled sale gets `already_booked`, and
-is never offered. An earlier release could book such an hour again. That sale can be moved or canceled
-until it begins, but settling it gets 500, since the hour's result never changes.
+However fast the clock was, a coming hour in which a product has a settled sale gets `already_booked`,
+and is never offered. An earlier release could book such an hour again. That sale can be moved or
+canceled until it begins, but settling it gets 500, since the hour's result never changes.
 
 If the clock steps back by up to a minute while the server runs, changes aren't refused. They're
 saved at the time that it had reached, so they stay in order. Reads always go by the clock as it is.
@@ -269,8 +269,8 @@ Only tested:
   clock that's set back.
 - That a dry run gets the real request's answer, which the model's runs check for each sale, change
   and planned price. Also `available`, and that a sale that has begun gets no offers.
-- That a write with `dry_run` in its body or its address saves nothing. The test tries every route
-  that the server has.
+- That a write with `"dry_run": true` in its body, or `dry_run` in its address, saves nothing, and that
+  a null is refused. The tests try every route that writes.
 - That `clock_behind` outlasts a restart, that settings which are left out are kept, and resetting a
   password.
 - The lists of running deals, bookings, free slots and results, which the model also covers. Reading
