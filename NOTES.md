@@ -5,43 +5,39 @@ None.
 
 ## Rules that must always hold
 1. A deal is cheaper than every price that its product had in the look-back period, whether that was
-   a regular price or another sale's.
-2. An advertised discount is exactly the lowest of those prices less the deal's price, in whole kuruş.
-3. Once my sale is confirmed, no later sale, price change or change of policy disqualifies it.
+   a regular price or another sale's. Its advertised discount is exactly the lowest of those prices
+   less its own, in whole kuruş.
+2. A price that shoppers have been offered is never rewritten, or lost while a sale could look back
+   at it. So under a right clock, once they've been shown a deal, its price and discount never change
+   and later sales must undercut it, however slow the disk is, and even if the deal is then pulled.
+   A sale that's pulled before it begins was never offered, and doesn't count.
+3. Once a sale is confirmed, no later sale, price change or change of policy disqualifies it.
 4. The same stock is never promised twice.
-5. Nobody is booked or moved into an hour that's full, for the marketplace or for the category.
-6. A price or a date that I'm offered instead really works, and no higher price does, nor any earlier
-   date at the hours of the day that I asked for.
-7. No other seller can see my plans or change my products.
-8. A price that shoppers have been offered is never rewritten, or lost while a sale could look back
-   at it.
-9. A sale is booked, moved or raised in price under the policy and category in force. Otherwise it
+5. No sale is booked or moved if the hour is full, for the marketplace or for the category, if its
+   product is too new, or if that takes its seller over the day's limit, under the policy in force.
+6. A sale is booked, moved or raised in price under the policy and category in force. Otherwise it
    keeps its look-back period and least discount.
-10. A settled sale's record has the discount that shoppers saw, and never changes.
-11. The reason that I'm given for a refusal is true, and a sale that it names is really in the way.
-12. No change to a product is saved at an earlier time than the last one, unless the operator has
+7. The reason that's given for a refusal is true, and a sale that it names is really in the way. A
+   price or a date that's offered instead really works, and no higher price does, nor any earlier
+   date at the hours of the day that the seller asked for.
+8. A change leaves a seller with exactly the sale that they asked for, or exactly the one that they
+   had. Nothing else alters a sale's hour, price, quantity or terms. Once a sale has begun, only its
+   quantity can change, and only upward until it ends or is pulled.
+9. Every rule for a booking, and for a refusal's reason and offers, holds for a change too, as if the
+   old sale were gone. The exceptions are that a sale that stays in its hour keeps its slot, that it
+   may keep its terms (6), and that one that has begun follows 8 and gets no offers.
+10. Every sale that's booked, and that runs, can be settled. Its record has the discount that shoppers
+    saw, and never changes. README.md has the exception for data from an earlier release.
+11. No seller can see another's plans or change their products.
+12. The operator lists no product and books no sale. Only they can pull a sale, and they have no other
+    way to change a sale or another member's product.
+13. Once a deal is pulled, shoppers aren't shown it again, unless its seller books it anew. A pull
+    leaves the product's stock and regular prices as they were, and every other sale's hour, price
+    and quantity.
+14. No change to a product is saved at an earlier time than the last one, unless the operator has
     accepted the clock since.
-13. No sale is booked or moved if its product is too new, or if that takes its seller over the day's
-    limit, under the policy in force.
-14. The operator lists no product and books no sale, and changes a sale only by pulling it.
-15. A change leaves me with exactly the sale that I asked for, or exactly the one that I had. Nothing
-    else alters a sale's hour, price, quantity or terms.
-16. Once a sale has begun, only its quantity can change, and only upward until it ends or is pulled.
-17. A write that's sent with `"dry_run": true`, or with `dry_run` in its address, changes nothing, on
+15. A write that's sent with `"dry_run": true`, or with `dry_run` in its address, changes nothing, on
     any route. A dry run that's taken answers as the real request would.
-18. Every rule for a booking, and for a refusal's reason and offers, holds for a change too, as if the
-    old sale were gone. The exceptions are that a sale that stays in its hour keeps its slot, that
-    it may keep its terms (9), and that one that has begun follows 16 and gets no offers.
-19. Once a deal is pulled, shoppers aren't shown it again, unless its seller books it anew.
-20. Only the operator can pull a sale, and they have no other way to change a seller's products.
-21. A pull leaves the product's stock and regular prices as they were, and every other sale's hour,
-    price and quantity.
-22. Under a right clock, once shoppers have been shown a deal, its price and discount never change,
-    and later sales must undercut it, however slow the disk is.
-23. Every sale that's booked, and that runs, can be settled. README.md has the exception for data
-    from an earlier release.
-24. A sale that's pulled while it runs still counts against later sales, since shoppers were offered
-    its price. One that's pulled before it begins doesn't.
 
 ## Other rules
 - A look-back period ends as its sale begins. A price counts if it's in force at any moment of it,
