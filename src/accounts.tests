@@ -59,7 +59,7 @@ test "an operator who has products can do all else with them" with scenarios {
       scenes.plan_price(promoted, "kite", "06-01T00", 11_000),
       promoted.delete("/products/kite/prices/{scenes.at("06-01T00")}"),
       promoted.delete("/products/kite/sales/{scenes.at("03-10T14")}"),
-      promoted.post("/products/kite/sales/{scenes.at("03-01T13")}/result", `{"sold":1}`),
+      scenes.settle(promoted, "03-01T13", 1),
     ]
 
     expect replies.map(reply => reply.status()) == [200, 200, 200, 200, 201]
@@ -157,14 +157,6 @@ test "a large seller is removed a little at a time" with scenarios {
   })
 }
 
-// A seller with a kite that's booked for 20:00 on 10 March.
-fn add_booked_seller(operator: TestClient, name: Str) -> TestClient {
-  seller = scenes.add_seller(operator, name)
-  _ = scenes.add_product(seller, "kite")
-  expect scenes.ask(seller, "kite", "03-10T20", 8_000).status() == 201
-  seller
-}
-
 // The statuses of a pull, a password reset and a removal, in that order.
 fn act_on(operator: TestClient, name: Str) -> List<Int> {
   in_path = name.percent_encode()
@@ -179,7 +171,8 @@ fn has_sale(seller: TestClient) -> Bool { seller.get("/products/kite").int_at("s
 
 test "a name in Turkish capitals doesn't hit another seller" with scenarios {
   scenes.with_market((operator, _) => {
-    (dotted, dotless) = (add_booked_seller(operator, "ilik"), add_booked_seller(operator, "ılık"))
+    dotted = scenes.add_booked_seller(operator, "ilik", "03-10T20")
+    dotless = scenes.add_booked_seller(operator, "ılık", "03-10T20")
     expect act_on(operator, "ILIK") == [404, 404, 404]
     expect has_sale(dotted) and has_sale(dotless)
 

@@ -2,7 +2,10 @@
 import json
 import tasks
 import server/scenarios { Reply, TestClient, anonymous }
-import ./scenes { add_product, add_seller, affects, ask, at, change, move, set_policy, with_market }
+import ./scenes {
+  add_booked_seller, add_product, add_seller, affects, ask, at, change, move, set_policy, settle,
+  with_market,
+}
 
 // A refusal's reason, highest price and first date.
 fn offers(refused: Reply) -> (Text, Int?, Text?) {
@@ -24,14 +27,6 @@ fn sales(seller: TestClient) -> List<(Text, Int, Int)> {
   )
 }
 
-// Burak, with a sale of his ball in `hour`.
-fn add_rival(operator: TestClient, hour: Str) -> TestClient {
-  burak = add_seller(operator, "burak")
-  _ = add_product(burak, "ball")
-  expect ask(burak, "ball", hour, 9_000).status() == 201
-  burak
-}
-
 fn book_two_sales(ayse: TestClient) {
   expect ask(ayse, "kite", "03-10T20", 8_000).status() == 201
   expect ask(ayse, "kite", "03-17T20", 7_000).status() == 201
@@ -41,7 +36,7 @@ test "a sale that stays keeps its slot under tighter limits, and one that moves 
     with scenarios {
   with_market((operator, ayse) => {
     _ = ask(ayse, "kite", "03-10T20", 8_000, 6)
-    _ = add_rival(operator, "03-10T20")
+    _ = add_booked_seller(operator, "burak", "03-10T20")
     _ = operator.put("/categories/toys", `{"deals_per_hour":1}`)
     _ = set_policy(operator, "min_listed_days", 30)
 
@@ -151,7 +146,7 @@ test "a running sale can only gain units, and an ended one can't change" with sc
 
     scenarios.wait(45m)
     expect offers(change(ayse, "03-01T13", `{"quantity":8}`)) == ("too_late", none, none)
-    settled = ayse.post("/products/kite/sales/{at("03-01T13")}/result", `{"sold":7}`)
+    settled = settle(ayse, "03-01T13", 7)
     expect settled.status() == 201 and settled.int_at("quantity") == 7
     expect ayse.get("/products/kite").int_at("stock") == 3
     expect offers(change(ayse, "03-01T13", `{"quantity":7}`)) == ("too_late", none, none)
@@ -199,7 +194,7 @@ test "of a move and a rival's request that race for a slot, one is accepted, and
     with scenarios {
   with_market((operator, ayse) => {
     _ = ask(ayse, "kite", "03-10T20", 8_000)
-    burak = add_rival(operator, "03-10T21")
+    burak = add_booked_seller(operator, "burak", "03-10T21")
     _ = add_product(burak, "yoyo")
     replies = simulate(only: [], () => tasks.map_index(2, i => {
       if i == 0 {
@@ -218,7 +213,7 @@ test "of a move and a rival's request that race for a slot, one is accepted, and
 test "a rival can't take a sale's hour while its price is cut, or a move is tried" with scenarios {
   with_market((operator, ayse) => {
     _ = ask(ayse, "kite", "03-10T20", 8_000)
-    burak = add_rival(operator, "03-10T20")
+    burak = add_booked_seller(operator, "burak", "03-10T20")
     _ = add_product(burak, "yoyo")
     statuses = simulate(only: [], () => tasks.map_index(4, i => {
       reply = match i {

@@ -1,17 +1,8 @@
-import json
 import server/scenarios { Reply, TestClient }
-import ./scenes { affects, ask, at, with_field, with_market }
+import ./scenes { affects, ask, at, price_body, sale_body, with_field, with_market }
 
 fn try_out(seller: TestClient, path: Str, body: Str) -> Reply {
   seller.post("/products/kite/{path}", with_field(body, "dry_run", "true"))
-}
-
-fn sale(hour: Str, price: Int, quantity: Int = 1) -> Text {
-  json.object().put("starts", at(hour)).put("price", price).put("quantity", quantity).finish()
-}
-
-fn price_from(hour: Str, price: Int) -> Text {
-  json.object().put("from", at(hour)).put("price", price).finish()
 }
 
 fn change_path() -> Text { "sales/{at("03-10T20")}/change" }
@@ -19,9 +10,9 @@ fn change_path() -> Text { "sales/{at("03-10T20")}/change" }
 // A request for each route that would be accepted, if the kite has a sale at 20:00 on 10 March.
 fn each_accepted() -> (Text, Text) {
   each(
-    ("prices", price_from("03-02T00", 8_100)),
-    ("sales", sale("03-05T20", 8_001)),
-    (change_path(), sale("03-10T21", 7_000, 2)),
+    ("prices", price_body("03-02T00", 8_100)),
+    ("sales", sale_body("03-05T20", 8_001)),
+    (change_path(), sale_body("03-10T21", 7_000, 2)),
   )
 }
 
@@ -35,7 +26,7 @@ test "a dry run shows what a request would do to a booked sale, and saves nothin
     expect cut.status() == 200 and affects(cut) == [(at("03-10T20"), 2_000, 100)]
     refused = try_out(ayse, "prices", `{"price":8000}`)
     expect refused.status() == 409 and refused.text_at("error") == "disqualifies_sale"
-    earlier = try_out(ayse, "sales", sale("03-05T20", 8_001))
+    earlier = try_out(ayse, "sales", sale_body("03-05T20", 8_001))
     expect earlier.status() == 200 and earlier.int_at("discount") == 1_999
     expect affects(earlier) == [(at("03-10T20"), 2_000, 1)]
     moved = try_out(ayse, change_path(), `{"starts":"2027-03-10T21:00:00+03:00"}`)
@@ -65,9 +56,9 @@ test "a dry run gets the real request's refusal" with scenarios {
   with_market((operator, ayse) => {
     _ = ask(ayse, "kite", "03-10T20", 8_000)
     requests: List<(Text, Text)> = [
-      ("prices", price_from("03-02T00", 8_000)),
-      ("sales", sale("03-11T20", 9_000)),
-      ("sales", sale("03-11T20", 7_000, 10)),
+      ("prices", price_body("03-02T00", 8_000)),
+      ("sales", sale_body("03-11T20", 9_000)),
+      ("sales", sale_body("03-11T20", 7_000, 10)),
       (change_path(), `{"price":10000}`),
     ]
 
@@ -111,8 +102,8 @@ test "a dry_run that isn't true or false is refused, and not taken as real" with
 test "a dry run writes nothing, so it can't tell that the disk has filled up" with scenarios {
   with_market((_, ayse) => {
     scenarios.set_disk_fault(:full)
-    expect try_out(ayse, "sales", sale("03-10T20", 8_000)).status() == 200
-    expect ayse.post("/products/kite/sales", sale("03-10T20", 8_000)).status() == 507
+    expect try_out(ayse, "sales", sale_body("03-10T20", 8_000)).status() == 200
+    expect ayse.post("/products/kite/sales", sale_body("03-10T20", 8_000)).status() == 507
   })
 }
 
@@ -182,7 +173,7 @@ test "a dry_run in the address is refused, and not taken as real" with scenarios
     kite = ayse.get("/products/kite").body
     booked = "products/kite/sales/{at("03-10T20")}"
     tried = each(
-      ayse.new_request("POST", "/products/kite/sales?dry_run=true", sale("03-17T20", 7_000)),
+      ayse.new_request("POST", "/products/kite/sales?dry_run=true", sale_body("03-17T20", 7_000)),
       ayse.new_request("POST", "/{booked}/change?dry_run=true", `{"price":7500}`),
       ayse.new_request("POST", "/products/kite/prices?dry_run=true", `{"price":9500}`),
       ayse.new_request("POST", "/products/kite/prices?dry_run=false", `{"price":9500}`),

@@ -1,11 +1,6 @@
 // Sales that were settled while the clock was fast, and what can be booked once it's right.
-import json
 import server/scenarios { Reply, TestClient, move_clock }
-import ./scenes { ask, at, log_in, with_market }
-
-fn settle(seller: TestClient, hour: Str, sold: Int) -> Reply {
-  seller.post("/products/kite/sales/{at(hour)}/result", "\{\"sold\":{sold}}")
-}
+import ./scenes { ask, at, log_in, sale_body, settle, with_field, with_market }
 
 // With the clock `days` fast, Ayşe settles these sales and adds a unit of stock, which makes the
 // kite forget what looks old. The clock is then put right and accepted, and she signs in again.
@@ -28,8 +23,8 @@ test "the hour of a sale that was settled and forgotten can't be booked again" w
   with_market((_, before) => {
     expect ask(before, "kite", "03-10T13", 8_000, 4).status() == 201
     ayse = settle_early(365, ["03-10T13"])
-    again = json.object().put("starts", at("03-10T13")).put("price", 8_000).put("quantity", 4)
-    refused = ayse.post("/products/kite/sales", again.put("dry_run", each(false, true)).finish())
+    again = with_field(sale_body("03-10T13", 8_000, 4), "dry_run", each("false", "true"))
+    refused = ayse.post("/products/kite/sales", again)
     check_already_booked(refused, "03-10T13")
     expect refused.text_at("first_date") == at("03-10T14")
 

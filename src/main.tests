@@ -1,12 +1,11 @@
 // Tests of the whole server, most of which find each route by themselves.
-import json
 import tasks
 import server/access_test { Customer }
 import server/request_search
 import server/scenarios { Reply, TestClient, anonymous }
 import server/two_worlds
 import ./scenes {
-  add_product, add_seller, ask, at, log_in, plan_price, pull, with_market, with_server,
+  add_product, add_seller, ask, at, log_in, plan_price, pull, settle, with_market, with_server,
 }
 
 // Only an idempotency key can tell a retry of this from a second delivery.
@@ -54,13 +53,10 @@ fn set_up_seller(name: Str) -> Customer {
   expect ask(seller, sku, "05-10T14", 8_000).status() == 201
   expect pull(operator, "05-10T14", name, sku).status() == 200
 
-  soon = ask(seller, sku, "03-01T00", 9_000).text_at("first_date")
-  expect seller.post(
-    "/products/{sku}/sales",
-    json.object().put("starts", soon).put("price", 9_000).put("quantity", 2).finish(),
-  ).status() == 201
+  soon = copy ask(seller, sku, "03-01T00", 9_000).text_at("first_date")[5..13]  // As in "03-01T13".
+  expect ask(seller, sku, soon, 9_000, 2).status() == 201
   scenarios.wait(2h)
-  expect seller.post("/products/{sku}/sales/{soon}/result", `{"sold":1}`).status() == 201
+  expect settle(seller, soon, 1, sku).status() == 201
 
   spare = log_in(name)
   Customer {
@@ -164,15 +160,14 @@ test "nobody else can tell a seller's stock, or what a sale sold" with scenarios
     (ayse, burak) = (set_up_seller("ayse").people[0], set_up_seller("burak").people[0])
     expect ask(ayse, "ayse-kite", "03-01T18", 8_500, 4).status() == 201
     scenarios.wait(3h)
-    report = "/products/ayse-kite/sales/{at("03-01T18")}/result"
     operator = log_in("operator")
     _ = worlds.secretly_either(
       owner: ayse,
       outsiders: [burak, operator, anonymous()],
-      () => ayse.post(report, `{"sold":4}`),
+      () => settle(ayse, "03-01T18", 4, "ayse-kite"),
       () => {
         expect ayse.post("/products/ayse-kite/stock", `{"change":90}`).status() == 200
-        ayse.post(report, `{"sold":0}`)
+        settle(ayse, "03-01T18", 0, "ayse-kite")
       },
     )
 
@@ -194,7 +189,7 @@ test "an old day's slots don't show that a seller has made a plan" with scenario
     _ = add_product(seller, "kite")
     _ = ask(seller, "kite", "03-01T13", 9_000)
     scenarios.wait(2h)
-    expect seller.post("/products/kite/sales/{at("03-01T13")}/result", `{"sold":1}`).status() == 201
+    expect settle(seller, "03-01T13", 1).status() == 201
 
     scenarios.move_clock(24h * 90)
     ayse = log_in("ayse")

@@ -2,15 +2,8 @@
 import tasks
 import server/scenarios { Reply, TestClient, anonymous }
 import ./scenes {
-  add_product, add_seller, ask, at, change, pull, set_policy, with_field, with_market,
-}
-
-// Burak, with a sale of his own kite in `hour`.
-fn add_rival(operator: TestClient, hour: Str) -> TestClient {
-  burak = add_seller(operator, "burak")
-  _ = add_product(burak, "kite")
-  expect ask(burak, "kite", hour, 9_000).status() == 201
-  burak
+  add_booked_seller, add_product, add_seller, ask, at, change, pull, set_policy, settle, with_field,
+  with_market,
 }
 
 fn reason(refused: Reply) -> Text {
@@ -21,10 +14,6 @@ fn reason(refused: Reply) -> Text {
 // The seller of each deal in a list.
 fn sellers(listed: Reply) -> List<Text> {
   List<Text>.filled_by(listed.int_at("deals.size"), i => listed.text_at("deals.{i}.seller"))
-}
-
-fn settle(seller: TestClient, hour: Str, sold: Int) -> Reply {
-  seller.post("/products/kite/sales/{at(hour)}/result", "\{\"sold\":{sold}}")
 }
 
 // The kite is on sale from 13:00 at 8,000 for 4 units, and is pulled at 13:20.
@@ -40,7 +29,7 @@ test "a coming sale that's pulled is gone, and frees its slot and its units" wit
   with_market((operator, ayse) => {
     _ = ask(ayse, "kite", "03-10T20", 8_000, 6)
     shown = operator.get("/bookings/2027-03-10").json_at("deals.0")
-    _ = add_rival(operator, "03-10T20")
+    _ = add_booked_seller(operator, "burak", "03-10T20")
 
     pulled = pull(operator, "03-10T20")
     expect pulled.status() == 200 and pulled.body == with_field(shown, "pulled", "true")
@@ -82,7 +71,7 @@ test "a coming sale that's pulled frees its place in the daily limit, and isn't 
 
 test "a running sale that's pulled is hidden from shoppers, and settled as usual" with scenarios {
   with_market((operator, ayse) => {
-    _ = add_rival(operator, "03-01T13")
+    _ = add_booked_seller(operator, "burak", "03-01T13")
     pulled = pull_running_sale(operator, ayse)
     expect sellers(anonymous().get("/deals")) == ["burak"]
     scenarios.kill()
@@ -137,7 +126,7 @@ test "a price that shoppers saw before a pull still counts against later sales" 
 
 test "a pull needs the operator, a sale and a clock that isn't behind" with scenarios {
   with_market((operator, ayse) => {
-    burak = add_rival(operator, "03-11T20")
+    burak = add_booked_seller(operator, "burak", "03-11T20")
     _ = ask(ayse, "kite", "03-10T20", 8_000)
     booked = ayse.get("/products/kite").json_at("sales.0")
     expect pull(anonymous(), "03-10T20").status() == 401

@@ -1,7 +1,9 @@
 import json
 import tasks
 import server/scenarios { Reply, TestClient }
-import ./scenes { add_product, add_seller, affects, ask, at, set_policy, with_market }
+import ./scenes {
+  add_product, add_seller, affects, ask, at, sale_body, set_policy, with_field, with_market,
+}
 
 test "a booking's discount comes from the lowest recent price, even another sale's" with scenarios {
   with_market((_, ayse) => {
@@ -118,7 +120,7 @@ test "a settled sale counts, and of two that race for a day's last, one is booke
     limit_sellers(operator, ayse, 1)
     _ = ask(ayse, "kite", "03-01T13", 9_000)
     scenarios.wait(2h + 5m)
-    expect ayse.post("/products/kite/sales/{at("03-01T13")}/result", `{"sold":1}`).status() == 201
+    expect scenes.settle(ayse, "03-01T13", 1).status() == 201
     refused = ask(ayse, "ball", "03-01T15", 9_000)
     expect refused.text_at("error") == "seller_limit"
       and refused.text_at("first_date") == at("03-02T00")
@@ -210,10 +212,7 @@ test "the first date gets past later sales and full hours" with scenarios {
 }
 
 fn ask_with_hours(seller: TestClient, hour: Str, price: Int, hours: Str) -> Reply {
-  seller.post(
-    "/products/kite/sales",
-    "\{\"starts\":\"{at(hour)}\",\"price\":{price},\"quantity\":1,\"hours\":{hours}}",
-  )
+  seller.post("/products/kite/sales", with_field(sale_body(hour, price), "hours", hours))
 }
 
 test "the first date is at one of the seller's hours, which don't limit the request"
@@ -334,13 +333,12 @@ test "a sale holds its stock until its result is in, and its record keeps the di
     with scenarios {
   with_market((_, ayse) => {
     _ = ask(ayse, "kite", "03-01T13", 9_000, 10)
-    report = "/products/kite/sales/{at("03-01T13")}/result"
-    expect ayse.post(report, `{"sold":4}`).text_at("error") == "not_over"
+    expect scenes.settle(ayse, "03-01T13", 4).text_at("error") == "not_over"
     scenarios.wait(2h)
     expect ask(ayse, "kite", "03-10T14", 8_000).text_at("error") == "not_enough_stock"
 
-    expect ayse.post(report, `{"sold":4}`).status() == 201
-    expect ayse.post(report, `{"sold":4}`).text_at("error") == "already_settled"
+    expect scenes.settle(ayse, "03-01T13", 4).status() == 201
+    expect scenes.settle(ayse, "03-01T13", 4).text_at("error") == "already_settled"
     kite = ayse.get("/products/kite")
     expect kite.int_at("stock") == 6
       and kite.int_at("promised") == 0
@@ -355,7 +353,7 @@ test "old prices are forgotten, but a sale's result isn't" with scenarios {
   with_market((_, ayse) => {
     _ = ask(ayse, "kite", "03-01T13", 9_000)
     scenarios.wait(2h)
-    _ = ayse.post("/products/kite/sales/{at("03-01T13")}/result", `{"sold":1}`)
+    _ = scenes.settle(ayse, "03-01T13", 1)
     _ = ayse.post("/products/kite/prices", `{"price":12000}`)
     scenarios.move_clock(24h * 100)
 

@@ -46,16 +46,32 @@ pub fn set_policy(operator: TestClient, setting: Str, value: Int) -> Reply {
 // A time in Turkey in 2027, from its month, day and hour, as in "03-10T14".
 pub fn at(hour: Str) -> Text { "2027-{hour}:00:00+03:00" }
 
+pub fn sale_body(hour: Str, price: Int, quantity: Int = 1) -> Text {
+  json.object().put("starts", at(hour)).put("price", price).put("quantity", quantity).finish()
+}
+
 pub fn ask(seller: TestClient, sku: Str, hour: Str, price: Int, quantity: Int = 1) -> Reply {
-  wanted = json.object().put("starts", at(hour)).put("price", price).put("quantity", quantity)
-  seller.post("/products/{sku}/sales", wanted.finish())
+  seller.post("/products/{sku}/sales", sale_body(hour, price, quantity))
+}
+
+pub fn price_body(hour: Str, price: Int) -> Text {
+  json.object().put("from", at(hour)).put("price", price).finish()
 }
 
 pub fn plan_price(seller: TestClient, sku: Str, hour: Str, price: Int) -> Reply {
-  seller.post(
-    "/products/{sku}/prices",
-    json.object().put("from", at(hour)).put("price", price).finish(),
-  )
+  seller.post("/products/{sku}/prices", price_body(hour, price))
+}
+
+pub fn settle(seller: TestClient, hour: Str, sold: Int, sku: Str = "kite") -> Reply {
+  seller.post("/products/{sku}/sales/{at(hour)}/result", json.object().put("sold", sold).finish())
+}
+
+// Adds a seller who has a kite of their own, booked for `hour` at 9,000.
+pub fn add_booked_seller(operator: TestClient, name: Str, hour: Str) -> TestClient {
+  seller = add_seller(operator, name)
+  expect add_product(seller, "kite").status() == 201
+  expect ask(seller, "kite", hour, 9_000).status() == 201
+  seller
 }
 
 // Each sale that the reply lists as affected: its start, and its discount before and after.
