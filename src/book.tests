@@ -1,11 +1,6 @@
-import ./deal { Quantity, Terms }
+import ./samples { sale_at }
 
 const opening = start_of(0)
-
-// A sale whose look-back period is one day.
-fn sale_at(hour: Hour, price: Kurus, quantity: Quantity = 1) -> Sale {
-  Sale { hour, price, quantity, terms: Terms { look_back_days: 1, min_discount_percent: 0 } }
-}
 
 // A product at 1,000 kuruş with 10 in stock, 6 of them promised to a sale at 800 in hour 100.
 fn with_one_sale() -> Book {

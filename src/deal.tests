@@ -1,9 +1,5 @@
 import ./prices { Change }
-
-// A sale whose look-back period is one day.
-fn sale_at(hour: Hour, price: Kurus, min_discount_percent: Percent = 0) -> Sale {
-  Sale { hour, price, quantity: 1, terms: Terms { look_back_days: 1, min_discount_percent } }
-}
+import ./samples { sale_at }
 
 fn steady(price: Kurus) -> Schedule { Schedule(start_of(0), price) }
 
@@ -14,8 +10,8 @@ test "a deal has to be at least one kuruş cheaper" {
 }
 
 test "a least discount is never met by rounding" {
-  expect ceiling(steady(1000), [], sale_at(100, 1, 10)) == 900
-  expect ceiling(steady(999), [], sale_at(100, 1, 10)) == 899
+  expect ceiling(steady(1000), [], sale_at(100, 1, min_discount_percent: 10)) == 900
+  expect ceiling(steady(999), [], sale_at(100, 1, min_discount_percent: 10)) == 899
 }
 
 test "raising the price before a sale doesn't help until the old price is out of the period" {

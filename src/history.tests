@@ -1,12 +1,8 @@
 // No method of a Book loses history, so these put together books that weren't made from each other.
-import ./deal { Terms }
 import ./prices { Change }
+import ./samples { sale_at }
 
 const long_after = 101 + 90 * 24
-
-fn sale_at(hour: Hour, price: Kurus = 800) -> Sale {
-  Sale { hour, price, quantity: 1, terms: Terms { look_back_days: 1, min_discount_percent: 0 } }
-}
 
 // A product that has been 1,000 kuruş since hour 0.
 fn with_sales(sales: [Sale]) -> Book {
@@ -38,8 +34,8 @@ test "a sale's price and terms are fixed once it begins" {
   altered = each(
     sale_at(100, 900),
     sale_at(100, 700),
-    Sale { ..sale_at(100, 700), quantity: 2 },
-    Sale { ..sale_at(100), terms: Terms { look_back_days: 2, min_discount_percent: 0 } },
+    sale_at(100, 700, quantity: 2),
+    sale_at(100, look_back_days: 2),
   )
 
   (before, after) = (with_sales([sale_at(100)]), with_sales([altered]))
@@ -48,7 +44,7 @@ test "a sale's price and terms are fixed once it begins" {
 }
 
 test "a sale's quantity can fall until it begins, and rise until it ends" {
-  (fewer, more) = (with_sales([sale_at(100)]), with_sales([Sale { ..sale_at(100), quantity: 2 }]))
+  (fewer, more) = (with_sales([sale_at(100)]), with_sales([sale_at(100, quantity: 2)]))
   expect is_kept(more, fewer, start_of(100) - 1us) and not is_kept(more, fewer, start_of(100))
   expect is_kept(fewer, more, start_of(101) - 1us) and not is_kept(fewer, more, start_of(101))
 

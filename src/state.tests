@@ -2,11 +2,23 @@
 // notice if a rule were weakened.
 import server/members
 import ./calendar { start_of }
-import ./deal
+import ./policy { first_policy }
 import ./prices { Change }
+import ./samples { sale_at }
 
 fn kite() -> Product {
   Product { name: "Kite", category: "toys", book: Book(1000, 10, Moment.epoch()) }
+}
+
+fn kite_with(sale: Sale) -> Product {
+  var product = kite()
+  product.book.add_sale(sale, Moment.epoch())
+  product
+}
+
+// A sale under the terms that are in force in `market`.
+fn new_sale(hour: Hour, quantity: Quantity = 1) -> Sale {
+  sale_at(hour, 900, quantity, look_back_days: first_policy.look_back_days)
 }
 
 fn add_kite(edit state: State, seller: Str, sku: Str) {
@@ -28,6 +40,12 @@ fn complaint(before: State, take tx: Tx, make_edit: fn(edit State)) -> Text? {
   make_edit(edit after)
   saved_state.run_rules(before, after, edit tx)
   tx.broken_rule.map(e => "{e}")
+}
+
+// The user saves `product` as their own, in hour 0.
+fn complaint_of_saving(before: State, user_id: Str, sku: Str, product: Product) -> Text? {
+  saved = Private(user_id, product)
+  complaint(before, tx_for(user_id), state => state.products.put((user_id, sku), saved))
 }
 
 fn tx_for(user_id: Str, hour: Hour = 0) -> Tx {
@@ -90,34 +108,20 @@ test "only an operator alters the time of the last save, and only back to the cl
 test "an operator lists no product and books no sale" {
   expect breaks("operator lists no", "operator", state => add_kite(edit state, "operator", "0"))
 
-  var before = market(), product = kite()
+  var before = market()
   add_kite(edit before, "operator", "0")
-  terms = deal.Terms { look_back_days: 30, min_discount_percent: 0 }
-  product.book.add_sale(deal.Sale { hour: 5, price: 900, quantity: 1, terms }, Moment.epoch())
-  saved = Private("operator", product)
-  found =
-    complaint(before, tx_for("operator"), state => state.products.put(("operator", "0"), saved))
+  found = complaint_of_saving(before, "operator", "0", kite_with(new_sale(5)))
   expect found?.contains("books or changes no sale") == true
 }
 
-const booked = Sale {
-  hour: 5,
-  price: 500,
-  quantity: 2,
-  terms: deal.Terms { look_back_days: 7, min_discount_percent: 0 },
-}
+const booked = sale_at(5, 500, quantity: 2, look_back_days: 7)
 
 // The user's product has the sale `booked`, under an older policy, and they change it to `sale`.
 fn complaint_of_changing(user_id: Str, sale: Sale) -> Text? {
-  var before = market(), product = kite()
-  product.book.add_sale(booked, Moment.epoch())
+  var before = market(), product = kite_with(booked)
   before.products.put((user_id, "0"), Private(user_id, product))
   product.book.change_sale(booked, sale, Moment.epoch())
-  complaint(
-    before,
-    tx_for(user_id),
-    state => state.products.put((user_id, "0"), Private(user_id, product)),
-  )
+  complaint_of_saving(before, user_id, "0", product)
 }
 
 test "an operator changes no sale" {
@@ -128,8 +132,7 @@ test "an operator changes no sale" {
 
 // Ayşe's product has the sale `booked`, and the user edits it in `hour`.
 fn complaint_of_editing(user_id: Str, hour: Hour, make_edit: fn(edit Product)) -> Text? {
-  var before = market(), product = kite()
-  product.book.add_sale(booked, Moment.epoch())
+  var before = market(), product = kite_with(booked)
   before.products.put(("ayse", "0"), Private("ayse", product))
   make_edit(edit product)
   saved = Private("ayse", product)
@@ -175,8 +178,7 @@ test "an operator doesn't list, remove, take over or settle a seller's product" 
 
 test "a sale takes the terms in force if it moves or its price rises, and else keeps its own" {
   (hour, price, days) = (each(5, 6), each(499, 500, 501), each(7, 8, 30))
-  terms = deal.Terms { look_back_days: days, min_discount_percent: 0 }
-  found = complaint_of_changing("ayse", Sale { ..booked, hour, price, terms })
+  found = complaint_of_changing("ayse", sale_at(hour, price, booked.quantity, look_back_days: days))
   right_days = if hour == 6 or price == 501 { 30 } else { 7 }
   expect if days == right_days { found is none } else { found?.contains("in force") == true }
 }
@@ -231,16 +233,11 @@ test "a product's category exists" {
 }
 
 test "a sale is booked under the policy and category in force" {
-  var before = market(), product = kite()
+  var before = market()
   before.categories.put("toys", Category { deals_per_hour: 2, min_discount_percent: 10 })
   (days, percent, sku) = (each(29, 30, 31), each(9, 10, 11), each("0", "new"))
-  terms = deal.Terms { look_back_days: days, min_discount_percent: percent }
-  product.book.add_sale(deal.Sale { hour: 5, price: 500, quantity: 1, terms }, Moment.epoch())
-  found = complaint(
-    before,
-    tx_for("ayse"),
-    state => state.products.put(("ayse", sku), Private("ayse", product)),
-  )
+  sale = sale_at(5, 500, look_back_days: days, min_discount_percent: percent)
+  found = complaint_of_saving(before, "ayse", sku, kite_with(sale))
   expect if days == 30 and percent == 10 {
     found is none
   } else {
@@ -249,13 +246,10 @@ test "a sale is booked under the policy and category in force" {
 }
 
 test "no sale is booked for a product that's too new" {
-  var before = market(), product = kite()
+  var before = market()
   before.policy.min_listed_days = 2
   (hour, sku) = (each(47, 48), each("0", "new"))
-  terms = deal.Terms { look_back_days: 30, min_discount_percent: 0 }
-  product.book.add_sale(deal.Sale { hour, price: 500, quantity: 1, terms }, Moment.epoch())
-  saved = Private("ayse", product)
-  found = complaint(before, tx_for("ayse"), state => state.products.put(("ayse", sku), saved))
+  found = complaint_of_saving(before, "ayse", sku, kite_with(new_sale(hour)))
   expect if hour == 48 { found is none } else { found?.contains("in force") == true }
 }
 
@@ -263,10 +257,8 @@ const true_result = SaleResult { price: 900, lowest_price: 1000, quantity: 5, so
 
 // Ayşe's product has had a sale in hour 5, which she now settles as `true_result` says.
 fn complaint_of_settling(record: fn(edit State)) -> Text? {
-  var before = market(), product = kite()
-  terms = deal.Terms { look_back_days: 30, min_discount_percent: 0 }
-  sale = Sale { hour: 5, price: 900, quantity: 5, terms }
-  product.book.add_sale(sale, Moment.epoch())
+  sale = new_sale(5, quantity: 5)
+  var before = market(), product = kite_with(sale)
   before.products.put(("ayse", "0"), Private("ayse", product))
   product.book.settle(sale, 2, start_of(6))
   complaint(before, tx_for("ayse", 6), state => {
@@ -313,13 +305,10 @@ test "a result isn't saved without settling its sale" {
 }
 
 test "no sale is booked into an hour in which its product has a result" {
-  var before = market(), product = kite()
+  var before = market()
   before.results.put(("ayse", "0", 5), Private("ayse", true_result))
   (sku, hour) = (each("0", "new"), each(5, 6))
-  terms = deal.Terms { look_back_days: 30, min_discount_percent: 0 }
-  product.book.add_sale(Sale { hour, price: 900, quantity: 1, terms }, Moment.epoch())
-  saved = Private("ayse", product)
-  found = complaint(before, tx_for("ayse"), state => state.products.put(("ayse", sku), saved))
+  found = complaint_of_saving(before, "ayse", sku, kite_with(new_sale(hour)))
   expect if sku == "0" and hour == 5 {
     found?.contains("has a result") == true
   } else {
@@ -345,10 +334,8 @@ test "a member's result is never edited or removed" {
 
 // Adds a product in each of the categories, all on sale in the same hour.
 fn add_deals(edit state: State, categories: [Str]) {
-  terms = deal.Terms { look_back_days: 30, min_discount_percent: 0 }
   for i, category in categories {
-    var product = Product { ..kite(), category }
-    product.book.add_sale(deal.Sale { hour: 5, price: 900, quantity: 1, terms }, Moment.epoch())
+    product = Product { ..kite_with(new_sale(5)), category }
     state.products.put(("ayse", "deal{i}"), Private("ayse", product))
   }
 }
@@ -360,14 +347,11 @@ test "nobody is booked into a full hour" {
 }
 
 test "no sale takes its seller over the day's limit" {
-  var before = market(), product = kite()
+  var before = market()
   add_deals(edit before, ["books", "books"])
   (limit, hour) = (each(1, 2, 3), each(20, 21))  // Midnight in Turkey is hour 21.
   before.policy.seller_deals_per_day = limit
-  terms = deal.Terms { look_back_days: 30, min_discount_percent: 0 }
-  product.book.add_sale(deal.Sale { hour, price: 900, quantity: 1, terms }, Moment.epoch())
-  saved = Private("ayse", product)
-  found = complaint(before, tx_for("ayse"), state => state.products.put(("ayse", "0"), saved))
+  found = complaint_of_saving(before, "ayse", "0", kite_with(new_sale(hour)))
   expect if limit == 3 or hour == 21 {
     found is none
   } else {
