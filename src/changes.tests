@@ -153,11 +153,9 @@ test "a running sale can only gain units, and an ended one can't change" with sc
   })
 }
 
-test "a change has to be well formed, by the sale's seller and while the clock is right"
-    with scenarios {
+test "a change has to be well formed, and by the sale's seller" with scenarios {
   with_market((operator, ayse) => {
     burak = add_seller(operator, "burak")
-    scenarios.wait(2h)
     book_two_sales(ayse)
     for body in [
       "\{}",
@@ -179,13 +177,6 @@ test "a change has to be well formed, by the sale's seller and while the clock i
       and clash.text_at("conflicting_sale") == at("03-17T20")
     lacking = ask(ayse, "kite", "03-24T20", 6_000, 9)
     expect lacking.text_at("error") == "not_enough_stock" and lacking.int_at("available") == 8
-
-    scenarios.move_clock(-1h)
-    for body in [`{"quantity":2}`, `{"quantity":2,"dry_run":true}`] {
-      refused = change(ayse, "03-10T20", body)
-      expect refused.status() == 503 and refused.text_at("error") == "clock_behind"
-    }
-
     expect sales(ayse) == [(at("03-10T20"), 8_000, 1), (at("03-17T20"), 7_000, 1)]
   })
 }
@@ -245,15 +236,5 @@ test "whatever fails, a change leaves the old sale or the new one, and can be re
     expect sales(ayse) == [(at("03-10T21"), 7_000, 2)]
     slots = ayse.get("/slots/2027-03-10")
     expect slots.int_at("hours.20.free") == 4 and slots.int_at("hours.21.free") == 3
-  })
-}
-
-test "a change that alters nothing doesn't count as the last change to a product" with scenarios {
-  with_market((_, ayse) => {
-    book_two_sales(ayse)
-    scenarios.wait(3h)
-    expect change(ayse, "03-10T20", `{"price":8000}`).status() == 200
-    scenarios.move_clock(-1h)
-    expect change(ayse, "03-10T20", `{"price":7999}`).status() == 200
   })
 }

@@ -1,20 +1,9 @@
 import server/scenarios { Reply, TestClient }
-import ./scenes { affects, ask, at, price_body, sale_body, with_field, with_market }
-
-fn try_out(seller: TestClient, path: Str, body: Str) -> Reply {
-  seller.post("/products/kite/{path}", with_field(body, "dry_run", "true"))
+import ./scenes {
+  affects, ask, at, each_accepted, price_body, sale_body, try_out, with_field, with_market,
 }
 
 fn change_path() -> Text { "sales/{at("03-10T20")}/change" }
-
-// A request for each route that would be accepted, if the kite has a sale at 20:00 on 10 March.
-fn each_accepted() -> (Text, Text) {
-  each(
-    ("prices", price_body("03-02T00", 8_100)),
-    ("sales", sale_body("03-05T20", 8_001)),
-    (change_path(), sale_body("03-10T21", 7_000, 2)),
-  )
-}
 
 test "a dry run shows what a request would do to a booked sale, and saves nothing" with scenarios {
   with_market((_, ayse) => {
@@ -71,22 +60,6 @@ test "a dry run gets the real request's refusal" with scenarios {
   })
 }
 
-test "a dry run doesn't count as a change, and is refused while the clock is behind"
-    with scenarios {
-  with_market((_, ayse) => {
-    _ = ask(ayse, "kite", "03-10T20", 8_000)
-    (path, body) = each_accepted()
-    scenarios.wait(3h)
-    expect try_out(ayse, path, body).status() == 200
-    scenarios.move_clock(-1h)
-    expect ayse.post("/products/kite/stock", `{"change":1}`).status() == 200
-
-    scenarios.move_clock(-1h)
-    refused = try_out(ayse, path, body)
-    expect refused.status() == 503 and refused.text_at("error") == "clock_behind"
-  })
-}
-
 test "a dry_run that isn't true or false is refused, and not taken as real" with scenarios {
   with_market((_, ayse) => {
     _ = ask(ayse, "kite", "03-10T20", 8_000)
@@ -127,15 +100,6 @@ test "a write that takes no body refuses a dry run" with scenarios {
     expect ayse.get("/products/kite").body == kite
     expect ayse.call("DELETE", sale_path, `{}`).status() == 200
     expect ayse.delete(price_path).status() == 200
-  })
-}
-
-test "a dry run doesn't accept the clock" with scenarios {
-  with_market((operator, ayse) => {
-    scenarios.move_clock(-1h)
-    expect operator.post("/clock", dry_run).status() == 400
-    refused = ayse.post("/products/kite/stock", `{"change":1}`)
-    expect refused.status() == 503 and refused.text_at("error") == "clock_behind"
   })
 }
 

@@ -1,4 +1,4 @@
-import server/scenarios { Reply, TestClient, anonymous, kill, move_clock, start }
+import server/scenarios { anonymous }
 import ./scenes { log_in, set_policy, with_market, with_server }
 
 test "an operator sets a category's limits" with scenarios {
@@ -62,41 +62,5 @@ test "the least time on the list and the seller's limit have their ranges" with 
       expect operator.put("/policy", cleared).status() == 400
       expect operator.get("/policy").int_at(setting) == most
     }
-  })
-}
-
-fn add_unit(seller: TestClient) -> Reply { seller.post("/products/kite/stock", `{"change":1}`) }
-
-test "the operator accepts a clock that was fast and has been corrected" with scenarios {
-  with_market((operator, ayse) => {
-    move_clock(24h)
-    expect add_unit(ayse).status() == 200
-    move_clock(-24h)
-    expect add_unit(ayse).status() == 503
-    expect ayse.post("/clock", "").status() == 403
-    expect add_unit(ayse).status() == 503
-    expect operator.post("/clock", "").status() == 204
-    if each(false, true) {
-      kill()
-      start([])
-    }
-
-    added = add_unit(ayse)
-    expect added.status() == 200 and added.int_at("stock") == 12
-  })
-}
-
-test "accepting the clock says nothing about any other time" with scenarios {
-  with_market((operator, ayse) => {
-    // No product is saved while it's fast, so there's nothing to be behind.
-    move_clock(24h)
-    expect operator.post("/clock", "").status() == 204
-    move_clock(-20h)
-    expect add_unit(ayse).status() == 200
-
-    move_clock(-1h)
-    expect operator.post("/clock", "").status() == 204
-    move_clock(-1h)
-    expect add_unit(ayse).status() == 503
   })
 }

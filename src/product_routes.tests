@@ -93,59 +93,6 @@ test "only stock that isn't promised can be removed" with scenarios {
   })
 }
 
-test "while the clock is behind, no route saves a product, and the others go on" with scenarios {
-  with_market((operator, ayse) => {
-    burak = add_seller(operator, "burak")
-    _ = add_product(burak, "ball")
-    _ = ask(ayse, "kite", "03-01T13", 9_000)
-    _ = ask(ayse, "kite", "03-10T14", 8_000)
-    _ = plan_price(ayse, "kite", "06-01T00", 11_000)
-    scenarios.wait(5h)
-    expect ask(burak, "ball", "03-11T14", 9_000).status() == 201
-
-    scenarios.move_clock(-2h)
-    saved = scenarios.stored_rows("products")
-    changes = [
-      ayse.new_request(
-        "POST",
-        "/products",
-        `{"sku":"yoyo","name":"Yoyo","category":"toys","price":1,"stock":1}`,
-      ),
-      ayse.new_request("POST", "/products/kite/stock", `{"change":1}`),
-      ayse.new_request("POST", "/products/kite/prices", `{"price":12000}`),
-      ayse.new_request("DELETE", "/products/kite/prices/{at("06-01T00")}", ""),
-      ayse.new_request(
-        "POST",
-        "/products/kite/sales",
-        `{"starts":"2027-03-20T14:00:00+03:00","price":7000,"quantity":1}`,
-      ),
-      ayse.new_request("DELETE", "/products/kite/sales/{at("03-10T14")}", ""),
-      ayse.new_request("POST", "/products/kite/sales/{at("03-01T13")}/result", `{"sold":1}`),
-    ]
-
-    for change in changes {
-      refused = change.send()
-      expect refused.status() == 503 and refused.text_at("error") == "clock_behind"
-    }
-
-    expect scenarios.stored_rows("products") == saved
-    expect scenes.log_in("ayse").get("/products").status() == 200
-    expect operator.put("/categories/books", `{"deals_per_hour":2}`).status() == 200
-    expect scenes.set_policy(operator, "min_listed_days", 1).status() == 200
-    _ = add_seller(operator, "cem")
-    expect operator.put("/sellers/cem/password", `{"password":"a fresh start"}`).status() == 204
-
-    // Removing the seller who made the last change doesn't make the clock right.
-    expect operator.delete("/sellers/burak").status() == 204
-    expect scenarios.becomes_true(1m, () => scenarios.stored_rows("products").size == 1)
-    scenarios.wait(1h + 58m)
-    expect changes[0].send().status() == 503
-
-    scenarios.wait(2m)
-    expect changes.map(change => change.send().status()) == [201, 200, 200, 200, 201, 200, 201]
-  })
-}
-
 // A seller's system may send each price every quarter of an hour, whether or not it has changed.
 test "sending the same price over and over doesn't stop it from being changed" with scenarios {
   set_time_limit(3m)

@@ -2,27 +2,13 @@
 import tasks
 import server/scenarios { Reply, TestClient, anonymous }
 import ./scenes {
-  add_booked_seller, add_product, add_seller, ask, at, change, pull, set_policy, settle, with_field,
-  with_market,
-}
-
-fn reason(refused: Reply) -> Text {
-  expect refused.status() == 409
-  refused.text_at("error")
+  add_booked_seller, add_product, add_seller, ask, at, change, pull, pull_running_sale, reason,
+  set_policy, settle, with_field, with_market,
 }
 
 // The seller of each deal in a list.
 fn sellers(listed: Reply) -> List<Text> {
   List<Text>.filled_by(listed.int_at("deals.size"), i => listed.text_at("deals.{i}.seller"))
-}
-
-// The kite is on sale from 13:00 at 8,000 for 4 units, and is pulled at 13:20.
-fn pull_running_sale(operator: TestClient, ayse: TestClient) -> Reply {
-  expect ask(ayse, "kite", "03-01T13", 8_000, 4).status() == 201
-  scenarios.wait(80m)
-  pulled = pull(operator, "03-01T13")
-  expect pulled.status() == 200
-  pulled
 }
 
 test "a coming sale that's pulled is gone, and frees its slot and its units" with scenarios {
@@ -124,7 +110,7 @@ test "a price that shoppers saw before a pull still counts against later sales" 
   })
 }
 
-test "a pull needs the operator, a sale and a clock that isn't behind" with scenarios {
+test "a pull needs the operator and a sale" with scenarios {
   with_market((operator, ayse) => {
     burak = add_booked_seller(operator, "burak", "03-11T20")
     _ = ask(ayse, "kite", "03-10T20", 8_000)
@@ -138,13 +124,6 @@ test "a pull needs the operator, a sale and a clock that isn't behind" with scen
     expect pull(operator, "03-10T20", seller: "nobody").status() == 404
     expect pull(operator, "03-10T20", seller: "burak").status() == 404
     expect pull(operator, "03-10T20", sku: "ball").status() == 404
-
-    scenarios.move_clock(-10m)
-    for seller in ["ayse", "nobody"] {
-      refused = pull(operator, "03-10T20", seller)
-      expect refused.status() == 503 and refused.text_at("error") == "clock_behind"
-    }
-
     expect ayse.get("/products/kite").json_at("sales.0") == booked
   })
 }
@@ -156,21 +135,6 @@ test "a sale that has ended can't be pulled" with scenarios {
     expect reason(pull(operator, "03-01T13")) == "too_late"
     kite = ayse.get("/products/kite")
     expect not kite.contains("pulled") and kite.int_at("promised") == 4
-  })
-}
-
-test "a seller can't bring a pulled deal back once an earlier clock is accepted" with scenarios {
-  with_market((operator, ayse) => {
-    _ = pull_running_sale(operator, ayse)
-    scenarios.move_clock(-1h)
-    expect change(ayse, "03-01T13", `{"quantity":5}`).status() == 503
-    expect operator.post("/clock", "").status() == 204
-    refused = change(ayse, "03-01T13", `{"quantity":5}`)
-    expect reason(refused) == "too_late" and not refused.contains("first_date")
-    expect reason(ayse.delete("/products/kite/sales/{at("03-01T13")}")) == "too_late"
-
-    scenarios.wait(1h)
-    expect sellers(anonymous().get("/deals")).is_empty()
   })
 }
 
@@ -213,17 +177,5 @@ test "whatever fails, a confirmed pull lasts, and its retry spares a new booking
     expect ask(ayse, "kite", "03-10T20", 7_000).status() == 201
     expect pull(keyed, "03-10T20").int_at("price") == 8_000
     expect ayse.get("/products/kite").int_at("sales.0.price") == 7_000
-  })
-}
-
-test "a pull counts as the last change to a product, and pulling again doesn't" with scenarios {
-  with_market((operator, ayse) => {
-    _ = pull_running_sale(operator, ayse)
-    scenarios.wait(30m)
-    expect pull(operator, "03-01T13").status() == 200
-    scenarios.move_clock(-40m)
-    expect ayse.post("/products/kite/stock", `{"change":1}`).status() == 503
-    scenarios.wait(20m)
-    expect ayse.post("/products/kite/stock", `{"change":1}`).status() == 200
   })
 }

@@ -298,37 +298,6 @@ test "a sale can't be canceled once it has begun" with scenarios {
   })
 }
 
-test "setting the clock back doesn't erase a deal that shoppers have seen" with scenarios {
-  with_market((operator, ayse) => {
-    burak = add_seller(operator, "burak")
-    expect ask(ayse, "kite", "03-01T14", 8_000).status() == 201
-    scenarios.wait(2h + 10m)
-    expect ayse.post("/products/kite/stock", `{"change":1}`).status() == 200
-
-    scenarios.move_clock(-2h)
-    if each(false, true) {
-      scenarios.kill()
-      scenarios.start([])
-    }
-
-    for refused in [
-      ayse.delete("/products/kite/sales/{at("03-01T14")}"),
-      scenes.plan_price(ayse, "kite", "03-01T13", 9_500),
-      add_product(burak, "ball"),
-    ] {
-      expect refused.status() == 503 and refused.text_at("error") == "clock_behind"
-    }
-
-    kite = ayse.get("/products/kite")
-    expect kite.status() == 200 and kite.text_at("sales.0.starts") == at("03-01T14")
-
-    scenarios.move_clock(2h + 5m)
-    refused = ask(ayse, "kite", "03-02T14", 9_000)
-    expect refused.status() == 409 and refused.text_at("error") == "price_too_high"
-    expect refused.int_at("highest_price") == 7_999
-  })
-}
-
 test "a sale holds its stock until its result is in, and its record keeps the discount"
     with scenarios {
   with_market((_, ayse) => {

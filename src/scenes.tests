@@ -103,3 +103,33 @@ pub fn pull(operator: TestClient, hour: Str, seller: Str = "ayse", sku: Str = "k
 pub fn with_field(body: Str, name: Str, value: Str) -> Text {
   "{body[..body.size - 1]},\"{name}\":{value}}"
 }
+
+// The kite is on sale from 13:00 at 8,000 for 4 units, and is pulled at 13:20.
+pub fn pull_running_sale(operator: TestClient, ayse: TestClient) -> Reply {
+  expect ask(ayse, "kite", "03-01T13", 8_000, 4).status() == 201
+  scenarios.wait(80m)
+  pulled = pull(operator, "03-01T13")
+  expect pulled.status() == 200
+  pulled
+}
+
+// The code of a reply that has to be a refusal.
+pub fn reason(refused: Reply) -> Text {
+  expect refused.status() == 409
+  refused.text_at("error")
+}
+
+// Posts `body` to `path`, under the kite, as a dry run.
+pub fn try_out(seller: TestClient, path: Str, body: Str) -> Reply {
+  seller.post("/products/kite/{path}", with_field(body, "dry_run", "true"))
+}
+
+// The path and body of a request to each route that takes a dry run. It would be accepted if the
+// kite has a sale at 20:00 on 10 March.
+pub fn each_accepted() -> (Text, Text) {
+  each(
+    ("prices", price_body("03-02T00", 8_100)),
+    ("sales", sale_body("03-05T20", 8_001)),
+    ("sales/{at("03-10T20")}/change", sale_body("03-10T21", 7_000, 2)),
+  )
+}
