@@ -138,15 +138,6 @@ test "a sale that has ended can't be pulled" with scenarios {
   })
 }
 
-test "a pull that's sent as a dry run is refused" with scenarios {
-  with_market((operator, ayse) => {
-    _ = ask(ayse, "kite", "03-10T20", 8_000)
-    path = "/sellers/ayse/products/kite/sales/{at("03-10T20")}/pull"
-    expect operator.post(path, `{"dry_run":true}`).status() == 400
-    expect operator.post(path, `{}`).status() == 200
-  })
-}
-
 test "a pull that races with its seller's changes takes the deal down, and loses none of them"
     with scenarios {
   with_market((operator, ayse) => {

@@ -4,8 +4,14 @@ import server/scenarios { Call, TestClient, anonymous, stored_rows }
 import ./scenes { ask, at, plan_price, with_field, with_market }
 
 // A request that would be accepted, with every field that it takes but `dry_run`. `route` is its
-// method and its pattern.
-data Write { by: TestClient, route: Text, body: Text = "", takes_dry_run: Bool = false }
+// method and its pattern, and `success` is the status that it gets.
+data Write {
+  by: TestClient,
+  route: Text,
+  body: Text = "",
+  success: Int = 200,
+  takes_dry_run: Bool = false,
+}
 
 // Only a sale's result is for the one that has ended.
 fn Write.call(self, query: Str = "", body: Str? = none) -> Call {
@@ -37,13 +43,19 @@ fn writes(operator: TestClient, ayse: TestClient) -> List<Write> {
       route: "POST /login",
       body: `{"name":"ayse","password":"ayse password"}`,
     },
-    Write { by: ayse, route: "POST /logout" },
+    Write { by: ayse, route: "POST /logout", success: 204 },
     Write { by: ayse, route: "PUT /password", body: passwords },
-    Write { by: ayse, route: "POST /products", body: ball },
+    Write { by: ayse, route: "POST /products", body: ball, success: 201 },
     Write { by: ayse, route: "POST /products/:sku/stock", body: `{"change":1}` },
     Write { by: ayse, route: "POST /products/:sku/prices", body: price, takes_dry_run: true },
     Write { by: ayse, route: "DELETE /products/:sku/prices/:from" },
-    Write { by: ayse, route: "POST /products/:sku/sales", body: sale, takes_dry_run: true },
+    Write {
+      by: ayse,
+      route: "POST /products/:sku/sales",
+      body: sale,
+      success: 201,
+      takes_dry_run: true,
+    },
     Write {
       by: ayse,
       route: "POST /products/:sku/sales/:starts/change",
@@ -51,31 +63,39 @@ fn writes(operator: TestClient, ayse: TestClient) -> List<Write> {
       takes_dry_run: true,
     },
     Write { by: ayse, route: "DELETE /products/:sku/sales/:starts" },
-    Write { by: ayse, route: "POST /products/:sku/sales/:starts/result", body: `{"sold":1}` },
+    Write {
+      by: ayse,
+      route: "POST /products/:sku/sales/:starts/result",
+      body: `{"sold":1}`,
+      success: 201,
+    },
     Write { by: operator, route: "PUT /policy", body: policy },
     Write {
       by: operator,
       route: "PUT /categories/:name",
       body: `{"deals_per_hour":1,"min_discount_percent":5}`,
     },
-    Write { by: operator, route: "POST /clock" },
+    Write { by: operator, route: "POST /clock", success: 204 },
     Write {
       by: operator,
       route: "POST /sellers",
       body: `{"name":"cem","password":"cem password"}`,
+      success: 201,
     },
     Write {
       by: operator,
       route: "PUT /sellers/:name/password",
       body: `{"password":"a fresh start"}`,
+      success: 204,
     },
-    Write { by: operator, route: "DELETE /sellers/:name" },
+    Write { by: operator, route: "DELETE /sellers/:name", success: 204 },
     Write { by: operator, route: "POST /sellers/:name/products/:sku/sales/:starts/pull" },
   ]
 }
 
-// Runs `scene` on each write, and then checks that the write itself works.
-fn with_each_write(scene: fn(Write)) {
+// Runs `scene` on each write, and then checks that the write itself works. One that takes no body
+// is then sent `no_body`.
+fn with_each_write(scene: fn(Write), no_body: Str = "") {
   with_market((operator, ayse) => {
     _ = ask(ayse, "kite", "03-01T13", 9_000)
     _ = ask(ayse, "kite", "03-10T20", 8_000)
@@ -84,7 +104,8 @@ fn with_each_write(scene: fn(Write)) {
     all = writes(operator, ayse)
     write = all[each(0..all.size)]
     scene(write)
-    expect write.call().send().status() is 200..=204
+    call = if write.body.is_empty() { write.call(body: no_body) } else { write.call() }
+    expect call.send().status() == write.success
   })
 }
 
@@ -114,6 +135,42 @@ test "a dry run in the body saves nothing, and is refused by a write that doesn'
   })
 }
 
+test "a dry_run that isn't true or false is refused, and not taken as real" with scenarios {
+  with_each_write(write => {
+    for value in ["null", "1", `"true"`] {
+      expect status_of_trying(write.call_with_field("dry_run", value)) == 400
+    }
+  })
+}
+
+test "a dry run signs nobody in" with scenarios {
+  with_market((_, _) => {
+    (field, value) = (each("dry_run", "hours", "remember_me"), each("true", "false", "null"))
+    as_json = with_field(`{"name":"ayse","password":"ayse password"}`, field, value)
+    as_form = "name=ayse&password=ayse+password&{field}={value}"
+    shopper = anonymous()
+    reply = each(
+      shopper.post("/login", as_json),
+      shopper.post("/login", as_json, :form),
+      shopper.post("/login", as_form, :form),
+      shopper.post("/login", as_form, :text),
+    )
+
+    expect reply.status() == if field == "remember_me" { 200 } else { 400 }
+  })
+}
+
+test "a dry run in a multipart form signs nobody in" with scenarios {
+  with_market((_, _) => {
+    shopper = anonymous().with_header("content-type", "multipart/form-data; boundary=x")
+    parts = [("name", "ayse"), ("password", "ayse password"), ("dry_run", "true")].map(
+      ((name, value)) => "--x\r\nContent-Disposition: form-data; name=\"{name}\"\r\n\r\n{value}\r\n"
+    )
+    expect shopper.post("/login", parts.join("") + "--x--\r\n").status() == 400
+    expect shopper.post("/login", parts[..2].join("") + "--x--\r\n").status() == 200
+  })
+}
+
 test "every write refuses a dry_run in its address" with scenarios {
   with_each_write(write => {
     for field in ["dry_run=true", "dry_run=false", "dry_run=", "dry_run", "dry%5Frun=%zz"] {
@@ -124,7 +181,21 @@ test "every write refuses a dry_run in its address" with scenarios {
   })
 }
 
-test "a write that takes no body accepts only an empty one or \{}" with scenarios {
+test "only a write's own dry_run is refused, and only once its caller is known" with scenarios {
+  with_market((_, ayse) => {
+    expect ayse.get("/products/kite?dry_run=true").status() == 200
+    expect scenes.add_product(ayse, "dry_run").status() == 201
+    expect ayse.post("/products/dry_run/stock?note=dry_run", `{"change":1}`).status() == 200
+    expect anonymous().post("/clock?dry_run=true", "").status() == 401
+    expect ayse.post("/clock?dry_run=true", "").status() == 403
+  })
+}
+
+test "a write that takes no body accepts \{}" with scenarios {
+  with_each_write(_ => {}, no_body: "\{}")
+}
+
+test "a write that takes no body refuses any but an empty one or \{}" with scenarios {
   with_each_write(write => if write.body.is_empty() {
     for body in [`{"a":1}`, "[]", "null", "true", " ", "dry_run=true"] {
       for body_type in scenarios.BodyType.all.first_items(3) {
