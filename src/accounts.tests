@@ -25,6 +25,25 @@ test "the operator can't sell" with scenarios {
   })
 }
 
+test "neither the settings nor another operator can replace an operator's password" with scenarios {
+  with_server(() => {
+    scenarios.start(["OPERATOR_NAME=operator", "OPERATOR_PASSWORD=a fresh start"])
+    for (password, status) in [("operator password", 200), ("a fresh start", 401)] {
+      login = json.object().put("name", "operator").put("password", password).finish()
+      expect anonymous().post("/login", login).status() == status
+    }
+
+    scenarios.start(["OPERATOR_NAME=deputy", "OPERATOR_PASSWORD=deputy password"])
+    deputy = scenes.log_in("deputy")
+    expect deputy.delete("/sellers/operator").status() == 403
+    expect deputy.put("/sellers/operator/password", new_password).status() == 403
+
+    own = `{"password":"operator password","new_password":"only mine now"}`
+    expect scenes.log_in("operator").put("/password", own).status() == 200
+    expect anonymous().get("/healthz").status() == 200
+  })
+}
+
 // An earlier release let an operator sell. This makes such data, once Ayşe has been added.
 fn promote_ayse() {
   with saved_state.Store = database.open() {
@@ -119,6 +138,21 @@ test "removing a seller ends their session and frees their slots" with scenarios
       1m,
       () => operator.get("/slots/2027-03-10").int_at("hours.14.free") == 4,
     )
+  })
+}
+
+test "a seller who is added under a removed one's name starts afresh" with scenarios {
+  scenes.with_market((operator, removed) => {
+    expect scenes.ask(removed, "kite", "03-10T20", 8_000).status() == 201
+    expect operator.delete("/sellers/ayse").status() == 204
+    ayse = scenes.add_seller(operator, "ayse")
+    expect removed.get("/products").status() == 401
+    expect ayse.get("/products").int_at("items.size") == 0
+    expect operator.get("/bookings/2027-03-10").int_at("deals.size") == 0
+
+    expect scenes.add_product(ayse, "kite").status() == 201
+    booked = scenes.ask(ayse, "kite", "03-17T20", 9_000)
+    expect booked.status() == 201 and booked.int_at("discount") == 1_000
   })
 }
 

@@ -1,17 +1,9 @@
 // Changing a sale, through the real server.
-import json
 import tasks
 import server/scenarios { Reply, TestClient, anonymous }
 import ./scenes {
-  add_booked_seller, add_product, add_seller, affects, ask, at, change, move, set_policy, settle,
-  with_market,
-}
-
-// A refusal's reason, highest price and first date.
-fn offers(refused: Reply) -> (Text, Int?, Text?) {
-  expect refused.status() == 409
-  body = json.parse(refused.body)
-  (body.at("error").text(), body.at("highest_price").opt_int(), body.at("first_date").opt_text())
+  add_booked_seller, add_product, add_seller, affects, ask, at, change, move, offers, set_policy,
+  settle, with_market,
 }
 
 // The start, price and quantity of each of the kite's sales.

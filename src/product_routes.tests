@@ -1,6 +1,7 @@
+import json
 import tasks
 import server/scenarios { kill, start }
-import ./scenes { add_product, add_seller, affects, ask, at, plan_price, with_market }
+import ./scenes { add_product, add_seller, affects, ask, at, plan_price, reason, with_market }
 
 test "a product is listed once, in a category that exists, and survives a crash" with scenarios {
   with_market((_, ayse) => {
@@ -11,6 +12,34 @@ test "a product is listed once, in a category that exists, and survives a crash"
     kite = ayse.get("/products/kite")
     expect kite.text_at("name") == "Uçurtma" and kite.int_at("price") == 10_000
     expect kite.text_at("prices.0.from").starts_with("2027-03-01T12:0")
+  })
+}
+
+fn listing(sku: Str, name: Str = "Top", price: Int = 1, stock: Int = 1) -> Text {
+  product = json.object().put("sku", sku).put("name", name).put("category", "toys")
+  product.put("price", price).put("stock", stock).finish()
+}
+
+test "a product can be as large as each limit allows, and no larger" with scenarios {
+  with_market((_, ayse) => {
+    (sku, name, price, stock) = ("a".repeat(64), "ş".repeat(200), 1_000_000_000_000, 1_000_000_000)
+    for body in [
+      listing("{sku}a", name, price, stock),
+      listing(sku, "{name}ş", price, stock),
+      listing(sku, name, price + 1, stock),
+      listing(sku, name, price, stock + 1),
+      listing(sku, price: 0),
+      listing("uçurtma"),
+    ] {
+      expect ayse.post("/products", body).status() == 400
+    }
+
+    expect ayse.post("/products", listing(sku, name, price, stock)).status() == 201
+    expect reason(ayse.post("/products/{sku}/stock", `{"change":1}`)) == "too_much_stock"
+    booked = ask(ayse, sku, "03-10T20", 1, stock)
+    expect booked.status() == 201 and booked.int_at("discount") == 999_999_999_999
+    expect booked.int_at("discount_percent") == 99
+    expect add_product(ayse, "Kite").status() == 201
   })
 }
 
@@ -90,6 +119,24 @@ test "only stock that isn't promised can be removed" with scenarios {
     expect ayse.post("/products/kite/stock", `{"change":-4}`).text_at("error") == "not_enough_stock"
     expect ayse.post("/products/kite/stock", `{"change":-3}`).int_at("stock") == 7
     expect ayse.post("/products/kite/stock", `{"change":20}`).int_at("stock") == 27
+  })
+}
+
+test "a delivery that's retried counts once within a day, and again after that" with scenarios {
+  with_market((_, ayse) => {
+    (keyed, path) = (ayse.with_header("idempotency-key", "delivery"), "/products/kite/stock")
+    first = keyed.post(path, `{"change":5}`)
+    expect first.status() == 200 and first.int_at("stock") == 15
+
+    scenarios.wait(23h)
+    retried = keyed.post(path, `{"change":5}`)
+    expect retried.status() == 200 and retried.body == first.body
+    expect reason(keyed.post(path, `{"change":6}`)) == "key_reused"
+    expect ayse.get("/products/kite").int_at("stock") == 15
+
+    scenarios.wait(2h)
+    late = keyed.post(path, `{"change":5}`)
+    expect late.status() == 200 and late.int_at("stock") == 20
   })
 }
 

@@ -2,8 +2,8 @@
 import tasks
 import server/scenarios { Reply, TestClient, anonymous }
 import ./scenes {
-  add_booked_seller, add_product, add_seller, ask, at, change, pull, pull_running_sale, reason,
-  set_policy, settle, with_field, with_market,
+  add_booked_seller, add_product, add_seller, ask, at, change, plan_price, pull, pull_running_sale,
+  reason, set_policy, settle, with_field, with_market,
 }
 
 // The seller of each deal in a list.
@@ -107,6 +107,24 @@ test "a price that shoppers saw before a pull still counts against later sales" 
     expect ask(ayse, "kite", "03-01T14", 7_000).status() == 201
     scenarios.wait(1h)
     expect anonymous().get("/deals").int_at("deals.0.discount") == 1_000
+  })
+}
+
+test "a pulled sale holds up the regular price for its hour, and counts once it's settled"
+    with scenarios {
+  with_market((operator, ayse) => {
+    _ = pull_running_sale(operator, ayse)
+    cut = ayse.post("/products/kite/prices", `{"price":7900}`)
+    expect reason(cut) == "disqualifies_sale" and cut.text_at("conflicting_sale") == at("03-01T13")
+    planned = plan_price(ayse, "kite", "03-01T14", 7_900)
+    expect planned.status() == 200 and planned.json_at("affects") == "[]"
+
+    scenarios.wait(45m)
+    settled = settle(ayse, "03-01T13", 3)
+    expect settled.status() == 201 and settled.int_at("discount") == 2_000
+    expect sellers(operator.get("/bookings/2027-03-01")).is_empty()
+    refused = ask(ayse, "kite", "03-02T13", 7_900)
+    expect reason(refused) == "price_too_high" and refused.int_at("highest_price") == 7_899
   })
 }
 

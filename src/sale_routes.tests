@@ -2,7 +2,7 @@ import json
 import tasks
 import server/scenarios { Reply, TestClient }
 import ./scenes {
-  add_product, add_seller, affects, ask, at, sale_body, set_policy, with_field, with_market,
+  add_product, add_seller, affects, ask, at, offers, sale_body, set_policy, with_field, with_market,
 }
 
 test "a booking's discount comes from the lowest recent price, even another sale's" with scenarios {
@@ -38,6 +38,53 @@ test "a refusal says why, and names the sale that's in the way" with scenarios {
 
     half_past = `{"starts":"2027-03-05T10:30:00+03:00","price":9000,"quantity":1}`
     expect ayse.post("/products/kite/sales", half_past).text_at("field") == "starts"
+  })
+}
+
+fn put_limits(operator: TestClient, per_hour: Int, listed_days: Int, per_day: Int) {
+  policy = json.object()
+    .put("look_back_days", 30)
+    .put("deals_per_hour", per_hour)
+    .put("min_listed_days", listed_days)
+    .put("seller_deals_per_day", per_day)
+  expect operator.put("/policy", policy.finish()).status() == 200
+}
+
+test "a sale with several faults is told each in turn, as the one before is mended" with scenarios {
+  with_market((operator, ayse) => {
+    for seller in [ayse, add_seller(operator, "burak")] {
+      _ = add_product(seller, "ball")
+      expect ask(seller, "ball", "03-10T20", 9_000).status() == 201
+    }
+
+    put_limits(operator, per_hour: 2, listed_days: 30, per_day: 1)
+    lacking = ask(ayse, "kite", "03-10T20", 10_000, 11)
+    expect offers(lacking) == ("not_enough_stock", none, none) and lacking.int_at("available") == 10
+    for (per_hour, listed_days, per_day, expected) in [
+      (2, 30, 1, "too_new"),
+      (2, 0, 1, "seller_limit"),
+      (2, 0, 2, "hour_full"),
+      (4, 0, 2, "category_full"),
+    ] {
+      put_limits(operator, per_hour, listed_days, per_day)
+      expect offers(ask(ayse, "kite", "03-10T20", 10_000)) == (copy expected, none, none)
+    }
+
+    _ = operator.put("/categories/toys", `{"deals_per_hour":3}`)
+    expect offers(ask(ayse, "kite", "03-10T20", 10_000)) == ("price_too_high", 9_999, none)
+  })
+}
+
+test "a sale's hour can be written in any offset, and its day is Turkey's" with scenarios {
+  with_market((operator, ayse) => {
+    sales = "/products/kite/sales"
+    booked = ayse.post(sales, `{"starts":"2027-03-10T22:00:00Z","price":8000,"quantity":4}`)
+    expect booked.text_at("starts") == at("03-11T01")
+    expect operator.get("/bookings/2027-03-11").int_at("deals.size") == 1
+    expect operator.get("/bookings/2027-03-10").int_at("deals.size") == 0
+    expect ayse.post("{sales}/2027-03-11T03:30:00+05:30/change", `{"quantity":5}`).status() == 200
+    expect ayse.delete("{sales}/2027-03-11T01:30:00+03:00").status() == 404
+    expect ayse.delete("{sales}/2027-03-10T22:00:00Z").status() == 200
   })
 }
 
@@ -330,5 +377,38 @@ test "old prices are forgotten, but a sale's result isn't" with scenarios {
     expect ask(back, "kite", "07-01T10", 11_000).int_at("lowest_price") == 12_000
     expect back.get("/products/kite").int_at("prices.size") == 1
     expect back.get("/products/kite/results").int_at("items.0.lowest_price") == 10_000
+  })
+}
+
+// The start and discount of each result on a page.
+fn results_on(page: Reply) -> List<(Text, Int)> {
+  List<(Text, Int)>.filled_by(
+    page.int_at("items.size"),
+    i => (page.text_at("items.{i}.starts"), page.int_at("items.{i}.discount")),
+  )
+}
+
+test "sales are settled in any order, and their results come in pages, latest first"
+    with scenarios {
+  with_market((_, ayse) => {
+    for (hour, price) in [("03-01T13", 9_000), ("03-01T14", 8_500), ("03-01T15", 8_200)] {
+      expect ask(ayse, "kite", hour, price, 2).status() == 201
+    }
+
+    scenarios.wait(4h + 5m)
+    for hour in ["03-01T15", "03-01T13", "03-01T14"] {
+      expect scenes.settle(ayse, hour, 1).status() == 201
+    }
+
+    expect ayse.get("/products/kite").int_at("stock") == 7
+    results = "/products/kite/results"
+    first = ayse.get("{results}?limit=2")
+    expect results_on(first) == [(at("03-01T15"), 300), (at("03-01T14"), 500)]
+    last = ayse.get("{results}?limit=2&from={first.text_at("next")}")
+    expect results_on(last) == [(at("03-01T13"), 1_000)] and last.json_at("next") == "null"
+
+    expect results_on(ayse.get("{results}?limit=200")) == results_on(first) + results_on(last)
+    for limit in [0, 201] { expect ayse.get("{results}?limit={limit}").status() == 400 }
+    expect ayse.get("/products/ball/results").status() == 404
   })
 }

@@ -133,3 +133,10 @@ pub fn each_accepted() -> (Text, Text) {
     ("sales/{at("03-10T20")}/change", sale_body("03-10T21", 7_000, 2)),
   )
 }
+
+// A refusal's reason, highest price and first date.
+pub fn offers(refused: Reply) -> (Text, Int?, Text?) {
+  expect refused.status() == 409
+  body = json.parse(refused.body)
+  (body.at("error").text(), body.at("highest_price").opt_int(), body.at("first_date").opt_text())
+}
