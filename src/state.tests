@@ -250,7 +250,7 @@ test "no sale is booked for a product that's too new" {
   before.policy.min_listed_days = 2
   (hour, sku) = (each(47, 48), each("0", "new"))
   found = complaint_of_saving(before, "ayse", sku, kite_with(new_sale(hour)))
-  expect if hour == 48 { found is none } else { found?.contains("in force") == true }
+  expect if hour == 48 { found is none } else { found?.contains("too new") == true }
 }
 
 const true_result = SaleResult { price: 900, lowest_price: 1000, quantity: 5, sold: 2 }
