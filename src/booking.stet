@@ -20,8 +20,7 @@ pub fn terms_for(state: State, product: Product) -> Terms {
   }
 }
 
-// A request for a sale, or for a change to one. `terms` are those in force. The functions below
-// take the product as it would be without the sale that's replaced, and the state as it is.
+// A request for a sale, or for a change to one. `terms` are those in force.
 pub data Bid { hour: Hour, price: Kurus, quantity: Quantity, terms: Terms, replaces: Sale? = none }
 
 pub fn Bid.keeps_slot(self) -> Bool { @replaces?.hour == @hour }
@@ -55,168 +54,130 @@ fn Bid.ceiling(self, book: Book) -> Kurus? {
   min(was.price, try deal.ceiling(book.prices, book.sales, was))
 }
 
+// All that a bid is judged against. `product` is as it would be without any sale that the bid
+// replaces, and `state` is as it is.
+pub data Context { state: read State, seller: Str, sku: Str, product: read Product, now: Moment }
+
 // The seller's sales on the bid's day, apart from the one that it replaces.
-pub spec fn others_that_day(state: State, seller: Str, bid: Bid) -> Int {
+pub spec fn Context.others_that_day(self, bid: Bid) -> Int {
   midnight = midnight_of(bid.hour)
-  state.featured_on(seller, midnight)
+  @state.featured_on(@seller, midnight)
     - if bid.replaces is some(was) and midnight <= was.hour < midnight + 24 { 1 } else { 0 }
 }
 
-pub spec fn can_book(
-  state: State,
-  seller: Str,
-  sku: Str,
-  product: Product,
-  bid: Bid,
-  now: Moment,
-) -> Bool {
-  can_have_slot = not state.has_result(seller, sku, bid.hour)
-    and product.book.is_listed_for(state.policy.min_listed_days, bid.hour)
-    and others_that_day(state, seller, bid) < state.policy.seller_deals_per_day
-    and state.has_room(product.category, bid.hour)
-  product.book.can_add(bid.sale(), now) and (bid.keeps_slot() or can_have_slot)
+pub spec fn Context.can_book(self, bid: Bid) -> Bool {
+  can_have_slot = not @state.has_result(@seller, @sku, bid.hour)
+    and @product.book.is_listed_for(@state.policy.min_listed_days, bid.hour)
+    and @others_that_day(bid) < @state.policy.seller_deals_per_day
+    and @state.has_room(@product.category, bid.hour)
+  @product.book.can_add(bid.sale(), @now) and (bid.keeps_slot() or can_have_slot)
 }
 
 // Whether `refusal` is a true reason why `bid` can't be booked.
-pub spec fn rules_out(
-  state: State,
-  seller: Str,
-  sku: Str,
-  product: Product,
-  refusal: Refusal,
-  bid: Bid,
-  now: Moment,
-) -> Bool {
-  if bid.keeps_slot() { return product.book.rules_out_sale(refusal, bid.sale(), now) }
+pub spec fn Context.rules_out(self, refusal: Refusal, bid: Bid) -> Bool {
+  if bid.keeps_slot() {
+    return @product.book.rules_out_sale(refusal, bid.sale(), @now)
+  }
+
   match (refusal.reason, refusal.sale) {
-    (:already_booked, some(hour)) =>
-      hour == bid.hour and (product.book.has_sale_in(hour) or state.has_result(seller, sku, hour))
-    (:too_new, none) => not product.book.is_listed_for(state.policy.min_listed_days, bid.hour)
-    (:seller_limit, none) =>
-      others_that_day(state, seller, bid) >= state.policy.seller_deals_per_day
-    (:hour_full, none) => state.featured(bid.hour) >= state.policy.deals_per_hour
-    (:category_full, none) => state.categories.row(product.category) is some(limits)
-      and state.featured_in(product.category, bid.hour) >= limits.deals_per_hour
-    else => product.book.rules_out_sale(refusal, bid.sale(), now)
+    (:already_booked, some(hour)) => hour == bid.hour
+      and (@product.book.has_sale_in(hour) or @state.has_result(@seller, @sku, hour))
+    (:too_new, none) => not @product.book.is_listed_for(@state.policy.min_listed_days, bid.hour)
+    (:seller_limit, none) => @others_that_day(bid) >= @state.policy.seller_deals_per_day
+    (:hour_full, none) => @state.featured(bid.hour) >= @state.policy.deals_per_hour
+    (:category_full, none) => @state.categories.row(@product.category) is some(limits)
+      and @state.featured_in(@product.category, bid.hour) >= limits.deals_per_hour
+    else => @product.book.rules_out_sale(refusal, bid.sale(), @now)
   }
 }
 
-pub fn refusal(
-  state: State,
-  seller: Str,
-  sku: Str,
-  product: Product,
-  bid: Bid,
-  now: Moment,
-) -> Refusal? {
-  claim (result is none) == can_book(state, seller, sku, product, bid, now)
-  claim if result is some(found) { rules_out(state, seller, sku, product, found, bid, now) }
+pub fn Context.refusal(self, bid: Bid) -> Refusal? {
+  claim (result is none) == @can_book(bid)
+  claim if result is some(found) { @rules_out(found, bid) }
 
-  own = product.book.refusal(bid.sale(), now)
+  own = @product.book.refusal(bid.sale(), @now)
   if bid.keeps_slot() { return own }
   if own is some(found) and found.reason is :too_late | :too_far_ahead { return own }
 
   // A fast clock can make a product forget a settled sale whose hour is still to come.
-  if state.has_result(seller, sku, bid.hour) {
+  if @state.has_result(@seller, @sku, bid.hour) {
     return Refusal { reason: :already_booked, sale: bid.hour }
   }
 
   // Don't tell a seller to change the price if no price would get them the hour.
   if own is some(found) and found.reason is not :price_too_high | :disqualifies_sale { return own }
-  if product.book.is_too_new(state.policy.min_listed_days, bid.hour) {
+  if @product.book.is_too_new(@state.policy.min_listed_days, bid.hour) {
     return Refusal { reason: :too_new }
   }
 
-  if is_at_limit(state, seller, bid) { return Refusal { reason: :seller_limit } }
-  if lack_of_room(state, product.category, bid.hour) is some(reason) { return Refusal { reason } }
+  if @is_at_limit(bid) { return Refusal { reason: :seller_limit } }
+  if @lack_of_room(bid.hour) is some(reason) { return Refusal { reason } }
   own
 }
 
 // The highest price at which the same hour and quantity would be booked.
-pub fn highest_price(
-  state: State,
-  seller: Str,
-  sku: Str,
-  product: Product,
-  bid: Bid,
-  now: Moment,
-) -> Kurus? {
-  claim if result is some(price) {
-    can_book(state, seller, sku, product, Bid { ..bid, price }, now)
-  }
+pub fn Context.highest_price(self, bid: Bid) -> Kurus? {
+  claim if result is some(price) { @can_book(Bid { ..bid, price }) }
 
   claim every price: Kurus {
-    if can_book(state, seller, sku, product, Bid { ..bid, price }, now) {
-      result is some(highest) and price <= highest
-    }
+    if @can_book(Bid { ..bid, price }) { result is some(highest) and price <= highest }
   }
 
   // A lower price would only be harder on the later sales, so just the ceiling is worth trying.
-  price = try bid.ceiling(product.book)
-  if refusal(state, seller, sku, product, Bid { ..bid, price }, now) is none { price } else { none }
+  price = try bid.ceiling(@product.book)
+  if @refusal(Bid { ..bid, price }) is none { price } else { none }
 }
 
 // The first hour, from the one asked for and at one of `hours`, in which the same price and
 // quantity would be booked.
-pub fn first_hour(
-  state: State,
-  seller: Str,
-  sku: Str,
-  product: Product,
-  bid: Bid,
-  hours: HoursOfDay,
-  now: Moment,
-) -> Hour? {
+pub fn Context.first_hour(self, bid: Bid, hours: HoursOfDay) -> Hour? {
   claim if result is some(hour) {
-    hour >= bid.hour
-      and hours.has(hour_of_day(hour))
-      and can_book(state, seller, sku, product, Bid { ..bid, hour }, now)
+    hour >= bid.hour and hours.has(hour_of_day(hour)) and @can_book(Bid { ..bid, hour })
   }
 
   claim every hour: Hour {
-    if hour >= bid.hour
-        and hours.has(hour_of_day(hour))
-        and can_book(state, seller, sku, product, Bid { ..bid, hour }, now) {
+    if hour >= bid.hour and hours.has(hour_of_day(hour)) and @can_book(Bid { ..bid, hour }) {
       result is some(first) and first <= hour
     }
   }
 
   // Counting a day's sales is slow, so it's left until last, and done only once for each day.
   var full_hour: Hour? = none
-  for hour in max(bid.hour, hour_of(now))..=hour_of(now + book.horizon) {
+  for hour in max(bid.hour, hour_of(@now))..=hour_of(@now + book.horizon) {
     invariant if full_hour is some(full) {
-      others_that_day(state, seller, Bid { ..bid, hour: full }) >= state.policy.seller_deals_per_day
+      @others_that_day(Bid { ..bid, hour: full }) >= @state.policy.seller_deals_per_day
     }
 
     moved = Bid { ..bid, hour }
     if not hours.has(hour_of_day(hour)) { continue }
     if moved.keeps_slot() {
-      if product.book.refusal(moved.sale(), now) is none { return hour }
+      if @product.book.refusal(moved.sale(), @now) is none { return hour }
       continue
     }
 
     is_candidate = midnight_of(hour) != full_hour.map(midnight_of)
-      and not product.book.is_too_new(state.policy.min_listed_days, hour)
-      and product.book.refusal(moved.sale(), now) is none
-      and lack_of_room(state, product.category, hour) is none
-      and not state.has_result(seller, sku, hour)
+      and not @product.book.is_too_new(@state.policy.min_listed_days, hour)
+      and @product.book.refusal(moved.sale(), @now) is none
+      and @lack_of_room(hour) is none
+      and not @state.has_result(@seller, @sku, hour)
     if not is_candidate { continue }
-    if not is_at_limit(state, seller, moved) { return hour }
+    if not @is_at_limit(moved) { return hour }
     full_hour = hour
   }
 
   none
 }
 
-fn is_at_limit(state: State, seller: Str, bid: Bid) -> Bool {
+fn Context.is_at_limit(self, bid: Bid) -> Bool {
   midnight = midnight_of(bid.hour)
   replaced = if bid.replaces is some(was) and midnight_of(was.hour) == midnight { 1 } else { 0 }
-  state.seller_deals_on(seller, midnight) - replaced >= state.policy.seller_deals_per_day
+  @state.seller_deals_on(@seller, midnight) - replaced >= @state.policy.seller_deals_per_day
 }
 
-fn lack_of_room(state: State, category: Str, hour: Hour) -> Reason? {
-  if state.deals_in(hour) >= state.policy.deals_per_hour { return :hour_full }
-  if state.category_deals_in(category, hour) >= state.category(category).deals_per_hour {
+fn Context.lack_of_room(self, hour: Hour) -> Reason? {
+  if @state.deals_in(hour) >= @state.policy.deals_per_hour { return :hour_full }
+  if @state.category_deals_in(@product.category, hour)
+      >= @state.category(@product.category).deals_per_hour {
     return :category_full
   }
 

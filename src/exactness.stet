@@ -1,10 +1,9 @@
 // Proves that a change leaves a seller with exactly the sale that they asked for, or exactly the
 // one that they had. Nothing calls this code. As a claim on `change_sale` it would hide that
 // function's body from the proofs of `State.rules`.
-import time
 import ./access { Viewer }
 import ./book { Book }
-import ./calendar { Hour, HoursOfDay }
+import ./calendar { Hour }
 import ./sale_routes { SaleChange, change_sale }
 import ./state { State, product_in }
 
@@ -32,10 +31,7 @@ pub fn change_is_exact(
   edit state: State,
   viewer: Viewer,
   sku: Str,
-  starts: time.Timestamp,
   asked: SaleChange,
-  hours: HoursOfDay,
-  is_dry_run: Bool,
   now: Moment,
 ) -> Bool {
   spec key = (viewer.seller(), sku)
@@ -45,11 +41,11 @@ pub fn change_is_exact(
       and state.products.row(key) is some(new_row)
       and product_in(old_row) is some(before)
       and product_in(new_row) is some(after)
-      and calendar.hour_starting(starts) is some(hour)
+      and calendar.hour_starting(asked.old_start) is some(hour)
       and is_made(asked, hour, before.book, after.book)
   } else {
     identical(state, old state)
   }
 
-  change_sale(edit state, viewer, sku, starts, asked, hours, is_dry_run, now).status == 200
+  change_sale(edit state, viewer, sku, asked, now).status == 200
 }

@@ -2,13 +2,10 @@
 // many slots are taken. That leaves out `clock_behind`, which a route answers before it gets this
 // far. Nothing calls this code.
 import error
-import time
 import ./access { Viewer }
-import ./booking { Bid, can_book }
+import ./booking { Bid, Context }
 import ./calendar { Hour, HoursOfDay, start_of }
-import ./deal { Quantity }
-import ./prices { Kurus }
-import ./sale_routes { SaleChange, book_sale, change_sale, refusal_with_offers }
+import ./sale_routes { NewSale, SaleChange, book_sale, change_sale, refusal_with_offers }
 import ./state { Product, State, own_rows_decide_days }
 
 type Outcome<T> = replied(T) | refused(error.Error)
@@ -66,8 +63,16 @@ proof fn judged_alike(a: State, b: State, seller: Str, sku: Str, hours: HoursOfD
   claim if look_alike(a, b, seller, now) {
     every product: Product {
       every bid: Bid {
-        if refusal_with_offers(a, seller, sku, product, bid, hours, now) returns in_a {
-          if refusal_with_offers(b, seller, sku, product, bid, hours, now) returns in_b {
+        if refusal_with_offers(
+          Context { state: a, seller, sku, product, now },
+          bid,
+          hours,
+        ) returns in_a {
+          if refusal_with_offers(
+            Context { state: b, seller, sku, product, now },
+            bid,
+            hours,
+          ) returns in_b {
             identical(in_a, in_b)
           }
         }
@@ -79,7 +84,8 @@ proof fn judged_alike(a: State, b: State, seller: Str, sku: Str, hours: HoursOfD
   prove if look_alike(a, b, seller, now) {
     every product: Product {
       every bid: Bid {
-        can_book(a, seller, sku, product, bid, now) == can_book(b, seller, sku, product, bid, now)
+        Context { state: a, seller, sku, product, now }.can_book(bid)
+          == Context { state: b, seller, sku, product, now }.can_book(bid)
       }
     }
   }
@@ -91,21 +97,15 @@ pub fn request_shows_no_secret(
   edit b: State,
   viewer: Viewer,
   sku: Str,
-  hour: Hour,
-  price: Kurus,
-  quantity: Quantity,
-  hours: HoursOfDay,
-  is_dry_run: Bool,
+  asked: NewSale,
   now: Moment,
 ) -> ProofOnly<Bool> fails nothing {
   claim result
 
   spec were_alike = look_alike(a, b, viewer.seller(), now)
-  proof judged_alike(a, b, viewer.seller(), sku, hours, now)
-  in_a =
-    outcome(() => book_sale(edit a, viewer, sku, hour, price, quantity, hours, is_dry_run, now))
-  in_b =
-    outcome(() => book_sale(edit b, viewer, sku, hour, price, quantity, hours, is_dry_run, now))
+  proof judged_alike(a, b, viewer.seller(), sku, asked.hours, now)
+  in_a = outcome(() => book_sale(edit a, viewer, sku, asked, now))
+  in_b = outcome(() => book_sale(edit b, viewer, sku, asked, now))
   proof_only(if were_alike { identical(in_a, in_b) })
 }
 
@@ -115,17 +115,14 @@ pub fn change_shows_no_secret(
   edit b: State,
   viewer: Viewer,
   sku: Str,
-  starts: time.Timestamp,
   asked: SaleChange,
-  hours: HoursOfDay,
-  is_dry_run: Bool,
   now: Moment,
 ) -> ProofOnly<Bool> fails nothing {
   claim result
 
   spec were_alike = look_alike(a, b, viewer.seller(), now)
-  proof judged_alike(a, b, viewer.seller(), sku, hours, now)
-  in_a = outcome(() => change_sale(edit a, viewer, sku, starts, asked, hours, is_dry_run, now))
-  in_b = outcome(() => change_sale(edit b, viewer, sku, starts, asked, hours, is_dry_run, now))
+  proof judged_alike(a, b, viewer.seller(), sku, asked.hours, now)
+  in_a = outcome(() => change_sale(edit a, viewer, sku, asked, now))
+  in_b = outcome(() => change_sale(edit b, viewer, sku, asked, now))
   proof_only(if were_alike { identical(in_a, in_b) })
 }

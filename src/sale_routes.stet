@@ -7,8 +7,8 @@ import server/saved_state { Tx }
 import server/verbs { Verbs }
 import ./access { Viewer }
 import ./book { Book, Stock }
-import ./booking { Bid }
-import ./calendar { Hour, HoursOfDay }
+import ./booking { Bid, Context }
+import ./calendar { Hour, HoursOfDay, midnight_of }
 import ./deal { Quantity, Sale }
 import ./prices { Kurus }
 import ./product_routes { change_book }
@@ -33,29 +33,35 @@ data SaleRequest is Json {
   dry_run: Bool = false,
 }
 
+// A `SaleRequest` whose time is known to be on the hour.
+pub data NewSale {
+  hour: Hour,
+  price: Kurus,
+  quantity: Quantity,
+  hours: HoursOfDay,
+  is_dry_run: Bool,
+}
+
 fn request_sale(
   caller: SignedIn<Text>,
   request: Request,
   sku: Sku,
   wanted: SaleRequest,
 ) -> Response {
-  hour = hour_wanted(wanted.starts)
+  asked = NewSale {
+    hour: hour_wanted(wanted.starts),
+    price: wanted.price,
+    quantity: wanted.quantity,
+    hours: wanted.hours,
+    is_dry_run: wanted.dry_run,
+  }
+
   database.write(request, caller, (state, tx) => {
     claim before access.save_product(_, _, _, _) { wanted.dry_run == (Tx.dry_run called) }
 
     if wanted.dry_run { tx.dry_run() }
     viewer = access.seller_for(state, tx)
-    book_sale(
-      edit state,
-      viewer,
-      sku,
-      hour,
-      wanted.price,
-      wanted.quantity,
-      wanted.hours,
-      wanted.dry_run,
-      tx.now,
-    )
+    book_sale(edit state, viewer, sku, asked, tx.now)
   })
 }
 
@@ -65,44 +71,32 @@ pub fn book_sale(
   edit state: State,
   viewer: Viewer,
   sku: Str,
-  hour: Hour,
-  price: Kurus,
-  quantity: Quantity,
-  hours: HoursOfDay,
-  is_dry_run: Bool,
+  asked: NewSale,
   now: Moment,
 ) -> Response {
   seller = viewer.seller()
   var product = access.product(state, viewer, sku)
   product.book.forget_old(now)
+  NewSale { hour, price, quantity, hours, is_dry_run } = asked
   bid = Bid { hour, price, quantity, terms: booking.terms_for(state, product) }
-  if refusal_with_offers(state, seller, sku, product, bid, hours, now) is some(reply) {
-    return reply
-  }
+  context = Context { state, seller, sku, product, now }
+  if refusal_with_offers(context, bid, hours) is some(reply) { return reply }
 
   sale = bid.sale()
   before = copy product.book
   product.book.add_sale(sale, now) catch _ { panic("nothing stood in the sale's way") }
   access.save_product(edit state, viewer, sku, product)
-  proof booking_adds_one(old state, state, (seller, sku), hour, calendar.midnight_of(hour), none)
+  proof booking_adds_one(old state, state, (seller, sku), hour, midnight_of(hour), none)
   views.accepted(201, views.sale_view(product.book, sale), before, product.book, is_dry_run)
 }
 
 // Returns none if the bid would be accepted.
-pub fn refusal_with_offers(
-  state: State,
-  seller: Str,
-  sku: Str,
-  product: Product,
-  bid: Bid,
-  hours: HoursOfDay,
-  now: Moment,
-) -> Response? {
+pub fn refusal_with_offers(context: Context, bid: Bid, hours: HoursOfDay) -> Response? {
   views.refused(
-    try booking.refusal(state, seller, sku, product, bid, now),
-    highest_price: booking.highest_price(state, seller, sku, product, bid, now),
-    first_hour: booking.first_hour(state, seller, sku, product, bid, hours, now),
-    available: product.book.available(),
+    try context.refusal(bid),
+    highest_price: context.highest_price(bid),
+    first_hour: context.first_hour(bid, hours),
+    available: context.product.book.available(),
   )
 }
 
@@ -116,8 +110,15 @@ data ChangeRequest {
 
 ChangeRequest is Json { null_is_none = false }
 
-// What's none stays as it is.
-pub data SaleChange { hour: Hour?, price: Kurus?, quantity: Quantity? }
+// A `ChangeRequest` for the sale that begins at `old_start`. What's none stays as it is.
+pub data SaleChange {
+  old_start: time.Timestamp,
+  hour: Hour?,
+  price: Kurus?,
+  quantity: Quantity?,
+  hours: HoursOfDay,
+  is_dry_run: Bool,
+}
 
 fn change(
   caller: SignedIn<Text>,
@@ -131,9 +132,12 @@ fn change(
   }
 
   asked = SaleChange {
+    old_start: starts,
     hour: wanted.starts.map(hour_wanted),
     price: wanted.price,
     quantity: wanted.quantity,
+    hours: wanted.hours,
+    is_dry_run: wanted.dry_run,
   }
 
   database.write(request, caller, (state, tx) => {
@@ -141,7 +145,7 @@ fn change(
 
     if wanted.dry_run { tx.dry_run() }
     viewer = access.seller_for(state, tx)
-    change_sale(edit state, viewer, sku, starts, asked, wanted.hours, wanted.dry_run, tx.now)
+    change_sale(edit state, viewer, sku, asked, tx.now)
   })
 }
 
@@ -150,17 +154,14 @@ pub fn change_sale(
   edit state: State,
   viewer: Viewer,
   sku: Str,
-  starts: time.Timestamp,
   asked: SaleChange,
-  hours: HoursOfDay,
-  is_dry_run: Bool,
   now: Moment,
 ) -> Response {
   seller = viewer.seller()
   var product = access.product(state, viewer, sku)
   spec saved = product.book
   product.book.forget_old(now)
-  was = sale_starting(product.book, starts)
+  was = sale_starting(product.book, asked.old_start)
   bid = Bid {
     hour: asked.hour else was.hour,
     price: asked.price else was.price,
@@ -171,8 +172,8 @@ pub fn change_sale(
 
   // A sale that has begun can't move or change its price, so there's nothing to offer it.
   rest = Product { ..product, book: product.book.without(was) }
-  if was.is_coming(now)
-      and refusal_with_offers(state, seller, sku, rest, bid, hours, now) is some(reply) {
+  context = Context { state, seller, sku, product: rest, now }
+  if was.is_coming(now) and refusal_with_offers(context, bid, asked.hours) is some(reply) {
     return reply
   }
 
@@ -201,10 +202,10 @@ pub fn change_sale(
     state,
     (seller, sku),
     sale.hour,
-    calendar.midnight_of(sale.hour),
+    midnight_of(sale.hour),
     was.hour,
   )
-  views.accepted(200, views.sale_view(product.book, sale), before, product.book, is_dry_run)
+  views.accepted(200, views.sale_view(product.book, sale), before, product.book, asked.is_dry_run)
 }
 
 fn cancel(
