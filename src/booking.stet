@@ -91,28 +91,60 @@ pub spec fn Context.rules_out(self, refusal: Refusal, bid: Bid) -> Bool {
   }
 }
 
+// What a bid has to pass. The search for a date goes in this order, and stops at the first that
+// fails, so counting a day's sales, which is slow, comes last.
+type Check = listing_age | own_book | room | earlier_result | daily_limit
+
+// It's inline because a search calls it for each hour of a year.
+inline fn Context.refusal_by(self, check: Check, bid: Bid) -> Refusal? {
+  // A sale that stays in its hour already has its slot.
+  if bid.keeps_slot() and check is not :own_book { return none }
+  match check {
+    :listing_age => if @is_too_new(bid.hour) { Refusal { reason: :too_new } } else { none }
+    :own_book => @product.book.refusal(bid.sale(), @now)
+    :room => Refusal { reason: try @lack_of_room(bid.hour) }
+
+    // A fast clock can make a product forget a settled sale whose hour is still to come.
+    :earlier_result => if @state.has_result(@seller, @sku, bid.hour) {
+      Refusal { reason: :already_booked, sale: bid.hour }
+    } else {
+      none
+    }
+    :daily_limit => if @is_at_limit(bid) { Refusal { reason: :seller_limit } } else { none }
+  }
+}
+
+fn Context.is_too_new(self, hour: Hour) -> Bool {
+  @product.book.is_too_new(@state.policy.min_listed_days, hour)
+}
+
+fn Context.lack_of_room(self, hour: Hour) -> Reason? {
+  category = @product.category
+  if @state.deals_in(hour) >= @state.policy.deals_per_hour { return :hour_full }
+  if @state.category_deals_in(category, hour) >= @state.category(category).deals_per_hour {
+    return :category_full
+  }
+
+  none
+}
+
+fn Context.is_at_limit(self, bid: Bid) -> Bool {
+  midnight = midnight_of(bid.hour)
+  replaced = if bid.replaces is some(was) and midnight_of(was.hour) == midnight { 1 } else { 0 }
+  @state.seller_deals_on(@seller, midnight) - replaced >= @state.policy.seller_deals_per_day
+}
+
+// A bid that has several faults is told the one that comes first in `Reason`.
 pub fn Context.refusal(self, bid: Bid) -> Refusal? {
   claim (result is none) == @can_book(bid)
   claim if result is some(found) { @rules_out(found, bid) }
 
-  own = @product.book.refusal(bid.sale(), @now)
-  if bid.keeps_slot() { return own }
-  if own is some(found) and found.reason is :too_late | :too_far_ahead { return own }
+  quick_checks = Check.all.filter(check => check is not :daily_limit)
+  first = quick_checks.filter_map(check => @refusal_by(check, bid)).min_by(it => Int(it.reason))
 
-  // A fast clock can make a product forget a settled sale whose hour is still to come.
-  if @state.has_result(@seller, @sku, bid.hour) {
-    return Refusal { reason: :already_booked, sale: bid.hour }
-  }
-
-  // Don't tell a seller to change the price if no price would get them the hour.
-  if own is some(found) and found.reason is not :price_too_high | :disqualifies_sale { return own }
-  if @product.book.is_too_new(@state.policy.min_listed_days, bid.hour) {
-    return Refusal { reason: :too_new }
-  }
-
-  if @is_at_limit(bid) { return Refusal { reason: :seller_limit } }
-  if @lack_of_room(bid.hour) is some(reason) { return Refusal { reason } }
-  own
+  // The day's sales are only counted if that could change the answer.
+  if first is some(found) and Int(found.reason) < Int(Reason.seller_limit) { return first }
+  @refusal_by(:daily_limit, bid) else first
 }
 
 // The highest price at which the same hour and quantity would be booked.
@@ -141,7 +173,7 @@ pub fn Context.first_hour(self, bid: Bid, hours: HoursOfDay) -> Hour? {
     }
   }
 
-  // Counting a day's sales is slow, so it's left until last, and done only once for each day.
+  // An hour of the last day that was found to be at the seller's limit, which isn't counted again.
   var full_hour: Hour? = none
   for hour in max(bid.hour, hour_of(@now))..=hour_of(@now + book.horizon) {
     invariant if full_hour is some(full) {
@@ -150,35 +182,9 @@ pub fn Context.first_hour(self, bid: Bid, hours: HoursOfDay) -> Hour? {
 
     moved = Bid { ..bid, hour }
     if not hours.has(hour_of_day(hour)) { continue }
-    if moved.keeps_slot() {
-      if @product.book.refusal(moved.sale(), @now) is none { return hour }
-      continue
-    }
-
-    is_candidate = midnight_of(hour) != full_hour.map(midnight_of)
-      and not @product.book.is_too_new(@state.policy.min_listed_days, hour)
-      and @product.book.refusal(moved.sale(), @now) is none
-      and @lack_of_room(hour) is none
-      and not @state.has_result(@seller, @sku, hour)
-    if not is_candidate { continue }
-    if not @is_at_limit(moved) { return hour }
-    full_hour = hour
-  }
-
-  none
-}
-
-fn Context.is_at_limit(self, bid: Bid) -> Bool {
-  midnight = midnight_of(bid.hour)
-  replaced = if bid.replaces is some(was) and midnight_of(was.hour) == midnight { 1 } else { 0 }
-  @state.seller_deals_on(@seller, midnight) - replaced >= @state.policy.seller_deals_per_day
-}
-
-fn Context.lack_of_room(self, hour: Hour) -> Reason? {
-  if @state.deals_in(hour) >= @state.policy.deals_per_hour { return :hour_full }
-  if @state.category_deals_in(@product.category, hour)
-      >= @state.category(@product.category).deals_per_hour {
-    return :category_full
+    if midnight_of(hour) == full_hour.map(midnight_of) and not moved.keeps_slot() { continue }
+    failed = Check.all.first_where(check => @refusal_by(check, moved) is not none) else return hour
+    if failed is :daily_limit { full_hour = hour }
   }
 
   none

@@ -12,7 +12,9 @@ import ./calendar { Hour, HoursOfDay, midnight_of }
 import ./deal { Quantity, Sale }
 import ./prices { Kurus }
 import ./product_routes { change_book }
-import ./state { database, Product, SaleResult, Sku, State, booking_adds_one, product_in }
+import ./state {
+  database, Product, SaleResult, Sku, State, booking_adds_one, product_in, replaces_one_sale,
+}
 import ./views { Page, PageWanted, ResultView }
 import ./writes { NoBody }
 
@@ -183,28 +185,10 @@ pub fn change_sale(
     return views.refused(refusal, available: rest.book.available())
   }
 
-  // `State.rules` compares with the saved book, which still has its old history.
-  prove saved.sales.has(was)
-  prove every each in saved.sales { each.hour != sale.hour or each == was }
-  prove every each in product.book.sales { each == sale or (each != was and saved.sales.has(each)) }
-  prove every each in saved.sales {
-    each == was or each.is_settled or product.book.sales.has(each)
-  }
-
-  prove product.book.sales.has(sale)
-  prove every each in saved.sales {
-    each.is_settled or not product.book.sales.has(Sale { ..each, is_settled: true })
-  }
-
+  prove replaces_one_sale(saved, product.book, was, sale)
   access.save_product(edit state, viewer, sku, product)
-  proof booking_adds_one(
-    old state,
-    state,
-    (seller, sku),
-    sale.hour,
-    midnight_of(sale.hour),
-    was.hour,
-  )
+  spec midnight = midnight_of(sale.hour)
+  proof booking_adds_one(old state, state, (seller, sku), sale.hour, midnight, was.hour)
   views.accepted(200, views.sale_view(product.book, sale), before, product.book, asked.is_dry_run)
 }
 

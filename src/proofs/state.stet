@@ -162,3 +162,17 @@ pub proof fn own_rows_decide_days(a: State, b: State, seller: Str) {
     }
   }
 }
+
+// Whether `changed` has `sale` in place of `was`, and settles nothing. It's what `State.rules`
+// needs to know of a change to a sale, since it compares with the `saved` book, which still has the
+// old history that the change forgets.
+pub spec fn replaces_one_sale(saved: Book, changed: Book, was: Sale, sale: Sale) -> Bool {
+  saved.sales.has(was)
+    and changed.sales.has(sale)
+    and (every each in saved.sales { each.hour != sale.hour or each == was })
+    and (every each in changed.sales { each == sale or (each != was and saved.sales.has(each)) })
+    and (every each in saved.sales { each == was or each.is_settled or changed.sales.has(each) })
+    and every each in saved.sales {
+      each.is_settled or not changed.sales.has(Sale { ..each, is_settled: true })
+    }
+}
