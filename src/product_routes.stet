@@ -7,9 +7,9 @@ import server/saved_state { Tx }
 import server/verbs { Verbs }
 import ./access
 import ./book { Book, Stock }
+import ./editing { edit_book, edit_product }
 import ./policy { CategoryName }
 import ./prices { Change, Kurus }
-import ./refusal { Refusal }
 import ./state { database, Product, ProductName, Sku }
 import ./views { ProductView, product_view }
 import ./writes { NoBody }
@@ -88,7 +88,7 @@ fn adjust_stock(
   sku: Sku,
   wanted: StockChange,
 ) -> Response {
-  change_book(caller, request, sku, (book, _) => book.adjust_stock(wanted.change))
+  edit_book(caller, request, sku, (book, _) => book.adjust_stock(wanted.change))
 }
 
 data PriceChange { price: Kurus, from: time.Timestamp?, dry_run: Bool = false }
@@ -104,14 +104,12 @@ fn change_price(
     claim before access.save_product(_, _, _, _) { wanted.dry_run == (Tx.dry_run called) }
 
     if wanted.dry_run { tx.dry_run() }
-    viewer = access.writer_for(state, tx)
-    var product = access.product(state, viewer, sku)
-    product.book.forget_old(tx.now)
-    before = copy product.book
-    change = Change { from: wanted.from?.moment() else tx.now, price: wanted.price }
-    product.book.change_price(change, tx.now) catch refusal { return views.refused(refusal) }
-    access.save_product(edit state, viewer, sku, product)
-    views.accepted(200, product_view(sku, product, tx.now), before, product.book, wanted.dry_run)
+    edit_product(edit state, tx, sku, product => {
+      before = copy product.book
+      new_price = Change { from: wanted.from?.moment() else tx.now, price: wanted.price }
+      product.book.change_price(new_price, tx.now)
+      views.accepted(200, product_view(sku, product, tx.now), before, product.book, wanted.dry_run)
+    })
   })
 }
 
@@ -122,28 +120,11 @@ fn withdraw_price(
   from: time.Timestamp,
   _: NoBody,
 ) -> Response {
-  change_book(caller, request, sku, (book, now) => {
+  edit_book(caller, request, sku, (book, now) => {
     if not book.prices.changes.any(change => change.from == from.moment()) {
       fail error.not_found()
     }
 
     book.withdraw_price(from.moment(), now)
-  })
-}
-
-// Makes one change to a product's book, and replies with the product or the refusal.
-pub fn change_book(
-  caller: SignedIn<Text>,
-  request: Request,
-  sku: Str,
-  change: fn(edit Book, Moment) fails Refusal | error.Error,
-) -> Response {
-  database.write(request, caller, (state, tx) => {
-    viewer = access.writer_for(state, tx)
-    var product = access.product(state, viewer, sku)
-    product.book.forget_old(tx.now)
-    change(edit product.book, tx.now) catch Refusal(refusal) { return views.refused(refusal) }
-    access.save_product(edit state, viewer, sku, product)
-    http.json_of(200, product_view(sku, product, tx.now))
   })
 }

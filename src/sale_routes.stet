@@ -10,8 +10,8 @@ import ./book { Book, Stock }
 import ./booking { Bid, Context }
 import ./calendar { Hour, HoursOfDay, midnight_of }
 import ./deal { Quantity, Sale }
+import ./editing { edit_book }
 import ./prices { Kurus }
-import ./product_routes { change_book }
 import ./state {
   database, Product, SaleResult, Sku, State, booking_adds_one, product_in, replaces_one_sale,
 }
@@ -199,7 +199,7 @@ fn cancel(
   starts: time.Timestamp,
   _: NoBody,
 ) -> Response {
-  change_book(
+  edit_book(
     caller,
     request,
     sku,
