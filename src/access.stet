@@ -8,19 +8,21 @@ import ./calendar { Hour, hour_of }
 import ./state { Product, SaleResult, State, operator_role, product_in, saving_takes_own_slots }
 import ./views { DealView }
 
-// The seller whose rows a request is about. The field is private, so that handlers can't read a row
-// themselves.
-pub check Viewer { reader: Reader }
+// Lets a request read and save one seller's rows. The field is private, so that handlers can't read
+// a row themselves.
+pub check Permit { reader: Reader }
 
-pub fn viewer_for(caller: http.SignedIn<Text>) -> Viewer {
+// The caller's own rows, for a route that only reads.
+pub fn permit_to_read(caller: http.SignedIn<Text>) -> Permit {
   claim result.reader.owner == caller.id
 
-  Viewer { reader: private_rows.read_as(caller.id) }
+  Permit { reader: private_rows.read_as(caller.id) }
 }
 
-// Who a change to a product is for, which a handler can't set. Nobody may make one while the clock
-// is behind, since what shoppers have already seen would look as if it were still to come.
-pub fn writer_for(state: State, tx: Tx) -> Viewer {
+// The rows of the member that a write is made for, which a handler can't set. Nobody may change a
+// product while the clock is behind, since what shoppers have already seen would look as if it were
+// still to come.
+pub fn permit_to_write(state: State, tx: Tx) -> Permit {
   claim succeeds == (state.last_saved <= tx.now)
   claim if succeeds { result.reader.owner == tx.user_id }
 
@@ -31,23 +33,23 @@ pub fn writer_for(state: State, tx: Tx) -> Viewer {
     )
   }
 
-  Viewer { reader: private_rows.read_as(tx.user_id) }
+  Permit { reader: private_rows.read_as(tx.user_id) }
 }
 
-// The same, for listing a product or requesting a sale. The operator sees every booking, so may
-// not.
-pub fn seller_for(state: State, tx: Tx) -> Viewer {
+// A seller's own rows, to list a product, or to request or change a sale. The operator sees every
+// booking, so gets 403.
+pub fn permit_to_sell(state: State, tx: Tx) -> Permit {
   if tx.role >= operator_role { fail error.forbidden("The operator can't sell.") }
-  writer_for(state, tx)
+  permit_to_write(state, tx)
 }
 
-// The same, for the operator to pull one of a seller's sales. `State.rules` lets them save nothing
-// else with it.
-pub fn puller_for(state: State, tx: Tx, seller_name: Str) -> (Viewer, Member) {
+// The named seller's rows, for the operator to pull one of their sales. `State.rules` lets them
+// save nothing else with it. Like any write to a product, it's refused while the clock is behind.
+pub fn permit_to_pull(state: State, tx: Tx, seller_name: Str) -> (Permit, Member) {
   if tx.role < operator_role { fail error.forbidden() }
-  _ = writer_for(state, tx)
+  _ = permit_to_write(state, tx)
   seller = seller_named(tx.members, seller_name)
-  (Viewer { reader: private_rows.read_as(seller.id) }, seller)
+  (Permit { reader: private_rows.read_as(seller.id) }, seller)
 }
 
 // The seller with exactly this name, or else 404. The library ignores case by English rules, which
@@ -60,45 +62,45 @@ pub fn seller_named(sellers: Members, name: Str) -> Member {
   seller
 }
 
-pub fn Viewer.seller(self) -> Str { @reader.owner }
+pub fn Permit.seller(self) -> Str { @reader.owner }
 
-pub fn read_own<T: Copy>(viewer: Viewer, stored: Private<T>) -> T? {
-  claim if result is not none { stored.owner == viewer.reader.owner }
+pub fn read_own<T: Copy>(permit: Permit, stored: Private<T>) -> T? {
+  claim if result is not none { stored.owner == permit.reader.owner }
 
-  stored.read(viewer.reader)
+  stored.read(permit.reader)
 }
 
 // Each seller has their own SKUs, so another seller's gets 404.
-pub fn product(state: State, viewer: Viewer, sku: Str) -> Product {
+pub fn product(state: State, permit: Permit, sku: Str) -> Product {
   claim if succeeds {
-    state.products.row((viewer.seller(), sku)) is some(stored) and product_in(stored) == result
+    state.products.row((permit.seller(), sku)) is some(stored) and product_in(stored) == result
   }
 
-  stored = error.found(state.products.get((viewer.seller(), sku)))
-  error.found(read_own(viewer, stored))
+  stored = error.found(state.products.get((permit.seller(), sku)))
+  error.found(read_own(permit, stored))
 }
 
-pub fn save_product(edit state: State, viewer: Viewer, sku: Str, take saved: Product) {
-  spec key = (viewer.seller(), sku)
+pub fn save_product(edit state: State, permit: Permit, sku: Str, take saved: Product) {
+  spec key = (permit.seller(), sku)
   claim state.products.differs_only_at((old state).products, key)
   claim state.products.row(key) is some(stored)
     and product_in(stored) == old saved
-    and stored.owner == viewer.seller()
+    and stored.owner == permit.seller()
   claim identical(state, State { ..old state, products: state.products })
   claim if (old state).has_room_for(key, old saved) { state.overbooks_nothing(old state) }
 
-  state.products.put((viewer.seller(), sku), Private(viewer.seller(), saved))
+  state.products.put((permit.seller(), sku), Private(permit.seller(), saved))
   proof saving_takes_own_slots(old state, state, key, old saved)
 }
 
-pub fn add_result(edit state: State, viewer: Viewer, sku: Str, hour: Hour, record: SaleResult) {
-  spec key = (viewer.seller(), sku, hour)
+pub fn add_result(edit state: State, permit: Permit, sku: Str, hour: Hour, record: SaleResult) {
+  spec key = (permit.seller(), sku, hour)
   claim not (old state).results.contents().has(key)
   claim state.results.differs_only_at((old state).results, key)
-  claim state.results.row(key) is some(stored) and stored.read(viewer.reader) == record
+  claim state.results.row(key) is some(stored) and stored.read(permit.reader) == record
   claim identical(state, State { ..old state, results: state.results })
 
-  state.results.insert((viewer.seller(), sku, hour), Private(viewer.seller(), record))
+  state.results.insert((permit.seller(), sku, hour), Private(permit.seller(), record))
 }
 
 // A deal is public only while it runs, so that rivals and shoppers can't plan around it.

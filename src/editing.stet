@@ -16,11 +16,11 @@ pub fn edit_product(
   sku: Str,
   apply: fn(edit Product) -> Response fails Refusal | error.Error,
 ) -> Response {
-  viewer = access.writer_for(state, tx)
-  var product = access.product(state, viewer, sku)
+  permit = access.permit_to_write(state, tx)
+  var product = access.product(state, permit, sku)
   product.book.forget_old(tx.now)
   reply = apply(edit product) catch Refusal(refusal) { return views.refused(refusal) }
-  access.save_product(edit state, viewer, sku, product)
+  access.save_product(edit state, permit, sku, product)
   reply
 }
 

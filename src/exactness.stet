@@ -1,7 +1,7 @@
 // Proves that a change leaves a seller with exactly the sale that they asked for, or exactly the
 // one that they had. Nothing calls this code. As a claim on `change_sale` it would hide that
 // function's body from the proofs of `State.rules`.
-import ./access { Viewer }
+import ./access { Permit }
 import ./book { Book }
 import ./calendar { Hour }
 import ./sale_routes { SaleChange, change_sale }
@@ -29,12 +29,12 @@ pub spec fn is_made(asked: SaleChange, hour: Hour, before: Book, after: Book) ->
 // Returns whether the change was accepted.
 pub fn change_is_exact(
   edit state: State,
-  viewer: Viewer,
+  permit: Permit,
   sku: Str,
   asked: SaleChange,
   now: Moment,
 ) -> Bool {
-  spec key = (viewer.seller(), sku)
+  spec key = (permit.seller(), sku)
   claim if succeeds and result {
     state.products.differs_only_at((old state).products, key)
       and (old state).products.row(key) is some(old_row)
@@ -47,5 +47,5 @@ pub fn change_is_exact(
     identical(state, old state)
   }
 
-  change_sale(edit state, viewer, sku, asked, now).status == 200
+  change_sale(edit state, permit, sku, asked, now).status == 200
 }

@@ -26,9 +26,9 @@ import ./writes
 // A product's prices and plans can only be read for its seller. The exceptions are its running
 // deal, which anyone may see, and its other bookings, which the operator may see and pull.
 claim never uses private_rows.read_as except [
-  access.viewer_for,
-  access.writer_for,
-  access.puller_for,
+  access.permit_to_read,
+  access.permit_to_write,
+  access.permit_to_pull,
   access.running_deals,
   access.booked_deals,
   state.State.rules,
@@ -41,7 +41,7 @@ claim never uses access.running_deals except [deal_routes.list_running]
 claim before access.running_deals(_, _, now) { opening.now_when_open returned now }
 
 // It would show any of the operator's routes a seller's stock and planned prices.
-claim never uses access.puller_for except [sale_routes.pull]
+claim never uses access.permit_to_pull except [sale_routes.pull]
 
 // A confirmed sale is never dropped to make way for something else. Only its seller calls it off,
 // or the operator pulls it.

@@ -2,7 +2,7 @@
 // many slots are taken. That leaves out `clock_behind`, which a route answers before it gets this
 // far. Nothing calls this code.
 import error
-import ./access { Viewer }
+import ./access { Permit }
 import ./booking { Bid, Context }
 import ./calendar { Hour, HoursOfDay, start_of }
 import ./sale_routes { NewSale, SaleChange, book_sale, change_sale, refusal_with_offers }
@@ -47,15 +47,15 @@ pub spec fn look_alike(a: State, b: State, seller: Str, now: Moment) -> Bool {
 pub fn lookup_shows_no_secret(
   a: State,
   b: State,
-  viewer: Viewer,
+  permit: Permit,
   sku: Str,
   now: Moment,
 ) -> ProofOnly<Bool> fails nothing {
   claim result
 
-  in_a = outcome(() => access.product(a, viewer, sku))
-  in_b = outcome(() => access.product(b, viewer, sku))
-  proof_only(if look_alike(a, b, viewer.seller(), now) { identical(in_a, in_b) })
+  in_a = outcome(() => access.product(a, permit, sku))
+  in_b = outcome(() => access.product(b, permit, sku))
+  proof_only(if look_alike(a, b, permit.seller(), now) { identical(in_a, in_b) })
 }
 
 // Any bid gets the same refusal and offers in both.
@@ -95,17 +95,17 @@ proof fn judged_alike(a: State, b: State, seller: Str, sku: Str, hours: HoursOfD
 pub fn request_shows_no_secret(
   edit a: State,
   edit b: State,
-  viewer: Viewer,
+  permit: Permit,
   sku: Str,
   asked: NewSale,
   now: Moment,
 ) -> ProofOnly<Bool> fails nothing {
   claim result
 
-  spec were_alike = look_alike(a, b, viewer.seller(), now)
-  proof judged_alike(a, b, viewer.seller(), sku, asked.hours, now)
-  in_a = outcome(() => book_sale(edit a, viewer, sku, asked, now))
-  in_b = outcome(() => book_sale(edit b, viewer, sku, asked, now))
+  spec were_alike = look_alike(a, b, permit.seller(), now)
+  proof judged_alike(a, b, permit.seller(), sku, asked.hours, now)
+  in_a = outcome(() => book_sale(edit a, permit, sku, asked, now))
+  in_b = outcome(() => book_sale(edit b, permit, sku, asked, now))
   proof_only(if were_alike { identical(in_a, in_b) })
 }
 
@@ -113,16 +113,16 @@ pub fn request_shows_no_secret(
 pub fn change_shows_no_secret(
   edit a: State,
   edit b: State,
-  viewer: Viewer,
+  permit: Permit,
   sku: Str,
   asked: SaleChange,
   now: Moment,
 ) -> ProofOnly<Bool> fails nothing {
   claim result
 
-  spec were_alike = look_alike(a, b, viewer.seller(), now)
-  proof judged_alike(a, b, viewer.seller(), sku, asked.hours, now)
-  in_a = outcome(() => change_sale(edit a, viewer, sku, asked, now))
-  in_b = outcome(() => change_sale(edit b, viewer, sku, asked, now))
+  spec were_alike = look_alike(a, b, permit.seller(), now)
+  proof judged_alike(a, b, permit.seller(), sku, asked.hours, now)
+  in_a = outcome(() => change_sale(edit a, permit, sku, asked, now))
+  in_b = outcome(() => change_sale(edit b, permit, sku, asked, now))
   proof_only(if were_alike { identical(in_a, in_b) })
 }

@@ -33,11 +33,11 @@ data NewProduct is Json {
 
 fn create(caller: SignedIn<Text>, request: Request, new: NewProduct) -> Response {
   database.write(request, caller, (state, tx) => {
-    viewer = access.seller_for(state, tx)
+    permit = access.permit_to_sell(state, tx)
     _ = error.check_field("category", state.categories.get(new.category), "isn't a category")
 
     // Listing it again would wipe out the prices that its deals are judged by.
-    if state.products.has((viewer.seller(), new.sku)) {
+    if state.products.has((permit.seller(), new.sku)) {
       fail error.conflict("You already have a product with that SKU.", code: "sku_taken")
     }
 
@@ -47,7 +47,7 @@ fn create(caller: SignedIn<Text>, request: Request, new: NewProduct) -> Response
       book: Book(new.price, new.stock, tx.now),
     }
 
-    access.save_product(edit state, viewer, new.sku, product)
+    access.save_product(edit state, permit, new.sku, product)
     http.json_of(201, product_view(new.sku, product, tx.now))
   })
 }
@@ -60,10 +60,10 @@ fn list(
   wanted: views.PageWanted,
 ) -> views.Page<ProductLine> {
   database.read(request, state => {
-    viewer = access.viewer_for(caller)
-    rows = state.products.all().under(viewer.seller())
+    permit = access.permit_to_read(caller)
+    rows = state.products.all().under(permit.seller())
     page = rows.page(wanted.from, wanted.limit, ((_, sku), stored) => {
-      product = try access.read_own(viewer, stored)
+      product = try access.read_own(permit, stored)
       ProductLine { sku, name: product.name, category: product.category }
     })
 
@@ -74,7 +74,7 @@ fn list(
 fn show(caller: SignedIn<Text>, request: Request, sku: Sku) -> ProductView {
   now = Clock.now()
   database.read(request, state => {
-    product_view(sku, access.product(state, access.viewer_for(caller), sku), now)
+    product_view(sku, access.product(state, access.permit_to_read(caller), sku), now)
   })
 }
 

@@ -5,7 +5,7 @@ import time
 import server/http { Request, Response, SignedIn, Staff }
 import server/saved_state { Tx }
 import server/verbs { Verbs }
-import ./access { Viewer }
+import ./access { Permit }
 import ./book { Book, Stock }
 import ./booking { Bid, Context }
 import ./calendar { Hour, HoursOfDay, midnight_of }
@@ -62,8 +62,8 @@ fn request_sale(
     claim before access.save_product(_, _, _, _) { wanted.dry_run == (Tx.dry_run called) }
 
     if wanted.dry_run { tx.dry_run() }
-    viewer = access.seller_for(state, tx)
-    book_sale(edit state, viewer, sku, asked, tx.now)
+    permit = access.permit_to_sell(state, tx)
+    book_sale(edit state, permit, sku, asked, tx.now)
   })
 }
 
@@ -71,13 +71,13 @@ fn request_sale(
 // away.
 pub fn book_sale(
   edit state: State,
-  viewer: Viewer,
+  permit: Permit,
   sku: Str,
   asked: NewSale,
   now: Moment,
 ) -> Response {
-  seller = viewer.seller()
-  var product = access.product(state, viewer, sku)
+  seller = permit.seller()
+  var product = access.product(state, permit, sku)
   product.book.forget_old(now)
   NewSale { hour, price, quantity, hours, is_dry_run } = asked
   bid = Bid { hour, price, quantity, terms: booking.terms_for(state, product) }
@@ -87,7 +87,7 @@ pub fn book_sale(
   sale = bid.sale()
   before = copy product.book
   product.book.add_sale(sale, now) catch _ { panic("nothing stood in the sale's way") }
-  access.save_product(edit state, viewer, sku, product)
+  access.save_product(edit state, permit, sku, product)
   proof booking_adds_one(old state, state, (seller, sku), hour, midnight_of(hour), none)
   views.accepted(201, views.sale_view(product.book, sale), before, product.book, is_dry_run)
 }
@@ -146,21 +146,21 @@ fn change(
     claim before access.save_product(_, _, _, _) { wanted.dry_run == (Tx.dry_run called) }
 
     if wanted.dry_run { tx.dry_run() }
-    viewer = access.seller_for(state, tx)
-    change_sale(edit state, viewer, sku, asked, tx.now)
+    permit = access.permit_to_sell(state, tx)
+    change_sale(edit state, permit, sku, asked, tx.now)
   })
 }
 
 // Changes the sale or refuses to, and returns the reply. exactness.stet proves what that leaves.
 pub fn change_sale(
   edit state: State,
-  viewer: Viewer,
+  permit: Permit,
   sku: Str,
   asked: SaleChange,
   now: Moment,
 ) -> Response {
-  seller = viewer.seller()
-  var product = access.product(state, viewer, sku)
+  seller = permit.seller()
+  var product = access.product(state, permit, sku)
   spec saved = product.book
   product.book.forget_old(now)
   was = sale_starting(product.book, asked.old_start)
@@ -186,7 +186,7 @@ pub fn change_sale(
   }
 
   prove replaces_one_sale(saved, product.book, was, sale)
-  access.save_product(edit state, viewer, sku, product)
+  access.save_product(edit state, permit, sku, product)
   spec midnight = midnight_of(sale.hour)
   proof booking_adds_one(old state, state, (seller, sku), sale.hour, midnight, was.hour)
   views.accepted(200, views.sale_view(product.book, sale), before, product.book, asked.is_dry_run)
@@ -219,9 +219,9 @@ fn pull(
 ) -> Response {
   database.write(request, caller, (state, tx) => {
     // What's saved is the stored product with just the sale in the path pulled.
-    claim before access.save_product(stored, owner, saved_sku, saved) {
+    claim before access.save_product(stored, granted, saved_sku, saved) {
       saved_sku == sku
-        and stored.products.row((owner.seller(), sku)) is some(row)
+        and stored.products.row((granted.seller(), sku)) is some(row)
         and product_in(row) is some(was)
         and any named in was.book.sales {
           calendar.hour_starting(starts) == named.hour
@@ -229,13 +229,13 @@ fn pull(
         }
     }
 
-    (viewer, seller) = access.puller_for(state, tx, name)
-    var product = access.product(state, viewer, sku)
+    (permit, seller) = access.permit_to_pull(state, tx, name)
+    var product = access.product(state, permit, sku)
     sale = sale_starting(product.book, starts)
     var shown = views.deal_view(seller.name, sku, product, sale)
     shown.sale.value.pulled = true
     product.book.pull_sale(sale, tx.now) catch refusal { return views.refused(refusal) }
-    access.save_product(edit state, viewer, sku, product)
+    access.save_product(edit state, permit, sku, product)
     http.json_of(200, shown)
   })
 }
@@ -250,15 +250,15 @@ fn settle(
   report: Report,
 ) -> Response {
   database.write(request, caller, (state, tx) => {
-    viewer = access.writer_for(state, tx)
-    var product = access.product(state, viewer, sku)
+    permit = access.permit_to_write(state, tx)
+    var product = access.product(state, permit, sku)
     sale = sale_starting(product.book, starts)
     result = settled(edit product.book, sale, report.sold, tx.now) catch refusal {
       return views.refused(refusal)
     }
 
-    access.save_product(edit state, viewer, sku, product)
-    access.add_result(edit state, viewer, sku, sale.hour, result)
+    access.save_product(edit state, permit, sku, product)
+    access.add_result(edit state, permit, sku, sale.hour, result)
     http.json_of(201, views.result_view(sale.hour, result))
   })
 }
@@ -282,11 +282,11 @@ fn list_results(
   wanted: PageWanted,
 ) -> Page<ResultView> {
   database.read(request, state => {
-    viewer = access.viewer_for(caller)
-    if not state.products.has((viewer.seller(), sku)) { fail error.not_found() }
-    rows = state.results.all().under((viewer.seller(), sku)).reversed()
+    permit = access.permit_to_read(caller)
+    if not state.products.has((permit.seller(), sku)) { fail error.not_found() }
+    rows = state.results.all().under((permit.seller(), sku)).reversed()
     page = rows.page(wanted.from, wanted.limit, ((_, _, hour), stored) => {
-      views.result_view(hour, try access.read_own(viewer, stored))
+      views.result_view(hour, try access.read_own(permit, stored))
     })
 
     Page { items: page.items, next: page.next }
