@@ -107,7 +107,7 @@ pub fn add_result(edit state: State, permit: Permit, sku: Str, hour: Hour, recor
 pub fn running_deals(state: State, sellers: Members, now: Moment) -> List<DealView> {
   claim every deal in result { deal.sale.value.pulled is none }
 
-  deals_in(state, sellers, hour_of(now)).filter(deal => deal.sale.value.pulled is none)
+  unsettled_deals(state, sellers, hour_of(now)).filter(deal => deal.sale.value.pulled is none)
 }
 
 pub fn booked_deals(
@@ -116,11 +116,10 @@ pub fn booked_deals(
   sellers: Members,
   hour: Hour,
 ) -> List<DealView> {
-  deals_in(state, sellers, hour)
+  unsettled_deals(state, sellers, hour)
 }
 
-// The hour's sales that haven't been settled.
-fn deals_in(state: State, sellers: Members, hour: Hour) -> List<DealView> {
+fn unsettled_deals(state: State, sellers: Members, hour: Hour) -> List<DealView> {
   var deals = List<DealView>()
   for row in state.products.all_with_key(it => it.hour, hour) {
     ((seller_id, sku), stored) = (row.key(), row.value())

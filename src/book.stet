@@ -67,20 +67,20 @@ pub fn Book.is_too_new(self, days: ListedDays, hour: Hour) -> Bool {
   @prices.current(start_of(hour) - 24h * days) is none
 }
 
-// Adds units that have come in, or with a negative `change`, removes some.
-pub fn Book.adjust_stock(edit self, change: i32) {
-  claim succeeds == (old @promised() <= old @stock + change <= 1_000_000_000)
-  claim @stock == if succeeds { old @stock + change } else { old @stock }
+// Adds units that have come in, or with a negative `difference`, removes some.
+pub fn Book.adjust_stock(edit self, difference: i32) {
+  claim succeeds == (old @promised() <= old @stock + difference <= 1_000_000_000)
+  claim @stock == if succeeds { old @stock + difference } else { old @stock }
   claim @prices == old @prices and @sales == old @sales
   claim if fails Refusal(refusal) {
     refusal.sale is none and match refusal.reason {
-      :not_enough_stock => @stock + change < @promised()
-      :too_much_stock => @stock + change > 1_000_000_000
+      :not_enough_stock => @stock + difference < @promised()
+      :too_much_stock => @stock + difference > 1_000_000_000
       else => false
     }
   }
 
-  stock = @stock + Int(change)
+  stock = @stock + Int(difference)
   if stock < @promised() { fail Refusal { reason: :not_enough_stock } }
   @stock = Stock.of(stock) else fail Refusal { reason: :too_much_stock }
 }
@@ -236,10 +236,10 @@ pub spec fn Book.loses_sale_with(self, prices: Schedule, hour: Hour) -> Bool {
 }
 
 // Sets the regular price, from now or from a later moment.
-pub fn Book.change_price(edit self, change: Change, now: Moment) {
-  spec changed = (old @prices).with_change(change)
+pub fn Book.change_price(edit self, new_price: Change, now: Moment) {
+  spec changed = (old @prices).with_change(new_price)
   claim succeeds
-    == (now <= change.from <= now + horizon
+    == (now <= new_price.from <= now + horizon
       and changed.changes.size <= max_price_changes
       and (old self).keeps_sales_with(changed))
   claim @prices == if succeeds { changed } else { old @prices }
@@ -247,17 +247,17 @@ pub fn Book.change_price(edit self, change: Change, now: Moment) {
   claim @has_same_past(old self, now)
   claim if fails Refusal(refusal) {
     match (refusal.reason, refusal.sale) {
-      (:too_late, none) => change.from < now
-      (:too_far_ahead, none) => change.from > now + horizon
+      (:too_late, none) => new_price.from < now
+      (:too_far_ahead, none) => new_price.from > now + horizon
       (:too_many_prices, none) => changed.changes.size > max_price_changes
       (:disqualifies_sale, some(hour)) => @loses_sale_with(changed, hour)
       else => false
     }
   }
 
-  if change.from < now { fail Refusal { reason: :too_late } }
-  if change.from > now + horizon { fail Refusal { reason: :too_far_ahead } }
-  prices = @prices.with_change(change)
+  if new_price.from < now { fail Refusal { reason: :too_late } }
+  if new_price.from > now + horizon { fail Refusal { reason: :too_far_ahead } }
+  prices = @prices.with_change(new_price)
   if prices.changes.size > max_price_changes { fail Refusal { reason: :too_many_prices } }
   @adopt(prices)
 }

@@ -120,8 +120,8 @@ fn Context.is_too_new(self, hour: Hour) -> Bool {
 
 fn Context.lack_of_room(self, hour: Hour) -> Reason? {
   category = @product.category
-  if @state.deals_in(hour) >= @state.policy.deals_per_hour { return :hour_full }
-  if @state.category_deals_in(category, hour) >= @state.category(category).deals_per_hour {
+  if @state.deal_count(hour) >= @state.policy.deals_per_hour { return :hour_full }
+  if @state.category_deal_count(category, hour) >= @state.category(category).deals_per_hour {
     return :category_full
   }
 
@@ -131,7 +131,7 @@ fn Context.lack_of_room(self, hour: Hour) -> Reason? {
 fn Context.is_at_limit(self, bid: Bid) -> Bool {
   midnight = midnight_of(bid.hour)
   replaced = if bid.replaces is some(was) and midnight_of(was.hour) == midnight { 1 } else { 0 }
-  @state.seller_deals_on(@seller, midnight) - replaced >= @state.policy.seller_deals_per_day
+  @state.seller_day_count(@seller, midnight) - replaced >= @state.policy.seller_deals_per_day
 }
 
 // A bid that has several faults is told the one that comes first in `Reason`.

@@ -47,10 +47,10 @@ fn list_free(_: SignedIn<Text>, request: Request, date: time.Date) -> FreeSlots 
 fn slot_view(state: State, hour: Hour, now: Moment) -> SlotView {
   // A product forgets an old sale when it's next changed, so counting those would show that it was.
   is_counted = hour >= hour_of(now) - 24 * max_look_back_days
-  free = max(state.policy.deals_per_hour - if is_counted { state.deals_in(hour) } else { 0 }, 0)
+  free = max(state.policy.deals_per_hour - if is_counted { state.deal_count(hour) } else { 0 }, 0)
   var free_by_category = Map<Text, Int>()
   for name, category in state.categories.all().to_map() {
-    taken = if is_counted { state.category_deals_in(name, hour) } else { 0 }
+    taken = if is_counted { state.category_deal_count(name, hour) } else { 0 }
     free_by_category[name] = (category.deals_per_hour - taken).clamp(0, free)
   }
 

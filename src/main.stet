@@ -49,8 +49,8 @@ claim never uses book.Book.cancel_sale except [sale_routes.cancel]
 claim never uses book.Book.pull_sale except [sale_routes.pull]
 
 // Nor is it altered, unless its seller asks for that.
-claim never uses book.Book.change_sale except [sale_routes.change]
-claim never uses book.Book.without except [sale_routes.change]
+claim never uses book.Book.change_sale except [sale_routes.request_change]
+claim never uses book.Book.without except [sale_routes.request_change]
 claim never uses book.Book.new except [product_routes.create]
 
 fn add_routes(edit router: http.Router<Text>) {

@@ -19,7 +19,7 @@ pub fn add_routes(edit router: http.Router<Text>) {
   router.read("GET /products", list)
   router.read("GET /products/:sku", show)
   router.write("POST /products/:sku/stock", adjust_stock)
-  router.write("POST /products/:sku/prices", change_price)
+  router.write("POST /products/:sku/prices", set_price)
   router.write("DELETE /products/:sku/prices/:from", withdraw_price)
 }
 
@@ -80,26 +80,22 @@ fn show(caller: SignedIn<Text>, request: Request, sku: Sku) -> ProductView {
 
 // It's a difference and not a new total, so that a stale count can't bring back units that were
 // sold.
-data StockChange is Json { change: i32 }
+data StockRequest { difference: i32 }
+StockRequest is Json { difference as "change" }
 
 fn adjust_stock(
   caller: SignedIn<Text>,
   request: Request,
   sku: Sku,
-  wanted: StockChange,
+  wanted: StockRequest,
 ) -> Response {
-  edit_book(caller, request, sku, (book, _) => book.adjust_stock(wanted.change))
+  edit_book(caller, request, sku, (book, _) => book.adjust_stock(wanted.difference))
 }
 
-data PriceChange { price: Kurus, from: time.Timestamp?, dry_run: Bool = false }
-PriceChange is Json { null_is_none = false }
+data PriceRequest { price: Kurus, from: time.Timestamp?, dry_run: Bool = false }
+PriceRequest is Json { null_is_none = false }
 
-fn change_price(
-  caller: SignedIn<Text>,
-  request: Request,
-  sku: Sku,
-  wanted: PriceChange,
-) -> Response {
+fn set_price(caller: SignedIn<Text>, request: Request, sku: Sku, wanted: PriceRequest) -> Response {
   database.write(request, caller, (state, tx) => {
     claim before access.save_product(_, _, _, _) { wanted.dry_run == (Tx.dry_run called) }
 
@@ -121,7 +117,7 @@ fn withdraw_price(
   _: NoBody,
 ) -> Response {
   edit_book(caller, request, sku, (book, now) => {
-    if not book.prices.changes.any(change => change.from == from.moment()) {
+    if not book.prices.changes.any(planned => planned.from == from.moment()) {
       fail error.not_found()
     }
 

@@ -20,7 +20,7 @@ import ./writes { NoBody }
 
 pub fn add_routes(edit router: http.Router<Text>) {
   router.write("POST /products/:sku/sales", request_sale)
-  router.write("POST /products/:sku/sales/:starts/change", change)
+  router.write("POST /products/:sku/sales/:starts/change", request_change)
   router.write("DELETE /products/:sku/sales/:starts", cancel)
   router.write("POST /products/:sku/sales/:starts/result", settle)
   router.read("GET /products/:sku/results", list_results)
@@ -122,7 +122,7 @@ pub data SaleChange {
   is_dry_run: Bool,
 }
 
-fn change(
+fn request_change(
   caller: SignedIn<Text>,
   request: Request,
   sku: Sku,

@@ -217,7 +217,7 @@ inline fn sellers_keep_to_limit(before: State, after: State, edit tx: Tx) {
     after.products.all_changes(before.products, ((seller, _), old_row, new_row) => {
       opened(new_row else return true).book.sales.all(sale => {
         was_booked(old_row, sale)
-          or after.seller_deals_on(seller, midnight_of(sale.hour))
+          or after.seller_day_count(seller, midnight_of(sale.hour))
             <= after.policy.seller_deals_per_day
       })
     }),
@@ -305,9 +305,9 @@ inline fn hours_have_room(before: State, after: State, edit tx: Tx) {
 fn State.is_overbooked(self, before: State, category: Str, hour: Hour) -> Bool {
   claim if @overbooks_nothing(before) { not result }
 
-  @deals_in(hour) > max(@policy.deals_per_hour, before.deals_in(hour))
-    or @category_deals_in(category, hour)
-      > max(@category(category).deals_per_hour, before.category_deals_in(category, hour))
+  @deal_count(hour) > max(@policy.deals_per_hour, before.deal_count(hour))
+    or @category_deal_count(category, hour)
+      > max(@category(category).deals_per_hour, before.category_deal_count(category, hour))
 }
 
 fn sellers_keep_to_quota(after: State, edit tx: Tx) {

@@ -62,20 +62,20 @@ pub spec fn State.featured_on(self, seller: Str, midnight: Int) -> Int {
   range_list(0, 24).sum(i => @featured_by(seller, midnight + i))
 }
 
-pub fn State.deals_in(self, hour: Hour) -> Int {
+pub fn State.deal_count(self, hour: Hour) -> Int {
   claim result == min(@featured(hour), 1 << 50)
 
   @products.count_by(it => it.hour, hour)
 }
 
-pub fn State.category_deals_in(self, category: Str, hour: Hour) -> Int {
+pub fn State.category_deal_count(self, category: Str, hour: Hour) -> Int {
   claim result == min(@featured_in(category, hour), 1 << 50)
 
   @products.count_by(it => it.category_hour, (category, hour))
 }
 
 // An hour has at most 100 deals to look through.
-fn State.seller_deals_in(self, seller: Str, hour: Hour) -> Int {
+fn State.seller_hour_count(self, seller: Str, hour: Hour) -> Int {
   claim result == @featured_by(seller, hour)
 
   keys = @products.all_with_key(it => it.hour, hour).keys()
@@ -92,14 +92,14 @@ fn State.seller_deals_in(self, seller: Str, hour: Hour) -> Int {
   keys.count(key => key.0 == seller)
 }
 
-pub fn State.seller_deals_on(self, seller: Str, midnight: Int) -> Int {
+pub fn State.seller_day_count(self, seller: Str, midnight: Int) -> Int {
   claim result == @featured_on(seller, midnight)
 
   var total = 0
   for i in 0..24 {
     invariant total == range_list(0, i).sum(j => @featured_by(seller, midnight + j))
 
-    total += @seller_deals_in(seller, midnight + i)
+    total += @seller_hour_count(seller, midnight + i)
   }
 
   total
