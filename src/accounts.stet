@@ -14,6 +14,7 @@ pub fn add_routes(edit router: http.Router<Text>) {
   router.write("POST /logout", log_out)
   router.write("DELETE /sellers/:name", remove_seller)
   database.background(edit router, operator => {
+    // allow(slow-guard): it's one lookup for each batch, to be sure that the seller was removed.
     members.clean_up_removed(operator, database, State.remove_seller_batch)
   })
 

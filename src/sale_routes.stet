@@ -207,8 +207,8 @@ fn cancel(
   )
 }
 
-// Unlike a seller's changes, it doesn't forget old history, since it has to leave prices as they
-// are.
+// It doesn't forget old history, since `State.rules` lets the operator alter nothing of a seller's
+// product but the sale that's pulled.
 fn pull(
   caller: Staff<Text>,
   request: Request,
@@ -232,6 +232,9 @@ fn pull(
     (permit, seller) = access.permit_to_pull(state, tx, name)
     var product = access.product(state, permit, sku)
     sale = sale_starting(product.book, starts)
+
+    // A coming sale is dropped and not marked, so the reply is built while it's still in the book,
+    // and marked here.
     var shown = views.deal_view(seller.name, sku, product, sale)
     shown.sale.value.pulled = true
     product.book.pull_sale(sale, tx.now) catch refusal { return views.refused(refusal) }
@@ -242,6 +245,9 @@ fn pull(
 
 data Report is Json { sold: Stock }
 
+// It doesn't forget old history. Settling adds no price or sale, so it needs no room under the
+// quotas, and `State.rules` only takes a result along with its settled sale, which forgetting could
+// drop.
 fn settle(
   caller: SignedIn<Text>,
   request: Request,
