@@ -41,43 +41,37 @@ None.
 
 ## Other rules
 - A look-back period ends as its sale begins. A price counts if it's in force at any moment of it,
-  and the regular price counts during earlier sales too.
+  even that of a sale that sold nothing, and the regular price counts during earlier sales too.
 - To undercut a price is to be at least one kuruş below it.
 - Until a sale begins, its discount can shrink or grow with the prices and sales before it. A booking
   guarantees the hour, the price and the stock.
 - A change is judged by the time at which it gets its turn to be saved, however long the save takes.
-  As an hour begins, `GET /deals` waits for the saves that are under way, and gets 504 after 30
-  seconds of that. It doesn't wait for later ones, and no other read waits.
+- `GET /deals` gets 504 after 30 seconds of waiting for an hour to open. It doesn't wait for saves that
+  began after the hour did, and no other read waits.
 - Lowering a limit on deals, or raising the least time on the list, cancels no sale, and only stops
   new ones and moves.
 - A change goes by its values, and not by which were sent. So a `starts` that's the sale's own hour
   isn't a move, and a change that alters nothing is accepted until the sale ends or is pulled.
 - A price has risen if it's above the sale's present one, even if the sale was booked at more.
 - Moving a coming sale to an hour that has begun gets `too_late` with offers, as a request does.
-- A settled sale has ended, so changing or pulling it gets `too_late` even if the clock has been set
-  back.
-- A sale that was pulled while it ran has begun, even if the clock is set back to before its hour.
-  Changing or canceling it then gets `too_late`, and pulling it again gets 200.
+- Even if the clock is set back, a settled sale has ended, and one that was pulled while it ran has
+  begun. So changing either gets `too_late`, as does pulling the settled one or canceling the pulled
+  one. Pulling the pulled one again gets 200.
 - Pulling a settled sale that its product has forgotten gets 404.
 - A dry run doesn't use up its `idempotency-key`. It writes nothing, so it may get 200 where the real
   request would then find the disk full or broken.
 - A null gets 400 in any field that a write takes, even an optional one such as a price's `from`.
-- `dry_run` or `hours` gets 400 on a write that doesn't take it. Signing in ignores any other field
-  that it doesn't know.
+- `hours` gets 400 on a write that doesn't take it, as `dry_run` does. Signing in ignores any other
+  field that it doesn't know.
 - `dry_run` is in an address if it's the name of a parameter of the query, so a SKU can still be
   called that. A caller who'd get 401 or 403 gets that first, and a read ignores it.
 - A product counts as listed at its oldest saved price. One that has forgotten its first price is
   over 90 days old by that count too.
 - A seller's limit counts their running, ended, settled and coming sales that begin on one day in
   Turkey, over all their products and categories. The list of free slots takes no account of it.
-- If a sale has several faults, `too_new` comes before `seller_limit`, and both come before a full
-  hour or a wrong price.
-- A sale holds its stock until its seller settles it, however long after its end that is. Settling
-  takes what was sold out of stock, and frees the rest. A sale that sold nothing still lowers the bar.
 - A price change replaces one for the same moment, and leaves later planned changes in place.
 - Sending the price that a product already has is accepted. Once its moment has passed it doesn't
   count toward the quota, and the product's next change drops it from the list of prices.
-- Withdrawing a planned price is refused, like any change, if it would disqualify a sale.
 - An offered price or date isn't held, so another seller may take the slot first.
 - A product can't be deleted, listed again under its SKU or moved to another category, and a category
   can't be deleted. To close a category, set its deals per hour to 0.
@@ -85,31 +79,25 @@ None.
   spaces or has control characters.
 - The reply to a write that has an `idempotency-key` is stored for retries, and a product's can be
   350 KB. Once half of the server's memory is in use, a large reply isn't stored, and its retry gets
-  409 `already_done`, which means that the write was made.
-- A password reset that's retried with its `idempotency-key` gets `already_done` too.
-- Only the operator adds and removes sellers. A removed seller's deals vanish at once, and a large
-  seller's slots are freed over the next few seconds.
-- The operator keeps any products and sales that they already have, and can do everything with them
-  but request or change a sale.
-- The operator is trusted with passwords, though that lets them sign in as any seller.
+  409 `already_done`, which means that the write was made. So does any retry of a password reset.
+- A removed seller's deals vanish at once, and a large seller's slots are freed over the next few
+  seconds. A seller who is then added under the same name starts with nothing.
+- An operator who has products from an earlier release can do everything with them but request or
+  change a sale.
 - A product forgets prices and settled sales once they're 90 days older than both now and its oldest
-  unsettled sale. The results of settled sales are kept.
+  unsettled sale.
 - Sellers can see how many slots are taken in each hour and category, but not by whom or at what
   price. An hour that's over 90 days old is shown with none taken.
-- Turkey is taken to be at UTC+3 all year, and "now" is the server's clock.
+- Turkey is taken to be at UTC+3 all year.
 - While the clock is behind, a well-formed change to a product gets 503 even if it would have got 404
   or 409. A removed seller's products are still deleted. That doesn't count as a change to a
   product, and nor does a dry run, or a request that's refused or leaves the product exactly as it
   was.
 - Accepting the clock covers only the time that it then shows, so setting it back again stops
   changes again. Accepting a clock that isn't behind does nothing.
-- A product that was changed under a fast clock isn't held back. Its prices are judged on the history
-  that it has left. A settled sale that it has forgotten no longer takes a slot or counts toward its
-  seller's limit, but its hour is still `already_booked` for that product.
-- `too_late` and `too_far_ahead` come before `already_booked`, which comes before any other fault.
-- Quotas: plans reach 366 days ahead. A seller has up to 10,000 products, and a product up to 500
-  sales and 5,000 price changes that it hasn't forgotten.
-- Sizes: a look-back period is 1 to 90 days, an hour has up to 100 deals, a price is up to ten billion
-  lira, and stock is up to a billion units. A SKU has up to 64 ASCII letters, digits, `-` and `_`, a
-  category's name up to 64 lower-case ASCII letters, digits and `-`, and a product's name up to 200
-  characters.
+- A product that was changed under a fast clock is judged on the history that it has left. A settled
+  sale that it has forgotten no longer takes a slot or counts toward its seller's limit.
+- A product's quotas of sales and price changes count those that it hasn't forgotten.
+- A look-back period is 1 to 90 days, an hour has up to 100 deals, and a price is up to ten billion
+  lira. A SKU has up to 64 ASCII letters, digits, `-` and `_`, and its case matters. A category's name
+  has up to 64 lower-case ASCII letters, digits and `-`, and a product's name up to 200 characters.

@@ -1,12 +1,20 @@
 # Flash Sale Date Book
 
-An HTTP service that books marketplace sellers into one-hour featured sales. A sale has to undercut
-the lowest price that its product has in the look-back period before it, counting planned price
-changes and other booked sales. A request gets a booking, or else the highest price and the first
-date that would work. A booked sale can be changed without giving it up, and the operator can pull
-one. NOTES.md has the choices that were made where SPEC.md is silent.
+This is an HTTP service for a Turkish marketplace that features a few deals each hour. Sellers use it
+to book those hours, the marketplace's operator uses it to set the limits, and shoppers ask it for
+the deals that are running.
 
-## Running it
+Its job is to keep discounts honest. A sale has to undercut the lowest price that its product has in
+the look-back period before it, counting planned price changes and other booked sales. A seller's
+request gets a booking, or else the highest price and the first date that would work. Once the sale
+has ended, the seller settles it by reporting how many units it sold.
+
+SPEC.md is the owner's brief. NOTES.md has the rules that must always hold, and the finer ones that
+this page leaves out.
+
+## Booking a sale
+
+Build the server and start it:
 
     stet build
     OPERATOR_NAME=operator OPERATOR_PASSWORD='a long secret' tmp/main
@@ -24,35 +32,77 @@ In another shell, the operator sets the policy, and adds a category and a seller
     api /categories/toys -X PUT --json '{"deals_per_hour": 2}'
     api /sellers --json '{"name": "ayse", "password": "another secret"}'
 
-A sale now has to begin at least 3 days after its product was listed, or it gets `too_new`, and a
-seller's seventh on one day in Turkey gets `seller_limit`. Those settings go from 0 to 90 and from 1
-to 2,400. They start at 0 and 2,400, which hold nobody back.
+A sale now has to begin at least 3 days after its product was listed, and a seller can have 6 sales
+on one day in Turkey.
 
-The seller lists a kite at 100 lira, and books it at 80 lira next week:
+The seller lists a kite at 100 lira, and books it at 80 lira next week. Money is in kuruş, of which a
+lira has 100.
 
     log_in '{"name": "ayse", "password": "another secret"}'
     api /products --json '{"sku": "kite", "name": "Uçurtma", "category": "toys", "price": 10000, "stock": 50}'
     in_days() { date -d "+$1 days" +%FT14:00:00+03:00; }
     api /products/kite/sales --json '{"starts": "'$(in_days 7)'", "price": 8000, "quantity": 20}'
 
-That lowers the bar, so 90 lira a week later is refused. The reply has a `highest_price` of 7999, and
-a `first_date` 30 days after the first sale ends. A regular price of 75 lira is refused too, since it
-would disqualify the sale.
+The booking gets 201, and shows the discount that shoppers would see. Your dates will differ.
+
+```json
+{"starts":"2027-01-16T14:00:00+03:00","ends":"2027-01-16T15:00:00+03:00","price":8000,"quantity":20,
+ "lowest_price":10000,"discount":2000,"discount_percent":20,"affects":[]}
+```
+
+That sale lowers the bar, so 90 lira a week later is refused:
 
     api /products/kite/sales --json '{"starts": "'$(in_days 14)'", "price": 9000, "quantity": 20}'
+
+The refusal gets 409. It offers 79.99 lira for the same hour, or the same price 30 days after the
+first sale ends.
+
+```json
+{"error":"price_too_high",
+ "message":"The price isn't far enough below the product's lowest recent price or its regular price.",
+ "highest_price":7999,"first_date":"2027-02-15T15:00:00+03:00"}
+```
+
+A regular price of 75 lira is refused too, since it would disqualify the booked sale. One of 81 lira
+would be accepted, but a dry run shows that it `affects` the sale, whose discount would fall from 2000
+to 100. A dry run saves nothing, so the seller can cut the sale's price instead. The sale keeps its
+hour, and then has a discount of 3000.
+
     api /products/kite/prices --json '{"price": 7500}'
-
-A regular price of 81 lira would be accepted, but a dry run shows that it `affects` the sale, whose
-discount would fall from 2000 to 100. It saves nothing, so the seller can cut the sale's price
-instead. The sale keeps its hour, and now has a discount of 3000.
-
     api /products/kite/prices --json '{"price": 8100, "dry_run": true}'
     api /products/kite/sales/$(in_days 7)/change --json '{"price": 7000}'
+
+## Settling a sale
+
+The service takes no orders, so it doesn't know what a sale sold. Once the hour has ended, the seller
+has to settle the sale by reporting that, even if it sold nothing. Until then this gets `not_over`:
+
+    api /products/kite/sales/$(in_days 7)/result --json '{"sold": 12}'
+
+Settling takes the 12 units out of stock, and frees the other 8 for later sales. A sale that isn't
+settled holds all of its units, however long ago it ended.
+
+A settled sale leaves the product's list of sales and the operator's bookings, but its price still
+counts against later sales. The seller's results keep it, with the discount that shoppers saw:
+
+    api /products/kite/results
+
+## Before you rely on it
+
+- **The operator should set both `seller_deals_per_day` and `min_listed_days`.** The first policy lets
+  one seller take every slot, and lets a new SKU, which has no price history, be featured at once.
+  The first goes from 1 to 2,400 and starts at 2,400. The second goes from 0 to 90 and starts at 0.
+- **An operator's account can't be removed or reset.** A new `OPERATOR_PASSWORD` is ignored once the
+  account exists, and a new `OPERATOR_NAME` only adds a second operator. An operator can change their
+  own password by `PUT /password`, but someone who has taken over the account can't be shut out.
+- **An `idempotency-key` lasts a day.** Within that day, a retry gets the first reply, and another
+  request with the same key gets 409 `key_reused`. After it, a retry is a new request, so a delivery
+  of stock that's retried then counts twice.
 
 ## Routes
 
 Money is in whole kuruş. Times are RFC 3339, in any offset, and come back in Turkey's. A date is a
-day in Turkey, as in 2027-03-10. Send an `idempotency-key` header to make a write safe to retry.
+day in Turkey, as in 2027-03-10. An `idempotency-key` header makes a write safe to retry for a day.
 
 | Who | Route | Body | What it does |
 |-|-|-|-|
@@ -97,14 +147,43 @@ The operator sees every booking, so gets 403 for listing a product, or requestin
 
 The lists of products and results come in pages: pass `limit`, and a page's `next` as `from`.
 
-A refusal is a 409 with an `error` code (src/refusal.stet lists them), a `message`, and the
-`conflicting_sale` if one is in the way. Listing a product can also get `sku_taken`, or `conflict` at
-the seller's quota. A refused sale or change also has these, each only if there is one:
+## Refusals
+
+A refusal is a 409 with an `error` code and a `message`. If a sale is in the way, `conflicting_sale`
+gives its start. A request for a sale, or a change to one, gets the first of these that applies:
+
+| Code | What it means |
+|-|-|
+| `too_late` | The time has already come. A price, a cancellation or a pull can get this too. |
+| `too_far_ahead` | The time is over 366 days away. A price can get this too. |
+| `already_booked` | The product already has a sale in that hour, or has had one settled. |
+| `too_many_sales` | The product has 500 recent and planned sales. |
+| `not_enough_stock` | Too few units are left that haven't been promised. Removing stock can get this too. |
+| `too_new` | The product won't have been listed for `min_listed_days` by then. |
+| `seller_limit` | The seller already has `seller_deals_per_day` sales on that day. |
+| `hour_full` | The hour has all of the marketplace's deals. |
+| `category_full` | The hour has all of its deals in the product's category. |
+| `price_too_high` | The price isn't far enough below the lowest recent price, or isn't below the regular price. |
+| `disqualifies_sale` | A confirmed sale would no longer be a real deal. Setting or withdrawing a price can get this too. |
+
+It also has each of these, if there is one:
 - `highest_price`, at which the same hour and quantity would be booked.
 - `first_date`, the first hour from the one asked for in which the same price and quantity would be.
   With `hours`, a list of 1 to 24 different hours of the day in Turkey from 0 to 23, it's the first
   that begins at one of those. For a change, it may be the sale's own hour.
 - `available`, with `not_enough_stock`: the stock that the product's other sales haven't been promised.
+
+The other routes for products and sales have these codes:
+
+| Code | What it means |
+|-|-|
+| `sku_taken` | The seller already has a product with that SKU. |
+| `conflict` | The seller already has 10,000 products. |
+| `too_much_stock` | The product would have over a billion units. |
+| `too_many_prices` | The product would have over 5,000 recent and planned price changes. |
+| `not_over` | The sale can't be settled, since it hasn't ended. |
+| `already_settled` | The sale has been settled already. |
+| `oversold` | The number that was sold is more than the sale's quantity. |
 
 ## Changing a sale, and trying first
 
@@ -134,7 +213,8 @@ book the product again.
 - A running sale leaves `GET /deals` at once, and any change to it gets `too_late`. It keeps its slot,
   its units and its place in the daily limit. The product and the day's bookings show it with
   `"pulled": true` until it's settled as usual. Pulling it again within its hour alters nothing.
-  Its price still counts against later sales, since shoppers were offered it.
+  Its price still counts against later sales, since shoppers were offered it, and the regular price
+  still has to stay above it for the rest of its hour.
 - A sale that has ended gets `too_late`.
 
 ## A slow disk
@@ -171,116 +251,99 @@ canceled until it begins, but settling it gets 500, since the hour's result neve
 If the clock steps back by up to a minute while the server runs, changes aren't refused. They're
 saved at the time that it had reached, so they stay in order. Reads always go by the clock as it is.
 
-## What's proved, and what isn't
+## What's proved, and what's only tested
 
-Proved, for every history of prices and sales:
-- Every confirmed sale is cheaper than each price on offer in its look-back period, by at least the
-  discount that its terms ask for, and cheaper than the regular price during its own hour.
+`stet prove` checks the proofs, and `stet test --scripts` runs the tests. The items in these groups are
+proved for every history of prices and sales, apart from those that say "Only tested".
+
+**A discount is honest.**
+- A confirmed sale is cheaper than each price on offer in its look-back period, by at least its least
+  discount, and cheaper than the regular price during its own hour.
+- Its advertised discount is exactly the lowest price in that period less its own. It's never zero,
+  and its percentage is never rounded up.
+- No change loses, alters or makes up a past price that an unsettled or future sale could look back
+  at, so a sale's discount is fixed once it has begun. No product is saved at an earlier time than the
+  last one was, unless the operator has since accepted the clock.
+- *Only tested:* shoppers are shown the saved sales, and the wait as an hour opens outlasts a disk
+  that takes up to ten minutes to save. Only `POST /clock` accepts the clock, and a restart doesn't.
+
+**Stock and slots aren't overbooked.**
 - A product's unsettled sales never promise more than its stock.
-- A sale's advertised discount is exactly the lowest price in its look-back period less its own. It's
-  never zero, and its percentage is never rounded up.
-- A sale or a price change gets a refusal only if it breaks one of those rules, is too late or too far
-  ahead, or is over a quota. A sale also gets one if its product already has a sale or a result in that
-  hour or is too new, the hour is full, or its seller is at the day's limit.
-- A change to a coming sale is judged in the same way without the old sale, and one that stays in
-  its hour needs no slot. A running sale can keep or gain units, if there's the stock and it hasn't
-  been pulled. Every other change to a sale that has begun is refused.
-- An accepted change leaves the hour, price and quantity that were asked for, and the product's other
-  unsettled sales as they were. A refused one alters nothing.
-- A sale can be pulled until it ends, and not after. A coming one is then gone, a running one is
-  marked as pulled, and the stock, the regular prices and the other sales are as they were. A pull can
-  only touch the SKU and the hour that it names. That it finds the right seller, and is saved, is only
-  tested.
-- `affects` has exactly the product's other unsettled sales whose discount is altered, in order of
-  time, with their exact discounts before and after.
-- When a product forgets its old history, it also drops each past price that only repeated the one
-  before it, so those don't use up its quota.
-- The reason that's given for refusing a sale, a change to one, a price, a cancellation, a result or
-  a change of stock is true. Its conflicting sale has the same hour, or really would be disqualified.
-- For a request, or a change to a coming sale, the highest price and the first date would be
-  accepted, and no higher price or earlier date (from the one asked for, and among the `hours`) would
-  be. If one is left out, there is none.
+- A sale is only booked or moved into an hour that's still to come, and that has room in the
+  marketplace and in the category. Its product isn't too new, and its seller stays within the day's
+  limit.
 
-Proved of the saved data, for every route and job. `State.rules` also checks each change as it runs:
-- Nothing takes an hour's deals over the marketplace's or a category's limit. Lowering a limit leaves
-  the deals that are already booked.
-- No sale is booked or moved if its product is too new, or if that takes its seller over the day's
-  limit, under the policy in force. All of the seller's saved sales that day count, settled or not.
-  Once a product's listing is in the past, no change makes it older or newer for a coming sale.
-- No product is listed or changed at an earlier time than the last one was, unless the operator has
-  since accepted the server's clock. That `POST /clock` is the only way to accept it is only tested.
-- Only the operator marks a sale as pulled, and only while it runs. It then stays marked, and nothing
-  but settling alters it, even if the clock is set back.
-- A sale is booked or moved into an hour that's still to come, under the look-back period and the
-  least discount that are in force. It takes those in force if its price rises too, and otherwise
-  keeps its own.
+**A refusal is fair, and its offers work.**
+- A sale or a price only gets a refusal for one of the reasons under "Refusals", and the reason that's
+  given is true. So is the reason for refusing a change, a cancellation, a result or a change of
+  stock. A conflicting sale has the same hour, or really would be disqualified.
+- For a request, or a change to a coming sale, the highest price and the first date would be accepted,
+  and no higher price or earlier date (from the one asked for, and among the `hours`) would be. If one
+  is left out, there is none.
+- *Only tested:* the order of the reasons, `available`, and that a sale that has begun gets no offers.
+
+**A booking only changes as it's asked to.**
+- A change to a coming sale is judged as a request would be without the old sale, but one that stays
+  in its hour needs no slot, and keeps its terms unless its price rises. An accepted change leaves the
+  hour, price and quantity that were asked for, and the product's other unsettled sales as they were.
+  A refused one alters nothing.
 - Once a sale has begun, its hour, price and terms never change. Its quantity can only rise, and only
   until it ends or is pulled.
-- No change loses, alters or makes up a past price that an unsettled or future sale could look back
-  at, even by replacing the product whole. So a sale's discount stays fixed once it has begun.
-- A sale that has begun is kept until it's settled and 90 days old, unless its seller is removed.
-  The code that cancels, changes or pulls a sale, or lists a product, is called by its own route alone.
-- Settling a sale saves a record with its price, quantity and advertised discount, and takes at
-  least what it sold out of stock. No record is saved in any other way, or edited. That it takes no
-  more is only tested.
-- No sale is booked or moved into an hour in which its product has a result. That it can then always
-  be settled is only tested.
-- A product keeps its category, and a category is never removed. Products and results are only
-  removed once their seller has been.
-- A seller changes only their own products and results.
-- The operator's account lists no product and books no sale, and can change a seller's product only
-  by pulling its sales. But the operator can also remove a seller with all that they have, or reset
-  their password and sign in as them.
+- `affects` has exactly the other unsettled sales whose discount is altered, with their exact
+  discounts.
+- On the three routes that take a dry run, the store is told to discard one, and not a real request.
+- *Only tested:* a dry run gets the real request's answer, and no route saves one.
 
-Proved of the list of running deals: it has none that's marked as pulled, and it's only built after
-the wait for its hour to open. Building it from the saved sales is only tested, and so is that the wait
-outlasts every change from before the hour, with a disk that takes up to ten minutes to save.
+**A pull takes down just one deal.**
+- A sale can be pulled until it ends, and not after. A pull only touches the SKU and the hour that it
+  names, and leaves the stock, the regular prices and the other sales as they were.
+- Only the operator marks a running sale as pulled. It then stays marked, even if the clock is set
+  back, and isn't among the running deals.
+- The seller who is looked up for a pull, a removal or a password reset has exactly the name that was
+  sent.
+- *Only tested:* those routes then act on that seller, and a pull is saved.
 
-Proved of looking up a seller for a removal, a password reset or a pull: the one that's found has
-exactly the name that was sent. That the routes then act on that seller is only tested.
+**A result is true, and lasts.**
+- Settling a sale saves its price, quantity and advertised discount, and takes at least what it sold
+  out of stock. No result is saved in any other way, or edited, and its product can't book its hour
+  again.
+- Products and results are only removed once their seller has been. Until then, a sale that has begun
+  is kept until it's settled and 90 days old.
+- *Only tested:* settling takes no more than was sold, and every sale that's booked now can be
+  settled.
 
-Proved of a request for a sale, a change to one and a new regular price: the store is told to discard
-a dry run, and not a real one.
-
-Proved about privacy:
-- A seller can't read another's product names, prices, quantities, stock or results. The proof leaves
-  out the running deals, which are public, and the day's bookings and a pull's reply. That only the
-  operator gets those two is only tested, and so is that no other route shows a rival's SKUs or hours.
+**A seller's products and plans are their own.**
+- A seller changes only their own products and results. The operator's account lists no product, books
+  no sale, and changes a seller's product only by a pull. But the operator can also remove a seller
+  with all that they have, or reset their password and sign in as them.
+- A seller can't read another's product names, prices, quantities, stock or results. That proof leaves
+  out the running deals, which are public, and the day's bookings and a pull's reply.
 - The product that a seller looks up, and the reply to their request for a sale or a change to one,
-  depend on nothing of a rival's but the number of slots that are taken in each hour and category.
-  The exception is `clock_behind`, which goes by the last change to anyone's product, and so shows
-  when that was.
+  depend on nothing of a rival's but the number of slots that are taken in each hour and category. The
+  exception is `clock_behind`, which shows when anyone's product was last changed.
+- *Only tested:* only the operator gets the day's bookings and a pull's reply, and no other reply
+  shows a seller's plans, stock or results to a rival or a shopper.
 
-Where the proofs stop:
-- They only know the prices that a seller has sent under that SKU, since it was listed. The same
-  goods under a new SKU have no history.
+### What else isn't proved
+
+Two rules are only checked on every change, as the server runs: only an operator changes the policy and
+the categories, and a seller has at most 10,000 products.
+
+These are only tested:
+- The routes pass the right request and time to the proved code, accept what it accepts, and send its
+  answers. For that, and for the lists, the whole server is compared with a plain model
+  (src/model.tests).
+- Times, nulls, settings that are left out and password resets are handled as this page says.
+- The rules hold through requests that race, retries, crashes and disk faults.
+- It copes with size. For a product at its quotas, the longest search for a date takes up to about a
+  tenth of a second, and other writes wait for it. By hand, a search through 120 nearly full days at a
+  seller's limit took 17 ms. A removed seller's rows are deleted in small batches, so other writes go
+  on. By hand, it took 6 seconds to free the slots of 10,000 products and 800,000 sales.
+
+The proofs also have limits of their own:
+- They only know the prices that a seller has sent under that SKU, since it was listed. The same goods
+  under a new SKU have no history.
 - "Past", "begun", "too new" and "90 days old" go by the server's clock. "A wrong clock", above, says
   when that can mislead them.
-- They trust the store and its indexes, and that sign-in finds the right seller. They don't rule out
-  a panic, which fails its request and saves nothing, and say nothing of how long a reply takes.
-
-Only checked on every change, as the server runs: only an operator changes the policy and the
-categories, and a seller has at most 10,000 products.
-
-Only tested:
-- That the routes pass the right request and time to the proved code, accept what it accepts, and
-  send its answers. The whole server is compared with a plain model for that, with two sellers, a
-  changing policy, prices that change within an hour, history that grows old and is forgotten, and a
-  clock that's set back.
-- That a dry run gets the real request's answer, which the model's runs check for each sale, change
-  and planned price. Also `available`, and that a sale that has begun gets no offers.
-- That a write with `"dry_run": true` in its body, or `dry_run` in its address, saves nothing, and that
-  a null is refused. The tests try every route that writes.
-- That `clock_behind` outlasts a restart, that settings which are left out are kept, and resetting a
-  password.
-- The lists of running deals, bookings, free slots and results, which the model also covers. Reading
-  and writing times, and that only operators see coming deals.
-- That no other reply tells a rival or a shopper about a planned price, a coming sale's product,
-  price or quantity, the stock or what a sale sold. Each test plays a scene with and without the
-  secret.
-- Requests that race, retries, crashes and disk faults.
-- Size. For a product at its quotas, the longest search for a date takes about a tenth of a second,
-  for a request or a change, real or tried, and other writes wait for it. By hand, a search through
-  120 nearly full days at a seller's limit took 17 ms. A removed seller's rows are deleted in small
-  batches, so other writes go on. By hand, it took 6 seconds to free the slots of 10,000 products and
-  800,000 sales.
+- They trust the store and its indexes, and that sign-in finds the right seller. They don't rule out a
+  panic, which fails its request and saves nothing, and say nothing of how long a reply takes.

@@ -6,7 +6,7 @@ limits src/main.stet
   may read $BACKUP_SENT
   // `including` lets an operator link a subfolder to another disk, which they name in MORE_DATA.
   may edit ($DATA or data) including $MORE_DATA
-  // So the proofs of the rules in src/state.stet cover every change.
+  // So the proofs of the rules in src/state/rules.stet cover every change.
   nobody may use saved_state.Tx.skip_proof
   // Every other module reads a request through typed inputs, which refuse a field they don't know.
   only src/writes may use http.Request.any_sent
