@@ -137,8 +137,10 @@ proof fn own_rows_decide_hour(a: State, b: State, seller: Str, hour: Int) {
     if key.0 == seller { identical(a.products.row(key), b.products.row(key)) }
   }
 
-  // Each has all of the other's keys, so neither is larger.
+  // `b` has all of the keys of `a`, and so is no smaller.
   pigeonhole(in_a.keys(), key => key, in_b.keys())
+
+  // And the other way round.
   pigeonhole(in_b.keys(), key => key, in_a.keys())
 }
 
